@@ -1,0 +1,22 @@
+// Steps that the tests of the routes share. They run the real server on a simulated network, disk
+// and clock.
+import json
+import server/scenarios { TestClient, anonymous, as_user }
+import ./main
+
+pub fn with_server(scene: fn()) { scenarios.run(main.main, scene) }
+
+pub fn sign_up(name: Str) -> TestClient {
+  as_user(name).with_login(anonymous().post("/join", "name={name}&password={name}+password", :form))
+}
+
+pub fn log_in(name: Str) -> TestClient {
+  as_user(name)
+    .with_login(anonymous().post("/login", "name={name}&password={name}+password", :form))
+}
+
+// Adds a pool of 50,000 liters, and returns its path.
+pub fn add_pool(manager: TestClient) -> Text {
+  details = json.object().put("name", "{manager.name}'s pool").put("volume_liters", 50_000)
+  "/pools/{manager.post("/pools", details.finish()).text_at("id")}"
+}
