@@ -3,7 +3,8 @@ import json { Json }
 import server/http { Created, Reply, Request, Response, SignedIn }
 import server/private_rows { Private }
 import server/verbs { Verbs }
-import ./state { database, Liters, Pool, PoolName }
+import ./products { Liters }
+import ./state { database, Pool, PoolName }
 
 pub fn add_routes(edit router: http.Router<Text>) { router.write("POST /pools", create) }
 

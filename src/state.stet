@@ -2,9 +2,9 @@
 import server/private_rows { Private }
 import server/saved_state { Tx }
 import server/store
+import ./products { Liters }
 
 pub type PoolName = Text where 1 <= it.char_count() <= 200
-pub type Liters = Int where 1 <= it <= 100_000_000
 pub data Pool { name: PoolName, volume: Liters }
 
 // A Private row's owner is the id of its pool, and only access.stet can look inside one.
