@@ -1,0 +1,57 @@
+import ./samples { ideal }
+
+const ten_thousand_gallons = 37_854
+
+fn after(water: Water, product: Product, amount: Size) -> Water {
+  mix(water, Dose.measure(product, amount, ten_thousand_gallons)) else panic("it can be predicted")
+}
+
+// The amounts are the trade's rules of thumb for 10,000 gallons. The pH values agree with a
+// separate calculation from the charge balance.
+test "1.4 lb of baking soda adds 10 ppm of alkalinity, and lifts the pH" {
+  mixed = after(Water { ..ideal, ph: 7.2 }, :baking_soda, 650)
+  expect mixed.total_alkalinity == 110.2 and mixed.ph == 7.24 and mixed.dissolved_solids == 1017
+}
+
+test "26 fl oz of acid takes away 10 ppm of alkalinity" {
+  mixed = after(ideal, :muriatic_acid, 755)
+  expect mixed.total_alkalinity == 90 and mixed.ph == 7.07
+}
+
+test "14 oz of soda ash adds 10 ppm of alkalinity" {
+  mixed = after(Water { ..ideal, ph: 7.2 }, :soda_ash, 400)
+  expect mixed.total_alkalinity == 110 and mixed.ph == 7.43
+}
+
+test "1.2 lb of calcium chloride adds 10 ppm of hardness, and leaves the pH" {
+  mixed = after(ideal, :calcium_chloride, 550)
+  expect mixed == Water { ..ideal, calcium_hardness: 309.9, dissolved_solids: 1011 }
+}
+
+test "acid moves the pH further where there's less to buffer it" {
+  usual = after(ideal, :muriatic_acid, 300).ph
+  expect after(Water { ..ideal, total_alkalinity: 50 }, :muriatic_acid, 300).ph < usual
+  expect after(Water { ..ideal, cyanuric_acid: 0 }, :muriatic_acid, 300).ph < usual
+}
+
+test "adding nothing changes nothing" (water: Water, product: Product) {
+  if mix(water, Dose.measure(product, 0, 1000)) is some(mixed) { expect mixed == water }
+}
+
+test "acid never raises the pH, and baking soda never lowers one under 7.8" (
+  water: Water,
+  amount: u8,
+) {
+  if mix(water, Dose.measure(:muriatic_acid, amount, 1000)) is some(mixed) {
+    expect mixed.ph <= water.ph
+  }
+
+  if water.ph < 7.8 and mix(water, Dose.measure(:baking_soda, amount, 1000)) is some(mixed) {
+    expect mixed.ph >= water.ph
+  }
+}
+
+test "nothing is predicted for readings that contradict each other" {
+  water = Water { ..ideal, ph: 8.2, total_alkalinity: 35, cyanuric_acid: 100 }
+  expect mix(water, Dose.measure(:muriatic_acid, 10, 1000)) is none
+}
