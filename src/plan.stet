@@ -1,0 +1,73 @@
+// A sequence of additions that's safe to follow. Only this module can make or extend one, so its
+// claims hold however the doses were chosen.
+import ./mixing
+import ./products { Dose, Liters }
+import ./water { Water }
+
+pub data Step { before: Water, dose: Dose, after: Water }
+
+pub type Plan {
+  pub readonly volume: Liters,
+  pub readonly start: Water,
+  pub readonly steps: List<Step>,
+}
+  // Each step starts from the water that the last one left, and ends as predicted for this pool.
+  claim every i, step in @steps {
+    step.before == if i == 0 { @start } else { @steps[i - 1].after }
+  }
+  claim every step in @steps { mixing.mix(step.before, step.dose) == step.after }
+  claim every step in @steps { step.dose.volume == @volume and step.dose.amount > 0 }
+
+  // The index is in range after every addition, or from the start if there are none.
+  claim every step in @steps { is_in_range(step.after) }
+  claim @steps.size > 0 or is_in_range(@start)
+
+  // No addition takes the pH outside 7.0 to 8.2, or further outside than it was.
+  claim every step in @steps { step.after.ph >= 7.0 or step.after.ph >= step.before.ph }
+  claim every step in @steps { step.after.ph <= 8.2 or step.after.ph <= step.before.ph }
+
+spec fn is_in_range(water: Water) -> Bool { water.index() is some(index) and -0.3 <= index <= 0.3 }
+
+// The plan that adds nothing, which is only safe for water that's balanced already.
+pub fn Plan.empty(start: Water, volume: Liters) -> Plan? {
+  claim (result is not none) == is_in_range(start)
+  claim if result is some(plan) { plan.start == start and plan.volume == volume }
+
+  if start.balance() is :balanced { Plan { volume, start, steps: [] } } else { none }
+}
+
+// The plan that adds one dose, if that's safe. The water needn't be balanced before it.
+pub fn Plan.starting_with(start: Water, dose: Dose) -> Plan? {
+  claim if result is some(plan) { plan.start == start and plan.volume == dose.volume }
+
+  Plan { volume: dose.volume, start, steps: [try safe_step(start, dose)] }
+}
+
+// This plan followed by one more dose, if that's safe.
+pub fn Plan.followed_by(self, dose: Dose) -> Plan? {
+  require dose.volume == @volume
+
+  claim if result is some(plan) { plan.start == @start and plan.volume == @volume }
+
+  step = try safe_step(@end(), dose)
+  Plan { ..self, steps: @steps + [step] }
+}
+
+// The water once the whole plan has been followed.
+pub fn Plan.end(self) -> Water {
+  claim is_in_range(result)
+
+  @steps.last()?.after else @start
+}
+
+pub fn safe_step(before: Water, dose: Dose) -> Step? {
+  if dose.amount == 0 { return none }
+  after = try mixing.mix(before, dose)
+  if after.balance() is not :balanced or is_harsher(before, after) { return none }
+  Step { before, dose, after }
+}
+
+// The index alone would allow acidic water with a lot of calcium, or caustic water with little.
+pub fn is_harsher(before: Water, after: Water) -> Bool {
+  after.ph < min(before.ph, 7.0) or after.ph > max(before.ph, 8.2)
+}
