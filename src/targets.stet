@@ -1,0 +1,43 @@
+// The water that a plan works toward. A reading is left alone while it's within its band, and is
+// otherwise aimed well inside it, so that the next visit doesn't find it just outside again.
+import json { Json }
+import ./water { Hundredths, Tenths, Water }
+
+pub type Concern = ph_low | ph_high | alkalinity_low | alkalinity_high | calcium_low | calcium_high
+
+pub Concern is Json
+
+// The bands for alkalinity apply to the part of it that's carbonate.
+pub table applies(concern: Concern, water: Water) -> Bool {
+  :ph_low          | _ => water.ph < 7.2
+  :ph_high         | _ => water.ph > 7.8
+  :alkalinity_low  | _ => water.total_alkalinity < with_cyanurate(70, water)
+  :alkalinity_high | _ => water.total_alkalinity > with_cyanurate(120, water)
+  :calcium_low     | _ => water.calcium_hardness < 200
+  :calcium_high    | _ => water.calcium_hardness > 400
+}
+
+pub fn concerns(water: Water) -> List<Concern> {
+  Concern.all.filter(concern => applies(concern, water))
+}
+
+fn with_cyanurate(carbonate: Tenths, water: Water) -> Tenths {
+  carbonate + water.cyanuric_acid.div(3, :half_even)
+}
+
+// How far the pH may be from its goal before it's adjusted.
+pub const ph_tolerance: Hundredths = 0.1
+
+// High alkalinity and calcium stay as they are, since it takes aeration or fresh water to lower
+// them.
+pub fn goal_for(water: Water) -> Water {
+  var goal = Water { ..water, ph: 7.5 }
+  if applies(:alkalinity_low, water) { goal.total_alkalinity = with_cyanurate(90, water) }
+  if applies(:calcium_low, water) { goal.calcium_hardness = 275 }
+
+  // The index moves one for one with pH, so cold or hard water is offset by a different pH.
+  index = goal.index() else return goal
+  excess = (index - index.clamp(-0.1, 0.1)).clamp(-0.2, 0.2)
+  goal.ph -= Hundredths.from_decimal(excess, :half_even) else panic("it's at most 0.2")
+  goal
+}
