@@ -44,7 +44,7 @@ pub fn Plan.starting_with(start: Water, dose: Dose) -> Plan? {
 }
 
 // This plan followed by one more dose, if that's safe.
-pub fn Plan.followed_by(self, dose: Dose) -> Plan? {
+pub fn Plan.followed_by(take self, dose: Dose) -> Plan? {
   require dose.volume == @volume
 
   claim if result is some(plan) { plan.start == @start and plan.volume == @volume }

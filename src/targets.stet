@@ -25,15 +25,21 @@ fn with_cyanurate(carbonate: Tenths, water: Water) -> Tenths {
   carbonate + water.cyanuric_acid.div(3, :half_even)
 }
 
-// How far the pH may be from its goal before it's adjusted.
+// How far a reading may be from its goal before it's adjusted.
 pub const ph_tolerance: Hundredths = 0.1
+pub const alkalinity_tolerance: Tenths = 10
+pub const calcium_tolerance: Tenths = 25
 
-// High alkalinity and calcium stay as they are, since it takes aeration or fresh water to lower
-// them.
-pub fn goal_for(water: Water) -> Water {
+// The goal for `water`, partway through a plan that began at `start`. A reading that began low is
+// still aimed at its goal once it's inside its band. High alkalinity and calcium stay as they are,
+// since it takes aeration or fresh water to lower them.
+pub fn goal_for(water: Water, start: Water) -> Water {
   var goal = Water { ..water, ph: 7.5 }
-  if applies(:alkalinity_low, water) { goal.total_alkalinity = with_cyanurate(90, water) }
-  if applies(:calcium_low, water) { goal.calcium_hardness = 275 }
+  if applies(:alkalinity_low, start) or applies(:alkalinity_low, water) {
+    goal.total_alkalinity = max(water.total_alkalinity, with_cyanurate(90, water))
+  }
+
+  if applies(:calcium_low, start) { goal.calcium_hardness = max(water.calcium_hardness, 275) }
 
   // The index moves one for one with pH, so cold or hard water is offset by a different pH.
   index = goal.index() else return goal

@@ -1,7 +1,9 @@
 import ./samples { ideal }
 
+fn first_goal(water: Water) -> Water { goal_for(water, water) }
+
 test "ideal water has no concerns, and is its own goal" {
-  expect concerns(ideal).is_empty() and goal_for(ideal) == ideal
+  expect concerns(ideal).is_empty() and first_goal(ideal) == ideal
 }
 
 test "each band includes its ends" {
@@ -14,15 +16,21 @@ test "each band includes its ends" {
 }
 
 test "low alkalinity and calcium are aimed inside their bands" {
-  goal = goal_for(Water { ..ideal, total_alkalinity: 50, calcium_hardness: 100 })
+  goal = first_goal(Water { ..ideal, total_alkalinity: 50, calcium_hardness: 100 })
   expect goal == Water { ..ideal, calcium_hardness: 275 }
 }
 
+test "a reading that began low is still aimed at its goal inside its band" {
+  halfway = Water { ..ideal, calcium_hardness: 210 }
+  expect goal_for(halfway, Water { ..ideal, calcium_hardness: 130 }).calcium_hardness == 275
+  expect goal_for(halfway, halfway).calcium_hardness == 210
+}
+
 test "cold water is aimed at a higher pH, and hard water at a lower one" {
-  expect goal_for(Water { ..ideal, temperature_celsius: 5 }).ph == 7.7
-  expect goal_for(Water { ..ideal, calcium_hardness: 1_000 }).ph == 7.3
+  expect first_goal(Water { ..ideal, temperature_celsius: 5 }).ph == 7.7
+  expect first_goal(Water { ..ideal, calcium_hardness: 1_000 }).ph == 7.3
 }
 
 test "a pH that's close enough to its goal is within its band" (water: Water) {
-  expect 7.2 + ph_tolerance <= goal_for(water).ph <= 7.8 - ph_tolerance
+  expect 7.2 + ph_tolerance <= first_goal(water).ph <= 7.8 - ph_tolerance
 }

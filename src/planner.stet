@@ -1,0 +1,125 @@
+// Chooses the doses and their order. A Plan accepts only safe steps, so a poor choice here can make
+// a plan less useful, but not unsafe.
+import ./bisect
+import ./mixing
+import ./plan { Plan }
+import ./products { Dose, Liters, Product }
+import ./targets
+import ./water { Index, Water }
+
+// A prediction this far from the reading isn't worth following, so the pool is tested again.
+const max_steps = 12
+
+// Doses stop here, short of the allowed range's ends, since test kits aren't exact.
+const margin: Index = 0.2
+
+// A dose that the index cuts short has to move it this much to be worth a step and its wait.
+const least_progress: Index = 0.03
+
+// Returns none if the water is out of range and no single addition brings it in.
+pub fn plan_for(water: Water, volume: Liters) -> Plan? {
+  claim if result is some(made) { made.start == water and made.volume == volume }
+  claim if water.balance() is :balanced { result is not none }
+
+  var made = try (Plan.empty(water, volume) else rescue(water, volume))
+  while made.steps.size < max_steps {
+    invariant made.start == water and made.volume == volume
+
+    dose = next_dose(made.end(), water, volume) else break
+    made = made.followed_by(dose) else panic("next_dose offers only safe doses")
+  }
+
+  made
+}
+
+// Brings unbalanced water into range, if possible by a dose that it needs anyway.
+fn rescue(water: Water, volume: Liters) -> Plan? {
+  claim if result is some(made) { made.start == water and made.volume == volume }
+
+  if next_dose(water, water, volume) is some(dose) { return Plan.starting_with(water, dose) }
+
+  // Aim just inside the range, and further in if whole scoops fall short of that. The pH comes
+  // first, because it's the easiest to put back.
+  for bound in [-margin, 0, 0.3] {
+    for product in [Product.muriatic_acid, :soda_ash, :baking_soda, :calcium_chloride] {
+      dose = largest_dose(product, water, volume, after => is_within(bound, product, water, after))
+      if Plan.starting_with(water, dose) is some(started) { return started }
+    }
+  }
+
+  none
+}
+
+// The usual order is alkalinity, pH and then calcium. But a product waits its turn if the index
+// has no room for its whole dose and has room for a larger share of another's.
+fn next_dose(water: Water, start: Water, volume: Liters) -> Dose? {
+  claim if result is some(dose) { dose.volume == volume }
+
+  goal = targets.goal_for(water, start)
+  options = Product.all.filter_map(product => option_for(product, water, goal, volume))
+  options.min_by(option => -option.percent_of_need)?.dose
+}
+
+data Option { dose: Dose, percent_of_need: Int }
+
+// As much of the needed dose as the index has room for, or none if that isn't safe or worthwhile.
+fn option_for(product: Product, water: Water, goal: Water, volume: Liters) -> Option? {
+  if not is_needed(product, water, goal) { return none }
+  needed = largest_dose(product, water, volume, after => stops_by(goal, product, after))
+  dose = largest_dose(product, water, volume, after => {
+    stops_by(goal, product, after) and is_within(margin, product, water, after)
+  })
+
+  step = try plan.safe_step(water, dose)
+  if dose.amount >= needed.amount { return Option { dose, percent_of_need: 100 } }
+  if water.balance() is :balanced {
+    progress = (try step.after.index()) - (try water.index())
+    if progress.abs() < least_progress { return none }
+  }
+
+  Option { dose, percent_of_need: dose.amount * 100 / needed.amount }
+}
+
+fn is_needed(product: Product, water: Water, goal: Water) -> Bool {
+  match product {
+    :baking_soda => water.total_alkalinity < goal.total_alkalinity - targets.alkalinity_tolerance
+    :soda_ash => water.ph < goal.ph - targets.ph_tolerance
+    :muriatic_acid => water.ph > goal.ph + targets.ph_tolerance
+    :calcium_chloride => water.calcium_hardness < goal.calcium_hardness - targets.calcium_tolerance
+  }
+}
+
+// Whether the reading that the product is for hasn't passed its goal.
+fn stops_by(goal: Water, product: Product, after: Water) -> Bool {
+  match product {
+    :baking_soda => after.total_alkalinity <= goal.total_alkalinity
+    :soda_ash => after.ph <= goal.ph
+    :muriatic_acid => after.ph >= goal.ph
+    :calcium_chloride => after.calcium_hardness <= goal.calcium_hardness
+  }
+}
+
+// Whether the index hasn't gone more than `bound` past zero, in the direction that the product
+// moves it, and the pH hasn't turned harsh.
+fn is_within(bound: Index, product: Product, before: Water, after: Water) -> Bool {
+  if plan.is_harsher(before, after) { return false }
+  lowers_index = product is :muriatic_acid
+  index = after.index() else return not lowers_index
+  if lowers_index { index >= -bound } else { index <= bound }
+}
+
+// Finds the most that leaves the water acceptable, and measures that out.
+fn largest_dose(
+  product: Product,
+  water: Water,
+  volume: Liters,
+  accepts: fn(Water) -> Bool,
+) -> Dose {
+  claim result.volume == volume
+
+  wanted = bisect.last_where(product.limit_for(volume), amount => {
+    mixing.mix(water, Dose.measure(product, amount, volume)) is some(after) and accepts(after)
+  })
+
+  Dose.measure(product, wanted, volume)
+}

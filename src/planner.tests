@@ -1,0 +1,88 @@
+import random
+import ./samples { ideal }
+import ./water { Hundredths, Tenths }
+
+fn additions(water: Water, volume: Liters = 50_000) -> List<(Product, Int)>? {
+  (try plan_for(water, volume)).steps.map(step => (step.dose.product, step.dose.amount))
+}
+
+fn order(water: Water) -> List<Product> {
+  (additions(water) else panic("there's a plan")).map(((product, _)) => product)
+}
+
+test "ideal water needs nothing" { expect additions(ideal)?.size == 0 }
+
+test "alkalinity comes before pH when the index has room" {
+  water = Water { ..ideal, ph: 7.1, total_alkalinity: 70, calcium_hardness: 350 }
+  expect order(water) == [:baking_soda, :soda_ash]
+}
+
+test "acid comes first when raising alkalinity would scale the water" {
+  water = Water { ..ideal, ph: 7.9, total_alkalinity: 60, calcium_hardness: 380 }
+  expect order(water).first_items(2) == [:muriatic_acid, :baking_soda]
+}
+
+test "a need that's over the limit is split" {
+  water = Water { ..ideal, calcium_hardness: 150, temperature_celsius: 30 }
+  expect additions(water) == [(:calcium_chloride, 6_000), (:calcium_chloride, 3_175)]
+}
+
+test "water that no single addition can balance gets no plan" {
+  expect plan_for(Water { ..ideal, ph: 6.5, total_alkalinity: 40 }, 50_000) is none
+  expect plan_for(Water { ..ideal, ph: 8.4, total_alkalinity: 400 }, 50_000) is none
+}
+
+test "a pool too small for one scoop gets no doses" {
+  expect additions(Water { ..ideal, ph: 7.8 }, 100)?.size == 0
+  expect additions(Water { ..ideal, ph: 8.2 }, 100) is none
+}
+
+test "any reading and volume can be planned for" (water: Water, volume: Liters) {
+  if plan_for(water, volume) is some(made) { expect made.steps.size <= 12 }
+}
+
+// Generated readings are seldom like a pool's, so these tests draw their own.
+fn between(edit rng: random.Rng, low: Int, high: Int) -> Int { low + rng.below(high - low + 1) }
+
+fn neglected_water(edit rng: random.Rng) -> Water {
+  Water {
+    ph: Hundredths.units(between(edit rng, 660, 860)),
+    total_alkalinity: Tenths(between(edit rng, 20, 250)),
+    calcium_hardness: Tenths(between(edit rng, 20, 800)),
+    cyanuric_acid: Tenths(between(edit rng, 0, 150)),
+    dissolved_solids: between(edit rng, 300, 6_000),
+    temperature_celsius: Tenths(between(edit rng, 5, 40)),
+  }
+}
+
+test "a plan is withheld only if no dose of any product would be safe" (seed: u32) {
+  var rng = random.new(seed)
+  (water, volume) = (neglected_water(edit rng), between(edit rng, 500, 20_000))
+  if plan_for(water, volume) is not none { return }
+  for product in Product.all {
+    for amount in 0..=product.limit_for(volume) by product.scoop {
+      expect plan.safe_step(water, Dose.measure(product, amount, volume)) is none
+    }
+  }
+}
+
+test "a plan never adds calcium to water that's too hard" (seed: u32) {
+  var rng = random.new(seed)
+  made = plan_for(neglected_water(edit rng), 50_000) else return
+  expect made.end().calcium_hardness <= max(made.start.calcium_hardness, 400)
+}
+
+test "a summer pool's plan leaves nothing off target that chemicals can mend" (seed: u32) {
+  var rng = random.new(seed)
+  water = Water {
+    ph: Hundredths.units(between(edit rng, 720, 820)),
+    total_alkalinity: Tenths(between(edit rng, 60, 130)),
+    calcium_hardness: Tenths(between(edit rng, 150, 400)),
+    cyanuric_acid: Tenths(between(edit rng, 0, 60)),
+    dissolved_solids: between(edit rng, 500, 3_500),
+    temperature_celsius: Tenths(between(edit rng, 22, 30)),
+  }
+
+  made = plan_for(water, between(edit rng, 20_000, 2_000_000)) else panic("there's a plan")
+  expect targets.concerns(made.end()).all(concern => concern is :alkalinity_high)
+}
