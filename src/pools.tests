@@ -1,5 +1,5 @@
 import server/scenarios { anonymous }
-import ./scenes { sign_up, with_server }
+import ./scenes { add_pool, sign_up, with_server }
 
 test "a member adds a pool, which needs a name and a volume" with scenarios {
   with_server(() => {
@@ -9,5 +9,30 @@ test "a member adds a pool, which needs a name and a volume" with scenarios {
     expect ann.post("/pools", `{"name":"","volume_liters":50000}`).status() == 400
     expect ann.post("/pools", `{"name":"Lido","volume_liters":0}`).status() == 400
     expect anonymous().post("/pools", `{"name":"Lido","volume_liters":50000}`).status() == 401
+  })
+}
+
+test "a member sees and changes their own pools, and nobody else's" with scenarios {
+  with_server(() => {
+    (ann, bo) = (sign_up("ann"), sign_up("bo"))
+    pool = add_pool(ann)
+    expect ann.patch(pool, `{"volume_liters":42000}`).status() == 200
+    expect bo.patch(pool, `{"volume_liters":1}`).status() == 404
+    expect bo.get(pool).status() == 404 and bo.get("/pools").int_at("pools.size") == 0
+
+    shown = ann.get(pool)
+    expect shown.text_at("name") == "ann's pool" and shown.text_at("role") == "manager"
+    expect shown.int_at("volume_liters") == 42_000
+  })
+}
+
+test "pools are listed in pages" with scenarios {
+  with_server(() => {
+    ann = sign_up("ann")
+    pools = List.filled_by(3, _ => add_pool(ann))
+    first = ann.get("/pools?limit=2")
+    second = ann.get("/pools?limit=2&from={first.text_at("next")}")
+    expect first.int_at("pools.size") == 2 and second.json_at("next") == "null"
+    expect "/pools/{second.text_at("pools.0.id")}" == pools[2]
   })
 }

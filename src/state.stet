@@ -1,4 +1,5 @@
 // The stored data, and the rules that every change to it follows.
+import json { Json }
 import server/private_rows { Private }
 import server/saved_state { Tx }
 import server/store
@@ -7,21 +8,62 @@ import ./products { Liters }
 pub type PoolName = Text where 1 <= it.char_count() <= 200
 pub data Pool { name: PoolName, volume: Liters }
 
+// A pool has one manager, who is the member that added it.
+pub type Role = manager | technician | owner
+pub Role is Json
+
+pub data RoleIndexes { pool: store.Index<Text>, manager: store.Index<Text> }
+
+pub RoleIndexes is store.Indexes<(Text, Text), Role> {
+  fn add_keys(edit self, key: (Text, Text), role: Role) {
+    (member_id, pool_id) = key
+    @pool.add(pool_id)
+    if role is :manager { @manager.add(member_id) }
+  }
+}
+
 // A Private row's owner is the id of its pool, and only access.stet can look inside one.
-pub type State { pub pools: store.Table<Text, Private<Pool>> = store.Table() }
+pub type State {
+  pub pools: store.Table<Text, Private<Pool>> = store.Table(),
+
+  // By member and pool.
+  pub roles: store.Table<(Text, Text), Role, store.InMemory, RoleIndexes> = store.Table(),
+}
+
 pub State is store.Tables
 
 pub const database = saved_state.Database<State>.new()
+
+pub fn State.role(self, member_id: Str, pool_id: Str) -> Role? { @roles.get((member_id, pool_id)) }
 
 pub State is saved_state.Stored {
   keeps_members = true
 
   fn rules(before: State, after: State, edit tx: Tx) {
     // A new table won't compile until it's listed here.
-    State { pools } = after
+    State { pools, roles } = after
 
     under_own_id =
       pools.all_changes(before.pools, (id, _, pool) => pool is none or pool?.owner == id)
     tx.guard_rule("a pool's row belongs to that pool", under_own_id)
+
+    pools_managed = pools.all_changes(before.pools, (id, _, _) => manages(before, after, tx, id))
+    tx.guard_rule("only its manager changes a pool", pools_managed)
+
+    roles_managed =
+      roles.all_changes(before.roles, ((_, pool_id), _, _) => manages(before, after, tx, pool_id))
+    tx.guard_rule("only its manager gives out a pool's roles", roles_managed)
+
+    tx.guard_rule(
+      "a member manages at most 1,000 pools",
+      roles.count_by(it => it.manager, tx.user_id) <= 1_000,
+      message: "You have too many pools.",
+    )
   }
+}
+
+// Whether the change is made for the pool's manager, who for a new pool is whoever it names.
+fn manages(before: State, after: State, tx: Tx, pool_id: Str) -> Bool {
+  if before.pools.has(pool_id) { return before.role(tx.user_id, pool_id) is some(:manager) }
+  after.pools.has(pool_id) and after.role(tx.user_id, pool_id) is some(:manager)
 }

@@ -1,0 +1,34 @@
+// Who may do what. Handlers look inside a pool's rows only through a Permit.
+import error
+import server/http { SignedIn }
+import server/private_rows { Private, Reader }
+import ./state { Pool, Role, State }
+
+pub type Action = view | manage
+
+table may(role: Role, action: Action) -> Bool {
+  :manager              | _       => true
+  :technician or :owner | :view   => true
+  :technician or :owner | :manage => false
+}
+
+// Shows that the caller was allowed what they asked to do with one pool.
+pub check Permit { reader: Reader }
+
+// A pool that the caller has no role in gets 404, as if it didn't exist.
+pub fn permit(state: State, caller: SignedIn<Text>, pool_id: Str, action: Action) -> Permit {
+  claim succeeds == (state.role(caller.id, pool_id) is some(role) and may(role, action))
+  claim if succeeds { result.reader.owner == pool_id }
+
+  role = error.found(state.role(caller.id, pool_id))
+  if not may(role, action) { fail error.forbidden(code: "not_allowed") }
+  Permit { reader: private_rows.read_as(pool_id) }
+}
+
+pub fn Permit.pool_id(self) -> Str { @reader.owner }
+
+pub fn Permit.open<T: Copy>(self, stored: Private<T>) -> T {
+  stored.read(@reader) else panic("a row is stored under its own pool's id")
+}
+
+pub fn Permit.pool(self, state: State) -> Pool { @open(error.found(state.pools.get(@pool_id()))) }

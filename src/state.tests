@@ -1,0 +1,47 @@
+// These tests break each rule in `State.rules` on purpose. The routes never do, so nothing else
+// would notice if one were weakened.
+
+// Returns whether the rules let `user_id` make this edit, starting from a State in which Ann
+// manages the pool "lido", where Tom is a technician and Olga is the owner.
+fn is_allowed(user_id: Str, make_edit: fn(edit State)) -> Bool {
+  var before = State {}
+  add_pool(edit before, "ann", "lido")
+  before.roles.put(("tom", "lido"), :technician)
+  before.roles.put(("olga", "lido"), :owner)
+  var after = copy before, tx = saved_state.fake_tx(user_id, Moment.epoch())
+  make_edit(edit after)
+  saved_state.run_rules(before, after, edit tx)
+  tx.broken_rule is none
+}
+
+fn pool_row(pool_id: Str, volume: Liters) -> Private<Pool> {
+  Private(pool_id, Pool { name: "A pool", volume })
+}
+
+fn add_pool(edit state: State, manager: Str, pool_id: Str) {
+  state.pools.put(pool_id, pool_row(pool_id, 50_000))
+  state.roles.put((manager, pool_id), :manager)
+}
+
+test "a pool's row belongs to that pool" {
+  expect not is_allowed("ann", state => state.pools.put("lido", pool_row("spa", 1)))
+}
+
+test "only its manager changes a pool" {
+  user_id = each("ann", "tom", "olga", "bo")
+  expect is_allowed(user_id, state => state.pools.put("lido", pool_row("lido", 1)))
+    == (user_id == "ann")
+}
+
+test "only its manager gives out a pool's roles" {
+  user_id = each("ann", "tom", "olga", "bo")
+  expect is_allowed(user_id, state => state.roles.put(("bo", "lido"), :technician))
+    == (user_id == "ann")
+  expect not is_allowed("bo", state => state.roles.put(("bo", "lido"), :manager))
+  expect not is_allowed("bo", state => state.roles.put(("bo", "nowhere"), :manager))
+}
+
+test "a member manages at most 1,000 pools" {
+  expect is_allowed("ann", state => for i in 1..1_000 { add_pool(edit state, "ann", "{i}") })
+  expect not is_allowed("ann", state => for i in 1..1_001 { add_pool(edit state, "ann", "{i}") })
+}
