@@ -4,11 +4,13 @@ import server/http { SignedIn }
 import server/private_rows { Private, Reader }
 import ./state { Pool, Role, State }
 
-pub type Action = view | manage
+pub type Action = view | record | manage
 
 table may(role: Role, action: Action) -> Bool {
   :manager              | _       => true
   :technician or :owner | :view   => true
+  :technician           | :record => true
+  :owner                | :record => false
   :technician or :owner | :manage => false
 }
 

@@ -9,9 +9,11 @@ import server/http
 import server/members
 import server/private_rows
 import server/saved_state
+import server/saved_state_disk
 import ./access
 import ./accounts
 import ./pools
+import ./readings
 import ./state { database }
 
 // A pool's rows can only be read through a Permit.
@@ -20,6 +22,7 @@ claim never uses private_rows.read_as except [access.permit]
 fn add_routes(edit router: http.Router<Text>) {
   accounts.add_routes(edit router)
   pools.add_routes(edit router)
+  readings.add_routes(edit router)
   router.health("/healthz", () => true)
 }
 
@@ -40,7 +43,7 @@ pub fn main() {
 
   // Check the settings first, since opening the data may upgrade it, and that can't be undone.
   http_config.validate(host)
-  with saved_state.Store = database.open() {
+  with saved_state.Store = saved_state_disk.open(database) {
     // Up to four cores serve requests. They share what's provided above, and each has its own
     // copy of anything that's created inside this call.
     cores.each(config.core_count(port), _ => {

@@ -2,11 +2,14 @@
 import server/access_test { Customer }
 import server/request_search
 import server/scenarios { day, wait }
-import ./scenes { add_pool, log_in, sign_up, with_server }
+import ./samples { ideal }
+import ./scenes { add_pool, log_in, reading, sign_up, with_server }
+import ./water { Water }
 
 fn set_up_customer(name: Str) -> Customer {
   (manager, spare) = (sign_up(name), log_in(name))
-  _ = add_pool(manager)
+  pool = add_pool(manager)
+  _ = manager.post("{pool}/readings", reading(Water { ..ideal, ph: 8 }))
   Customer { people: [manager], leavers: [(spare, spare.new_request("POST", "/logout", ""))] }
 }
 

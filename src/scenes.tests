@@ -3,6 +3,7 @@
 import json
 import server/scenarios { TestClient, anonymous, as_user }
 import ./main
+import ./water { Water }
 
 pub fn with_server(scene: fn()) { scenarios.run(main.main, scene) }
 
@@ -19,4 +20,11 @@ pub fn log_in(name: Str) -> TestClient {
 pub fn add_pool(manager: TestClient) -> Text {
   details = json.object().put("name", "{manager.name}'s pool").put("volume_liters", 50_000)
   "/pools/{manager.post("/pools", details.finish()).text_at("id")}"
+}
+
+// The body of a request that records this water.
+pub fn reading(water: Water, taken_at: Moment? = none) -> Text {
+  fields = json.encode(water)
+  time = taken_at else return fields
+  "{fields.trim_suffix("}")},\"taken_at\":\"{time}\"}"
 }

@@ -4,9 +4,14 @@ import server/private_rows { Private }
 import server/saved_state { Tx }
 import server/store
 import ./products { Liters }
+import ./water { Water }
 
 pub type PoolName = Text where 1 <= it.char_count() <= 200
 pub data Pool { name: PoolName, volume: Liters }
+
+// A reading's pool, when it was taken, and its id. Ids are in the order that they were made.
+pub type ReadingKey = (Text, Moment, Text)
+pub data Reading { water: Water }
 
 // A pool has one manager, who is the member that added it.
 pub type Role = manager | technician | owner
@@ -28,6 +33,9 @@ pub type State {
 
   // By member and pool.
   pub roles: store.Table<(Text, Text), Role, store.InMemory, RoleIndexes> = store.Table(),
+
+  // Test strips add to these for as long as a pool lasts, so they're kept on disk.
+  pub readings: store.Table<ReadingKey, Private<Reading>, store.OnDisk> = store.Table(),
 }
 
 pub State is store.Tables
@@ -41,7 +49,7 @@ pub State is saved_state.Stored {
 
   fn rules(before: State, after: State, edit tx: Tx) {
     // A new table won't compile until it's listed here.
-    State { pools, roles } = after
+    State { pools, roles, readings } = after
 
     under_own_id =
       pools.all_changes(before.pools, (id, _, pool) => pool is none or pool?.owner == id)
@@ -53,6 +61,16 @@ pub State is saved_state.Stored {
     roles_managed =
       roles.all_changes(before.roles, ((_, pool_id), _, _) => manages(before, after, tx, pool_id))
     tx.guard_rule("only its manager gives out a pool's roles", roles_managed)
+
+    recorded_by_tester = readings.all_changes(before.readings, ((pool_id, _, _), _, added) => {
+      added is none or before.role(tx.user_id, pool_id) is some(:manager | :technician)
+    })
+
+    tx.guard_rule("only those who test a pool add its readings", recorded_by_tester)
+
+    // Otherwise an older reading could become the latest again.
+    readings_are_fixed = readings.all_old_rows(before.readings, _ => false)
+    tx.guard_rule("a reading is never edited or removed", readings_are_fixed)
 
     tx.guard_rule(
       "a member manages at most 1,000 pools",

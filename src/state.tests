@@ -1,5 +1,6 @@
 // These tests break each rule in `State.rules` on purpose. The routes never do, so nothing else
 // would notice if one were weakened.
+import ./samples { ideal }
 
 // Returns whether the rules let `user_id` make this edit, starting from a State in which Ann
 // manages the pool "lido", where Tom is a technician and Olga is the owner.
@@ -8,6 +9,7 @@ fn is_allowed(user_id: Str, make_edit: fn(edit State)) -> Bool {
   add_pool(edit before, "ann", "lido")
   before.roles.put(("tom", "lido"), :technician)
   before.roles.put(("olga", "lido"), :owner)
+  add_reading(edit before, "lido", "first")
   var after = copy before, tx = saved_state.fake_tx(user_id, Moment.epoch())
   make_edit(edit after)
   saved_state.run_rules(before, after, edit tx)
@@ -44,4 +46,20 @@ test "only its manager gives out a pool's roles" {
 test "a member manages at most 1,000 pools" {
   expect is_allowed("ann", state => for i in 1..1_000 { add_pool(edit state, "ann", "{i}") })
   expect not is_allowed("ann", state => for i in 1..1_001 { add_pool(edit state, "ann", "{i}") })
+}
+
+fn add_reading(edit state: State, pool_id: Str, id: Str, water: Water = ideal) {
+  state.readings.put((pool_id, Moment.epoch(), id), Private(pool_id, Reading { water }))
+}
+
+test "only those who test a pool add its readings" {
+  user_id = each("ann", "tom", "olga", "bo")
+  expect is_allowed(user_id, state => add_reading(edit state, "lido", "second"))
+    == (user_id == "ann" or user_id == "tom")
+}
+
+test "a reading is never edited or removed" {
+  changed = Water { ..ideal, ph: 8 }
+  expect not is_allowed("ann", state => add_reading(edit state, "lido", "first", changed))
+  expect not is_allowed("ann", state => state.readings.remove(("lido", Moment.epoch(), "first")))
 }

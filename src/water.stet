@@ -32,6 +32,7 @@ const lowest_allowed: Index = -0.3
 const highest_allowed: Index = 0.3
 
 pub type Balance = corrosive | balanced | scaling
+pub Balance is Json
 
 // The Langelier index. It's none for water that lacks calcium, carbonate alkalinity or dissolved
 // solids altogether, since it takes their logarithms.

@@ -1,0 +1,50 @@
+// A pool's readings, in the order that they were taken.
+import error
+import server/private_rows { Private }
+import server/saved_state { Tx }
+import ./access { Permit }
+import ./state { Reading, ReadingKey, State }
+
+// How far ahead of the server's a caller's clock may be.
+const clock_tolerance = 5m
+
+// The key of the reading that was taken last. Of two that tie, it's the one that arrived last.
+pub fn latest_key(state: State, pool_id: Str) -> ReadingKey? {
+  claim if result is some(key) { key.0 == pool_id and state.readings.row(key) is not none }
+  claim every key: ReadingKey {
+    if key.0 == pool_id and state.readings.row(key) is not none {
+      result is some(latest) and key.1 <= latest.1
+    }
+  }
+
+  state.readings.all().under(pool_id).reversed().limit(1).keys().first()
+}
+
+pub fn record(
+  edit state: State,
+  edit tx: Tx,
+  permit: Permit,
+  reading: Reading,
+  stated_time: Moment?,
+) -> ReadingKey {
+  pool_id = permit.pool_id()
+  taken_at = time_taken(stated_time, tx.now, latest_key(state, pool_id)?.1)
+  key: ReadingKey = (pool_id, taken_at, tx.new_id())
+  state.readings.insert(key, Private(pool_id, reading))
+  key
+}
+
+// A reading that was dated in the future would hide the ones that are really taken after it.
+fn time_taken(stated: Moment?, now: Moment, latest: Moment?) -> Moment {
+  claim if succeeds and stated is not none { result <= now }
+  claim if stated is some(time) and time <= now { succeeds and result == time }
+  claim if stated is none { succeeds and result >= (latest else now) }
+
+  // With no time of its own it's the newest, even if the server's clock has been set back.
+  time = stated else return max(now, latest else now)
+  if time > now + clock_tolerance {
+    fail error.bad_request("taken_at is in the future", code: "future_reading")
+  }
+
+  min(time, now)
+}

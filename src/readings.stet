@@ -1,0 +1,61 @@
+// The routes that record and list a pool's readings.
+import format
+import json { Json }
+import server/http { Created, Reply, Request, Response, SignedIn }
+import server/rate
+import server/verbs { Verbs }
+import ./access
+import ./history
+import ./paging
+import ./state { database, Reading, ReadingKey }
+import ./water { Balance, Index, Water }
+
+pub fn add_routes(edit router: http.Router<Text>) {
+  router.write("POST /pools/:id/readings", record_visit)
+  router.read("GET /pools/:id/readings", list)
+}
+
+// A quota on the total would one day refuse a new reading, and leave an old plan on offer.
+const visits = rate.Rate { name: "visits", n: 10_000, per: 24h }
+
+data NewReading is Json { water: format.Flat<Water>, taken_at: Moment? = none }
+
+data ReadingView {
+  id: Text,
+  taken_at: Moment,
+  water: Water,
+  saturation_index: Index?,
+  balance: Balance,
+}
+
+ReadingView is Json { writes_null = true }
+
+data ReadingList { readings: List<ReadingView>, next: Text? }
+ReadingList is Json { writes_null = true }
+
+fn view_of(key: ReadingKey, reading: Reading) -> ReadingView {
+  (_, taken_at, id) = key
+  water = reading.water
+  ReadingView { id, taken_at, water, saturation_index: water.index(), balance: water.balance() }
+}
+
+// The reply has no plan, because a repeat of the request gets the same reply however late it comes.
+fn record_visit(caller: SignedIn<Text>, request: Request, id: Str, new: NewReading) -> Response {
+  rate.enforce(visits, caller.id)
+  database.write(request, caller, (state, tx) => {
+    permit = access.permit(state, caller, id, :record)
+    reading = Reading { water: new.water.value }
+    key = history.record(edit state, edit tx, permit, reading, new.taken_at)
+    Created(view_of(key, reading)).respond()
+  })
+}
+
+// The latest comes first.
+fn list(caller: SignedIn<Text>, request: Request, id: Str, wanted: paging.Wanted) -> ReadingList {
+  database.read(request, state => {
+    permit = access.permit(state, caller, id, :view)
+    rows = state.readings.all().under(id).reversed()
+    page = rows.page(wanted.from, wanted.limit, (key, stored) => view_of(key, permit.open(stored)))
+    ReadingList { readings: page.items, next: page.next }
+  })
+}

@@ -1,0 +1,93 @@
+import tasks
+import server/scenarios { TestClient, checkpoint, move_clock, wait }
+import ./samples { ideal }
+import ./scenes { add_pool, reading, sign_up, with_server }
+
+fn now() -> Moment { Moment.from_ms(checkpoint().at) }
+
+fn listed_ids(client: TestClient, pool: Str) -> List<Text> {
+  listed = client.get("{pool}/readings")
+  List.filled_by(listed.int_at("readings.size"), i => listed.text_at("readings.{i}.id"))
+}
+
+fn record(client: TestClient, pool: Str, taken_at: Moment? = none) -> scenarios.Reply {
+  client.post("{pool}/readings", reading(ideal, taken_at))
+}
+
+test "a reading is saved with its index" with scenarios {
+  with_server(() => {
+    ann = sign_up("ann")
+    pool = add_pool(ann)
+    saved = ann.post("{pool}/readings", reading(Water { ..ideal, ph: 8.2 }))
+    expect saved.status() == 201 and saved.text_at("balance") == "scaling"
+    expect saved.json_at("saturation_index").starts_with("0.68")
+    expect ann.get("{pool}/readings").json_at("readings.0") == saved.body
+
+    soft = ann.post("{pool}/readings", reading(Water { ..ideal, calcium_hardness: 0 }))
+    expect soft.json_at("saturation_index") == "null" and soft.text_at("balance") == "corrosive"
+  })
+}
+
+test "a reading that's incomplete or impossible is refused" with scenarios {
+  with_server(() => {
+    ann = sign_up("ann")
+    pool = add_pool(ann)
+    for ph in ["", `"ph":14.01,`, `"ph":-1,`, `"ph":7.505,`, `"ph":7.5,"chlorine":2,`] {
+      expect ann.post("{pool}/readings", reading(ideal).replace(`"ph":7.50,`, ph)).status() == 400
+    }
+
+    expect listed_ids(ann, pool) == []
+  })
+}
+
+test "readings are listed by when they were taken, and then by when they arrived" with scenarios {
+  with_server(() => {
+    ann = sign_up("ann")
+    (pool, start) = (add_pool(ann), now())
+    ids = [start - 1h, start - 3h, start - 1h, Moment.from_ms(-1)].map(
+      time => record(ann, pool, time).text_at("id")
+    )
+    expect listed_ids(ann, pool) == [ids[2], ids[0], ids[1], ids[3]]
+  })
+}
+
+test "a fast clock can't hide the readings that come after it" with scenarios {
+  with_server(() => {
+    ann = sign_up("ann")
+    pool = add_pool(ann)
+    expect record(ann, pool, now() + 6m).status() == 400
+
+    early = record(ann, pool, now() + 4m).text_at("id")
+    wait(1m)
+    later = record(ann, pool, now()).text_at("id")
+    expect listed_ids(ann, pool) == [later, early]
+  })
+}
+
+test "an undated reading is the latest, even after the server's clock is set back" with scenarios {
+  with_server(() => {
+    ann = sign_up("ann")
+    pool = add_pool(ann)
+    first = record(ann, pool).text_at("id")
+    move_clock(-1h)
+    second = record(ann, pool).text_at("id")
+    expect listed_ids(ann, pool) == [second, first]
+  })
+}
+
+test "whatever fails, an acknowledged reading is kept and a retry doesn't save it twice"
+    with scenarios {
+  with_server(() => {
+    ann = sign_up("ann")
+    pool = add_pool(ann)
+    senders = List.filled_by(2, i => ann.with_header("idempotency-key", "key-{i}"))
+    replies = simulate(() => tasks.map_index(2, i => record(senders[i], pool)))
+    saved = listed_ids(ann, pool)
+    for reply in replies {
+      if reply.end is :status(201) { expect saved.has(reply.text_at("id")) }
+    }
+
+    expect senders.all(sender => record(sender, pool).status() == 201)
+    expect listed_ids(ann, pool).size == 2
+  })
+}
