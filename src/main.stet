@@ -4,6 +4,7 @@ import cores
 import settings
 import system
 import server/auth
+import server/cached
 import server/config
 import server/http
 import server/members
@@ -12,6 +13,8 @@ import server/saved_state
 import server/saved_state_disk
 import ./access
 import ./accounts
+import ./advice
+import ./current_plan
 import ./pools
 import ./readings
 import ./state { database }
@@ -23,6 +26,7 @@ fn add_routes(edit router: http.Router<Text>) {
   accounts.add_routes(edit router)
   pools.add_routes(edit router)
   readings.add_routes(edit router)
+  current_plan.add_routes(edit router)
   router.health("/healthz", () => true)
 }
 
@@ -43,7 +47,8 @@ pub fn main() {
 
   // Check the settings first, since opening the data may upgrade it, and that can't be undone.
   http_config.validate(host)
-  with saved_state.Store = saved_state_disk.open(database) {
+  with saved_state.Store = saved_state_disk.open(database),
+      settings.Given = settings.give(cached.new(advice.Adviser {})) {
     // Up to four cores serve requests. They share what's provided above, and each has its own
     // copy of anything that's created inside this call.
     cores.each(config.core_count(port), _ => {

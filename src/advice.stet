@@ -1,0 +1,74 @@
+// The index and the plan for a reading, as they're sent to clients and kept in the cache.
+import json { Json }
+import server/cached
+import ./plan { Plan, Step }
+import ./planner
+import ./products { Liters, Product, Unit }
+import ./targets { Concern }
+import ./water { Balance, Index, Water }
+
+// `plan` is none if there's no safe one.
+pub data Advice {
+  saturation_index: Index?,
+  balance: Balance,
+  off_target: List<Concern>,
+  plan: PlanView?,
+}
+
+pub Advice is Json { writes_null = true }
+
+pub data PlanView { steps: List<StepView>, still_off_target: List<Concern> }
+
+// The wait comes after the addition, and the last one is before the pool is tested again.
+pub data StepView {
+  product: Product,
+  amount: Int,
+  unit: Unit,
+  wait_minutes: Int,
+  expected_water: Water,
+  expected_index: Index,
+}
+
+// This has all that the answer depends on, so an entry can't be out of date. A newer reading or a
+// corrected volume asks another question. The id keeps one pool's entries from serving another.
+pub data Question { pool_id: Text, volume: Liters, water: Water }
+pub Question is Json
+
+pub data Adviser {}
+
+pub Adviser is cached.Source {
+  name = "advice"
+  ttl = 720h
+
+  fn answer(self, question: Question) -> Advice { advise(question.water, question.volume) }
+}
+
+pub type Cache = cached.Cache<Adviser>
+
+fn advise(water: Water, volume: Liters) -> Advice {
+  Advice {
+    saturation_index: water.index(),
+    balance: water.balance(),
+    off_target: targets.concerns(water),
+    plan: planner.plan_for(water, volume).map(made => view_of_plan(made)),
+  }
+}
+
+fn view_of_plan(made: Plan) -> PlanView {
+  PlanView {
+    steps: made.steps.map(step => view_of_step(step)),
+    still_off_target: targets.concerns(made.end()),
+  }
+}
+
+fn view_of_step(step: Step) -> StepView {
+  product = step.dose.product
+  StepView {
+    product,
+    amount: step.dose.amount,
+    unit: product.unit,
+    wait_minutes: product.wait.seconds() / 60,
+    expected_water: step.after,
+    expected_index: step.after.index() else panic("a step leaves the index in range"),
+  }
+}

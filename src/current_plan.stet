@@ -1,0 +1,51 @@
+// The route for a pool's plan. It takes no reading, so there's no way to ask for an older one's.
+import error
+import format
+import json { Json }
+import settings
+import server/http { Request, SignedIn }
+import server/verbs { Verbs }
+import ./access
+import ./advice { Advice }
+import ./history
+import ./products { Liters }
+import ./state { database, ReadingKey, State }
+import ./water { Water }
+
+pub fn add_routes(edit router: http.Router<Text>) { router.read("GET /pools/:id/plan", show) }
+
+// What a plan is worked out from.
+data Basis { reading_id: Text, taken_at: Moment, water: Water, volume_liters: Liters }
+
+data CurrentPlan is Json { based_on: Basis, advice: format.Flat<Advice> }
+
+fn show(caller: SignedIn<Text>, request: Request, id: Str) -> CurrentPlan {
+  basis = database.read(request, state => basis_for(state, access.permit(state, caller, id, :view)))
+  question = advice.Question { pool_id: id, volume: basis.volume_liters, water: basis.water }
+  answer = settings.Given<advice.Cache>.get().ask(question)
+  CurrentPlan { based_on: basis, advice: format.Flat(answer) }
+}
+
+fn basis_for(state: State, permit: access.Permit) -> Basis {
+  // None of the pool's readings was taken later.
+  claim if succeeds {
+    every key: ReadingKey {
+      if key.0 == permit.pool_id() and state.readings.row(key) is not none {
+        key.1 <= result.taken_at
+      }
+    }
+  }
+
+  // The water is that reading's.
+  claim if succeeds {
+    state.readings.row((permit.pool_id(), result.taken_at, result.reading_id)) is some(stored)
+      and permit.open(stored).water == result.water
+  }
+
+  key = history.latest_key(state, permit.pool_id())
+    else fail error.new(404, "the pool has no readings yet", code: "no_readings")
+  stored = state.readings.get(key) else panic("the key was just found")
+  (_, taken_at, reading_id) = key
+  volume_liters = permit.pool(state).volume
+  Basis { reading_id, taken_at, water: permit.open(stored).water, volume_liters }
+}

@@ -1,0 +1,108 @@
+import tasks
+import server/scenarios { TestClient, checkpoint, kill, start }
+import ./samples { ideal }
+import ./scenes { add_pool, reading, sign_up, with_server }
+
+const high_ph = Water { ..ideal, ph: 8.2 }
+const soft = Water { ..ideal, calcium_hardness: 150, temperature_celsius: 30 }
+
+fn first_product(client: TestClient, pool: Str) -> Text {
+  client.get("{pool}/plan").text_at("plan.steps.0.product")
+}
+
+test "a plan lists each addition, its wait and the water to expect" with scenarios {
+  with_server(() => {
+    ann = sign_up("ann")
+    pool = add_pool(ann)
+    id = ann.post("{pool}/readings", reading(soft)).text_at("id")
+    shown = ann.get("{pool}/plan")
+    expect shown.text_at("based_on.reading_id") == id
+    expect shown.json_at("off_target") == `["calcium_low"]`
+    expect shown.json_at("plan.still_off_target") == "[]" and shown.int_at("plan.steps.size") == 2
+    expect shown.int_at("plan.steps.0.amount") == 6_000
+      and shown.text_at("plan.steps.0.unit") == "g"
+    expect shown.int_at("plan.steps.0.wait_minutes") == 720
+    expect shown.int_at("plan.steps.1.amount") == 3_175
+    expect shown.json_at("plan.steps.1.expected_water.calcium_hardness") == "274.9"
+
+    // A stored copy could be shown after a newer reading has come.
+    expect shown.header("cache-control").contains("no-store")
+    expect ann.get("{pool}/plan").body == shown.body
+  })
+}
+
+test "a pool with no readings has no plan" with scenarios {
+  with_server(() => {
+    ann = sign_up("ann")
+    shown = ann.get("{add_pool(ann)}/plan")
+    expect shown.status() == 404 and shown.contains("no_readings")
+  })
+}
+
+test "a newer reading replaces the plan, and one that arrives late doesn't" with scenarios {
+  with_server(() => {
+    ann = sign_up("ann")
+    (pool, now) = (add_pool(ann), Moment.from_ms(checkpoint().at))
+    _ = ann.post("{pool}/readings", reading(soft, now - 3h))
+    expect first_product(ann, pool) == "calcium_chloride"
+
+    _ = ann.post("{pool}/readings", reading(high_ph, now - 1h))
+    expect first_product(ann, pool) == "muriatic_acid"
+
+    expect ann.post("{pool}/readings", reading(soft, now - 2h)).status() == 201
+    expect first_product(ann, pool) == "muriatic_acid"
+
+    kill()
+    start([])
+    expect first_product(ann, pool) == "muriatic_acid"
+
+    // It ties, and arrives last.
+    _ = ann.post("{pool}/readings", reading(soft, now - 1h))
+    expect first_product(ann, pool) == "calcium_chloride"
+  })
+}
+
+test "a newer reading with no safe plan withdraws the old one" with scenarios {
+  with_server(() => {
+    ann = sign_up("ann")
+    pool = add_pool(ann)
+    _ = ann.post("{pool}/readings", reading(high_ph))
+    expect first_product(ann, pool) == "muriatic_acid"
+
+    _ = ann.post("{pool}/readings", reading(Water { ..ideal, ph: 6.2 }))
+    shown = ann.get("{pool}/plan")
+    expect shown.json_at("plan") == "null" and shown.text_at("balance") == "corrosive"
+  })
+}
+
+test "a corrected volume changes the doses at once" with scenarios {
+  with_server(() => {
+    ann = sign_up("ann")
+    pool = add_pool(ann)
+    _ = ann.post("{pool}/readings", reading(soft))
+    expect ann.get("{pool}/plan").int_at("plan.steps.0.amount") == 6_000
+    _ = ann.patch(pool, `{"volume_liters":5000}`)
+    expect ann.get("{pool}/plan").int_at("plan.steps.0.amount") == 600
+  })
+}
+
+test "those who reopen the plan while a reading is saved can't bring the old one back"
+    with scenarios {
+  with_server(() => {
+    ann = sign_up("ann")
+    pool = add_pool(ann)
+    _ = ann.post("{pool}/readings", reading(soft))
+    seen = simulate(only: [], () => tasks.map_index(3, i => {
+      if i == 0 { _ = ann.post("{pool}/readings", reading(high_ph)) }
+      ann.get("{pool}/plan")
+    }))
+
+    for shown in seen {
+      is_new = shown.json_at("based_on.water.ph") == "8.20"
+      expect is_new == (shown.text_at("plan.steps.0.product") == "muriatic_acid")
+    }
+
+    expect seen[0].json_at("based_on.water.ph") == "8.20"
+    expect first_product(ann, pool) == "muriatic_acid"
+  })
+}
