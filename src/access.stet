@@ -34,3 +34,8 @@ pub fn Permit.open<T: Copy>(self, stored: Private<T>) -> T {
 }
 
 pub fn Permit.pool(self, state: State) -> Pool { @open(error.found(state.pools.get(@pool_id()))) }
+
+// Anyone may leave a pool, but removing someone else is managing it.
+pub fn action_to_remove(caller: SignedIn<Text>, member_id: Str) -> Action {
+  if member_id == caller.id { :view } else { :manage }
+}

@@ -1,4 +1,5 @@
 // Signing up, logging in and leaving.
+import error
 import server/account
 import server/http { Anyone, NoLimit, Request, Response, SignedIn }
 import server/members
@@ -6,6 +7,7 @@ import server/verbs { Verbs }
 import ./state { database }
 
 pub fn add_routes(edit router: http.Router<Text>) {
+  router.read("GET /me", show_me)
   router.write("POST /logout", log_out)
 
   // These hash a password, so they get a longer time limit.
@@ -27,6 +29,11 @@ fn log_in(_: Anyone<NoLimit>, request: Request) -> Response {
 
 fn log_out(caller: SignedIn<Text>, request: Request) -> Response {
   members.log_out(request, caller, database)
+}
+
+// A member gives their id to the manager of a pool that they want to be let into.
+fn show_me(caller: SignedIn<Text>) -> Response {
+  error.found(database.members().get(caller.id)).to_response()
 }
 
 // Ten minutes after logging in, a member has to send their password to do this.

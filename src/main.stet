@@ -15,6 +15,7 @@ import ./access
 import ./accounts
 import ./advice
 import ./current_plan
+import ./people
 import ./pools
 import ./readings
 import ./state { database }
@@ -25,6 +26,7 @@ claim never uses private_rows.read_as except [access.permit]
 fn add_routes(edit router: http.Router<Text>) {
   accounts.add_routes(edit router)
   pools.add_routes(edit router)
+  people.add_routes(edit router)
   readings.add_routes(edit router)
   current_plan.add_routes(edit router)
   router.health("/healthz", () => true)
@@ -42,7 +44,7 @@ pub fn main() {
 
   http_config = http.Config {
     max_body: 65_536,
-    logged_params: ["id"],  // The log shows each write's :id, so it mustn't be a secret.
+    logged_params: ["id", "member_id"],  // The log shows these, so they mustn't be secrets.
   }
 
   // Check the settings first, since opening the data may upgrade it, and that can't be undone.

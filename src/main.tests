@@ -3,19 +3,34 @@ import server/access_test { Customer }
 import server/request_search
 import server/scenarios { day, wait }
 import ./samples { ideal }
-import ./scenes { add_pool, log_in, reading, sign_up, with_server }
+import ./scenes { add_pool, log_in, reading, share, sign_up, with_server }
 import ./water { Water }
 
 fn set_up_customer(name: Str) -> Customer {
-  (manager, spare) = (sign_up(name), log_in(name))
+  (manager, spare_session) = (sign_up(name), log_in(name))
+  (technician, owner, leaver) = (sign_up("{name}-t"), sign_up("{name}-o"), sign_up("{name}-l"))
   pool = add_pool(manager)
-  _ = manager.post("{pool}/readings", reading(Water { ..ideal, ph: 8 }))
-  Customer { people: [manager], leavers: [(spare, spare.new_request("POST", "/logout", ""))] }
+  _ = share(manager, pool, technician, "technician")
+  _ = share(manager, pool, owner, "owner")
+  leaver_id = share(manager, pool, leaver, "technician")
+  _ = technician.post("{pool}/readings", reading(Water { ..ideal, ph: 8 }))
+  Customer {
+    people: [manager, technician, owner],
+    refused: [(owner, "POST PUT PATCH /pools/:id/*")],
+    leavers: [
+      (spare_session, spare_session.new_request("POST", "/logout", "")),
+      (leaver, manager.new_request("DELETE", "{pool}/people/{leaver_id}", "")),
+    ],
+  }
 }
 
 test "each route keeps customers apart" with scenarios {
   set_time_limit(5m)
-  access_test.run(with_server, set_up_customer)
+
+  // A technician works for many customers, so any manager who has a member's id can let them in.
+  access_test.run(with_server, set_up_customer, [
+    :shared_input("PUT /pools/:id/people/:member_id", "member_id"),
+  ])
 }
 
 test "no sequence of requests breaks a rule" (seed: request_search.Seed) with scenarios {

@@ -28,3 +28,11 @@ pub fn reading(water: Water, taken_at: Moment? = none) -> Text {
   time = taken_at else return fields
   "{fields.trim_suffix("}")},\"taken_at\":\"{time}\"}"
 }
+
+pub fn id_of(person: TestClient) -> Text { person.get("/me").text_at("id") }
+
+// Gives a person a role in the pool, and returns their id.
+pub fn share(manager: TestClient, pool: Str, person: TestClient, role: Str) -> Text {
+  body = json.object().put("role", role).finish()
+  manager.put("{pool}/people/{id_of(person)}", body).text_at("id")
+}

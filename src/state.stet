@@ -58,8 +58,11 @@ pub State is saved_state.Stored {
     pools_managed = pools.all_changes(before.pools, (id, _, _) => manages(before, after, tx, id))
     tx.guard_rule("only its manager changes a pool", pools_managed)
 
-    roles_managed =
-      roles.all_changes(before.roles, ((_, pool_id), _, _) => manages(before, after, tx, pool_id))
+    roles_managed = roles.all_changes(before.roles, ((member_id, pool_id), _, role) => {
+      is_leaving = role is none and member_id == tx.user_id
+      is_leaving or manages(before, after, tx, pool_id)
+    })
+
     tx.guard_rule("only its manager gives out a pool's roles", roles_managed)
 
     recorded_by_tester = readings.all_changes(before.readings, ((pool_id, _, _), _, added) => {
@@ -76,6 +79,16 @@ pub State is saved_state.Stored {
       "a member manages at most 1,000 pools",
       roles.count_by(it => it.manager, tx.user_id) <= 1_000,
       message: "You have too many pools.",
+    )
+
+    has_room = roles.all_changes(
+      before.roles,
+      ((_, pool_id), _, _) => roles.count_by(it => it.pool, pool_id) <= 100,
+    )
+    tx.guard_rule(
+      "a pool has at most 100 people",
+      has_room,
+      message: "The pool has too many people.",
     )
   }
 }

@@ -43,6 +43,19 @@ test "only its manager gives out a pool's roles" {
   expect not is_allowed("bo", state => state.roles.put(("bo", "nowhere"), :manager))
 }
 
+test "people may leave a pool, but not remove each other" {
+  expect is_allowed("tom", state => state.roles.remove(("tom", "lido")))
+  expect not is_allowed("tom", state => state.roles.remove(("olga", "lido")))
+}
+
+test "a pool has at most 100 people" {
+  expect is_allowed("ann", state => for i in 3..100 { state.roles.put(("{i}", "lido"), :owner) })
+  expect not is_allowed(
+    "ann",
+    state => for i in 3..101 { state.roles.put(("{i}", "lido"), :owner) },
+  )
+}
+
 test "a member manages at most 1,000 pools" {
   expect is_allowed("ann", state => for i in 1..1_000 { add_pool(edit state, "ann", "{i}") })
   expect not is_allowed("ann", state => for i in 1..1_001 { add_pool(edit state, "ann", "{i}") })
