@@ -1,7 +1,10 @@
 // Who may do what. Handlers look inside a pool's rows only through a Permit.
 import error
+import server/api_keys
 import server/http { SignedIn }
+import server/members { Members }
 import server/private_rows { Private, Reader }
+import server/saved_state { Tx }
 import ./state { Pool, Role, State }
 
 pub type Action = view | record | manage
@@ -25,6 +28,15 @@ pub fn permit(state: State, caller: SignedIn<Text>, pool_id: Str, action: Action
   role = error.found(state.role(caller.id, pool_id))
   if not may(role, action) { fail error.forbidden(code: "not_allowed") }
   Permit { reader: private_rows.read_as(pool_id) }
+}
+
+// The pool whose key the caller signed in with.
+pub fn pool_of_strip(members: Members, caller: SignedIn<Text>) -> Text {
+  api_keys.team_of(members, caller) else fail error.forbidden(code: "not_allowed")
+}
+
+pub fn strip_permit(tx: Tx, caller: SignedIn<Text>) -> Permit {
+  Permit { reader: private_rows.read_as(pool_of_strip(tx.members, caller)) }
 }
 
 pub fn Permit.pool_id(self) -> Str { @reader.owner }

@@ -19,15 +19,17 @@ import ./people
 import ./pools
 import ./readings
 import ./state { database }
+import ./strip_keys
 
 // A pool's rows can only be read through a Permit.
-claim never uses private_rows.read_as except [access.permit]
+claim never uses private_rows.read_as except [access.permit, access.strip_permit]
 
 fn add_routes(edit router: http.Router<Text>) {
   accounts.add_routes(edit router)
   pools.add_routes(edit router)
   people.add_routes(edit router)
   readings.add_routes(edit router)
+  strip_keys.add_routes(edit router)
   current_plan.add_routes(edit router)
   router.health("/healthz", () => true)
 }

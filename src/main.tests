@@ -3,7 +3,7 @@ import server/access_test { Customer }
 import server/request_search
 import server/scenarios { day, wait }
 import ./samples { ideal }
-import ./scenes { add_pool, log_in, reading, share, sign_up, with_server }
+import ./scenes { add_pool, add_strip, log_in, reading, share, sign_up, with_server }
 import ./water { Water }
 
 fn set_up_customer(name: Str) -> Customer {
@@ -14,9 +14,14 @@ fn set_up_customer(name: Str) -> Customer {
   _ = share(manager, pool, owner, "owner")
   leaver_id = share(manager, pool, leaver, "technician")
   _ = technician.post("{pool}/readings", reading(Water { ..ideal, ph: 8 }))
+  strip = add_strip(manager, pool)
+  _ = strip.post("/strip/readings", reading(Water { ..ideal, ph: 7.9 }))
   Customer {
-    people: [manager, technician, owner],
-    refused: [(owner, "POST PUT PATCH /pools/:id/*")],
+    people: [manager, technician, owner, strip],
+    refused: [
+      (owner, "POST PUT PATCH /pools/:id/*"),
+      (technician, "GET POST DELETE /pools/:id/keys/*"),
+    ],
     leavers: [
       (spare_session, spare_session.new_request("POST", "/logout", "")),
       (leaver, manager.new_request("DELETE", "{pool}/people/{leaver_id}", "")),

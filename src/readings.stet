@@ -3,26 +3,33 @@ import format
 import json { Json }
 import server/http { Created, Reply, Request, Response, SignedIn }
 import server/rate
+import server/saved_state { Tx }
 import server/verbs { Verbs }
 import ./access
 import ./history
 import ./paging
-import ./state { database, Reading, ReadingKey }
+import ./state { database, Reading, ReadingKey, Source, State }
 import ./water { Balance, Index, Water }
 
 pub fn add_routes(edit router: http.Router<Text>) {
   router.write("POST /pools/:id/readings", record_visit)
   router.read("GET /pools/:id/readings", list)
+  router.with(http.Options { caller_kinds: ["team_key"] }, group => {
+    group.write("POST /strip/readings", upload)
+  })
 }
 
-// A quota on the total would one day refuse a new reading, and leave an old plan on offer.
+// These are for each member and each pool. A quota on the total would one day refuse every new
+// reading, and leave an old plan on offer.
 const visits = rate.Rate { name: "visits", n: 10_000, per: 24h }
+const uploads = rate.Rate { name: "uploads", n: 1, per: 1m, burst: 300 }
 
 data NewReading is Json { water: format.Flat<Water>, taken_at: Moment? = none }
 
 data ReadingView {
   id: Text,
   taken_at: Moment,
+  source: Source,
   water: Water,
   saturation_index: Index?,
   balance: Balance,
@@ -36,18 +43,41 @@ ReadingList is Json { writes_null = true }
 fn view_of(key: ReadingKey, reading: Reading) -> ReadingView {
   (_, taken_at, id) = key
   water = reading.water
-  ReadingView { id, taken_at, water, saturation_index: water.index(), balance: water.balance() }
+  ReadingView {
+    id,
+    taken_at,
+    source: reading.source,
+    water,
+    saturation_index: water.index(),
+    balance: water.balance(),
+  }
 }
 
-// The reply has no plan, because a repeat of the request gets the same reply however late it comes.
 fn record_visit(caller: SignedIn<Text>, request: Request, id: Str, new: NewReading) -> Response {
   rate.enforce(visits, caller.id)
   database.write(request, caller, (state, tx) => {
-    permit = access.permit(state, caller, id, :record)
-    reading = Reading { water: new.water.value }
-    key = history.record(edit state, edit tx, permit, reading, new.taken_at)
-    Created(view_of(key, reading)).respond()
+    save(edit state, edit tx, access.permit(state, caller, id, :record), new, :visit)
   })
+}
+
+fn upload(caller: SignedIn<Text>, request: Request, new: NewReading) -> Response {
+  rate.enforce(uploads, access.pool_of_strip(database.members(), caller))
+  database.write(request, caller, (state, tx) => {
+    save(edit state, edit tx, access.strip_permit(tx, caller), new, :test_strip)
+  })
+}
+
+// The reply has no plan, because a repeat of the request gets the same reply however late it comes.
+fn save(
+  edit state: State,
+  edit tx: Tx,
+  permit: access.Permit,
+  new: NewReading,
+  source: Source,
+) -> Response {
+  reading = Reading { water: new.water.value, source }
+  key = history.record(edit state, edit tx, permit, reading, new.taken_at)
+  Created(view_of(key, reading)).respond()
 }
 
 // The latest comes first.

@@ -36,3 +36,9 @@ pub fn share(manager: TestClient, pool: Str, person: TestClient, role: Str) -> T
   body = json.object().put("role", role).finish()
   manager.put("{pool}/people/{id_of(person)}", body).text_at("id")
 }
+
+// A test strip that has a new key for the pool.
+pub fn add_strip(manager: TestClient, pool: Str) -> TestClient {
+  key = manager.post("{pool}/keys", `{"label":"Deep end"}`).text_at("key")
+  as_user("{manager.name}-strip").with_header("authorization", "Bearer {key}")
+}

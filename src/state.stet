@@ -1,5 +1,6 @@
 // The stored data, and the rules that every change to it follows.
 import json { Json }
+import server/api_keys
 import server/private_rows { Private }
 import server/saved_state { Tx }
 import server/store
@@ -11,7 +12,10 @@ pub data Pool { name: PoolName, volume: Liters }
 
 // A reading's pool, when it was taken, and its id. Ids are in the order that they were made.
 pub type ReadingKey = (Text, Moment, Text)
-pub data Reading { water: Water }
+pub data Reading { water: Water, source: Source }
+
+pub type Source = visit | test_strip
+pub Source is Json
 
 // A pool has one manager, who is the member that added it.
 pub type Role = manager | technician | owner
@@ -66,7 +70,7 @@ pub State is saved_state.Stored {
     tx.guard_rule("only its manager gives out a pool's roles", roles_managed)
 
     recorded_by_tester = readings.all_changes(before.readings, ((pool_id, _, _), _, added) => {
-      added is none or before.role(tx.user_id, pool_id) is some(:manager | :technician)
+      added is none or tests(before, tx, pool_id)
     })
 
     tx.guard_rule("only those who test a pool add its readings", recorded_by_tester)
@@ -97,4 +101,10 @@ pub State is saved_state.Stored {
 fn manages(before: State, after: State, tx: Tx, pool_id: Str) -> Bool {
   if before.pools.has(pool_id) { return before.role(tx.user_id, pool_id) is some(:manager) }
   after.pools.has(pool_id) and after.role(tx.user_id, pool_id) is some(:manager)
+}
+
+// Whether the change is made for the pool's manager, or one of its technicians or test strips.
+fn tests(state: State, tx: Tx, pool_id: Str) -> Bool {
+  state.role(tx.user_id, pool_id) is some(:manager | :technician)
+    or api_keys.list(tx.members, :team(pool_id)).any(key => tx.user_id == "key:{key.id}")
 }

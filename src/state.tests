@@ -62,11 +62,14 @@ test "a member manages at most 1,000 pools" {
 }
 
 fn add_reading(edit state: State, pool_id: Str, id: Str, water: Water = ideal) {
-  state.readings.put((pool_id, Moment.epoch(), id), Private(pool_id, Reading { water }))
+  state.readings.put((pool_id, Moment.epoch(), id), Private(pool_id, Reading {
+    water,
+    source: :visit,
+  }))
 }
 
 test "only those who test a pool add its readings" {
-  user_id = each("ann", "tom", "olga", "bo")
+  user_id = each("ann", "tom", "olga", "bo", "key:unknown")
   expect is_allowed(user_id, state => add_reading(edit state, "lido", "second"))
     == (user_id == "ann" or user_id == "tom")
 }

@@ -1,0 +1,85 @@
+import tasks
+import server/scenarios { checkpoint, count_writes_containing, day, wait }
+import ./samples { ideal }
+import ./scenes { add_pool, add_strip, reading, share, sign_up, with_server }
+import ./water { Water }
+
+test "a test strip's upload replaces its own pool's plan" with scenarios {
+  with_server(() => {
+    ann = sign_up("ann")
+    (lido, spa) = (add_pool(ann), add_pool(ann))
+    _ = ann.post("{lido}/readings", reading(ideal))
+    expect ann.get("{lido}/plan").int_at("plan.steps.size") == 0
+
+    uploaded = add_strip(ann, lido).post("/strip/readings", reading(Water { ..ideal, ph: 8.2 }))
+    expect uploaded.status() == 201 and uploaded.text_at("source") == "test_strip"
+    expect ann.get("{lido}/plan").text_at("plan.steps.0.product") == "muriatic_acid"
+    expect ann.get("{spa}/readings").int_at("readings.size") == 0
+  })
+}
+
+test "a key can only upload, and only until it's revoked" with scenarios {
+  with_server(() => {
+    ann = sign_up("ann")
+    pool = add_pool(ann)
+    strip = add_strip(ann, pool)
+    for path in [pool, "{pool}/plan", "{pool}/readings", "{pool}/keys"] {
+      expect strip.get(path).status() == 401
+    }
+
+    expect strip.post("/pools", `{"name":"Mine","volume_liters":1}`).status() == 401
+    expect ann.post("/strip/readings", reading(ideal)).status() == 401
+
+    key_id = ann.get("{pool}/keys").text_at("keys.0.id")
+    expect ann.delete("{add_pool(ann)}/keys/{key_id}").status() == 404
+    expect ann.delete("{pool}/keys/{key_id}").status() == 204
+    expect strip.post("/strip/readings", reading(ideal)).status() == 401
+  })
+}
+
+test "only the manager makes a key, which is shown once and never saved" with scenarios {
+  with_server(() => {
+    (ann, tom) = (sign_up("ann"), sign_up("tom"))
+    pool = add_pool(ann)
+    _ = share(ann, pool, tom, "technician")
+    expect tom.post("{pool}/keys", `{"label":"Mine"}`).status() == 403
+
+    wait(day)
+    expect ann.post("{pool}/keys", `{"label":"Deep end"}`).status() == 403
+    key = ann.post("{pool}/keys", `{"label":"Deep end","password":"ann password"}`).text_at("key")
+    expect not ann.get("{pool}/keys").contains(key)
+    expect count_writes_containing(key) == 0 and count_writes_containing("Deep end") > 0
+  })
+}
+
+test "when strips and a technician send readings together, the last one taken wins" with scenarios {
+  with_server(() => {
+    ann = sign_up("ann")
+    (pool, now) = (add_pool(ann), Moment.from_ms(checkpoint().at))
+    strip = add_strip(ann, pool)
+    replies = simulate(only: [], () => tasks.map_index(3, i => {
+      body = reading(ideal, now - 1m * i)
+      if i == 1 { ann.post("{pool}/readings", body) } else { strip.post("/strip/readings", body) }
+    }))
+
+    expect replies.all(reply => reply.status() == 201)
+    expect ann.get("{pool}/plan").text_at("based_on.reading_id") == replies[0].text_at("id")
+  })
+}
+
+test "a runaway strip is slowed down, and doesn't keep a technician out" with scenarios {
+  with_server(() => {
+    ann = sign_up("ann")
+    pool = add_pool(ann)
+    strip = add_strip(ann, pool)
+    for _ in 0..300 {
+      expect strip.post("/strip/readings", reading(ideal)).status() == 201
+    }
+
+    expect add_strip(ann, pool).post("/strip/readings", reading(ideal)).status() == 429
+    expect ann.post("{pool}/readings", reading(ideal)).status() == 201
+
+    wait(1m)
+    expect strip.post("/strip/readings", reading(ideal)).status() == 201
+  })
+}
