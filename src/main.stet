@@ -18,6 +18,7 @@ import ./current_plan
 import ./people
 import ./pools
 import ./readings
+import ./removal
 import ./state { database }
 import ./strip_keys
 
@@ -31,6 +32,7 @@ fn add_routes(edit router: http.Router<Text>) {
   readings.add_routes(edit router)
   strip_keys.add_routes(edit router)
   current_plan.add_routes(edit router)
+  removal.add_routes(edit router)
   router.health("/healthz", () => true)
 }
 

@@ -31,6 +31,12 @@ pub RoleIndexes is store.Indexes<(Text, Text), Role> {
   }
 }
 
+pub data DeletedIndexes { next_batch: store.Due }
+
+pub DeletedIndexes is store.Indexes<Text, Moment> {
+  fn add_keys(edit self, _pool_id: Text, next_batch: Moment) { @next_batch.add(next_batch) }
+}
+
 // A Private row's owner is the id of its pool, and only access.stet can look inside one.
 pub type State {
   pub pools: store.Table<Text, Private<Pool>> = store.Table(),
@@ -40,6 +46,9 @@ pub type State {
 
   // Test strips add to these for as long as a pool lasts, so they're kept on disk.
   pub readings: store.Table<ReadingKey, Private<Reading>, store.OnDisk> = store.Table(),
+
+  // The pools whose readings are still being cleared away, and when the next batch is due.
+  pub deleted_pools: store.Table<Text, Moment, store.InMemory, DeletedIndexes> = store.Table(),
 }
 
 pub State is store.Tables
@@ -53,7 +62,7 @@ pub State is saved_state.Stored {
 
   fn rules(before: State, after: State, edit tx: Tx) {
     // A new table won't compile until it's listed here.
-    State { pools, roles, readings } = after
+    State { pools, roles, readings, deleted_pools: _ } = after
 
     under_own_id =
       pools.all_changes(before.pools, (id, _, pool) => pool is none or pool?.owner == id)
@@ -76,8 +85,11 @@ pub State is saved_state.Stored {
     tx.guard_rule("only those who test a pool add its readings", recorded_by_tester)
 
     // Otherwise an older reading could become the latest again.
-    readings_are_fixed = readings.all_old_rows(before.readings, _ => false)
-    tx.guard_rule("a reading is never edited or removed", readings_are_fixed)
+    readings_are_fixed = readings.all_changes(before.readings, ((pool_id, _, _), was, now) => {
+      was is none or (now is none and not pools.has(pool_id))
+    })
+
+    tx.guard_rule("a reading stays as it is for as long as its pool does", readings_are_fixed)
 
     tx.guard_rule(
       "a member manages at most 1,000 pools",

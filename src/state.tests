@@ -74,8 +74,12 @@ test "only those who test a pool add its readings" {
     == (user_id == "ann" or user_id == "tom")
 }
 
-test "a reading is never edited or removed" {
+test "a reading stays as it is for as long as its pool does" {
   changed = Water { ..ideal, ph: 8 }
   expect not is_allowed("ann", state => add_reading(edit state, "lido", "first", changed))
   expect not is_allowed("ann", state => state.readings.remove(("lido", Moment.epoch(), "first")))
+  expect is_allowed("ann", state => {
+    state.pools.remove("lido")
+    state.readings.remove(("lido", Moment.epoch(), "first"))
+  })
 }

@@ -1,0 +1,74 @@
+import tasks
+import server/private_rows { Private }
+import server/scenarios { becomes_true, kill, start }
+import server/scenarios_disk { disk_store_rows }
+import ./samples { ideal }
+import ./scenes { add_pool, add_strip, reading, share, sign_up, with_server }
+import ./state { Reading }
+
+test "deleting a pool ends its plan, its people's roles and its keys" with scenarios {
+  with_server(() => {
+    (ann, tom) = (sign_up("ann"), sign_up("tom"))
+    (lido, spa) = (add_pool(ann), add_pool(ann))
+    _ = share(ann, lido, tom, "technician")
+    strip = add_strip(ann, lido)
+    for pool in [lido, spa] { _ = ann.post("{pool}/readings", reading(ideal)) }
+    expect tom.get("{lido}/plan").status() == 200
+
+    expect tom.delete(lido).status() == 403 and ann.delete(lido).status() == 204
+    kill()
+    start([])
+    expect tom.get("{lido}/plan").status() == 404 and tom.get("/pools").int_at("pools.size") == 0
+    expect strip.post("/strip/readings", reading(ideal)).status() == 401
+    expect becomes_true(1m, () => disk_store_rows("readings").size == 1)
+    expect ann.get("{spa}/plan").status() == 200
+  })
+}
+
+test "an upload that races with its pool's deletion is saved or refused" with scenarios {
+  with_server(() => {
+    ann = sign_up("ann")
+    pool = add_pool(ann)
+    strip = add_strip(ann, pool)
+    statuses = simulate(only: [], () => tasks.map_index(2, i => {
+      if i == 0 { return ann.delete(pool).status() }
+      strip.post("/strip/readings", reading(ideal)).status()
+    }))
+
+    // It's 401 if the key ends before it signs in, and 403 if that's before its change.
+    expect statuses[0] == 204 and statuses[1] is 201 | 401 | 403
+  })
+}
+
+test "a closed account takes its own pools with it, and leaves its visits to others"
+    with scenarios {
+  with_server(() => {
+    (ann, tom) = (sign_up("ann"), sign_up("tom"))
+    (anns, toms) = (add_pool(ann), add_pool(tom))
+    _ = share(ann, anns, tom, "technician")
+    _ = share(tom, toms, ann, "owner")
+    _ = tom.post("{anns}/readings", reading(ideal))
+    strip = add_strip(tom, toms)
+
+    expect tom.delete("/me").status() == 204
+    expect becomes_true(1m, () => ann.get(toms).status() == 404)
+    expect strip.post("/strip/readings", reading(ideal)).status() == 401
+    expect disk_store_rows("roles").size == 1 and ann.get("{anns}/plan").status() == 200
+  })
+}
+
+test "a deleted pool's readings are cleared in batches, and no other pool's are" {
+  var state = State {}
+  now = Moment.epoch()
+  for pool_id in ["lido", "lido2"] {
+    row = Private(pool_id, Reading { water: ideal, source: :visit })
+    for id in ["a", "b", "c"] { state.readings.put((pool_id, now, id), row) }
+  }
+
+  state.deleted_pools.put("lido", now)
+  clear_readings(edit state, now, "lido", 2)
+  expect state.readings.count_under("lido") == 1 and state.deleted_pools.get("lido") == now + 1ms
+  clear_readings(edit state, now, "lido", 2)
+  expect state.readings.count_under("lido") == 0 and not state.deleted_pools.has("lido")
+  expect state.readings.count_under("lido2") == 3
+}
