@@ -46,6 +46,16 @@ pub Adviser is cached.Source {
 pub type Cache = cached.Cache<Adviser>
 
 fn advise(water: Water, volume: Liters) -> Advice {
+  // The figures that are sent keep the rules, and not just the Plan that they're copied from.
+  claim if result.plan is some(offered) {
+    every step in offered.steps {
+      -0.3 <= step.expected_index <= 0.3
+        and step.expected_water.index() == step.expected_index
+        and 0 < step.amount * 1000 <= step.product.limit * volume
+        and step.amount % step.product.scoop == 0
+    }
+  }
+
   Advice {
     saturation_index: water.index(),
     balance: water.balance(),

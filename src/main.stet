@@ -1,4 +1,5 @@
 // Starts the pool dosing planner. NOTES.md lists the rules that must always hold.
+must only panic explicitly
 
 import cores
 import settings

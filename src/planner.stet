@@ -105,7 +105,7 @@ fn is_within(bound: Index, product: Product, before: Water, after: Water) -> Boo
   if plan.is_harsher(before, after) { return false }
   lowers_index = product is :muriatic_acid
   index = after.index() else return not lowers_index
-  if lowers_index { index >= -bound } else { index <= bound }
+  if lowers_index { -index <= bound } else { index <= bound }
 }
 
 // Finds the most that leaves the water acceptable, and measures that out.

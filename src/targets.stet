@@ -1,7 +1,7 @@
 // The water that a plan works toward. A reading is left alone while it's within its band, and is
 // otherwise aimed well inside it, so that the next visit doesn't find it just outside again.
 import json { Json }
-import ./water { Hundredths, Tenths, Water }
+import ./water { Alkalinity, Hundredths, Tenths, Water }
 
 pub type Concern = ph_low | ph_high | alkalinity_low | alkalinity_high | calcium_low | calcium_high
 
@@ -21,7 +21,7 @@ pub fn concerns(water: Water) -> List<Concern> {
   Concern.all.filter(concern => applies(concern, water))
 }
 
-fn with_cyanurate(carbonate: Tenths, water: Water) -> Tenths {
+fn with_cyanurate(carbonate: Alkalinity, water: Water) -> Tenths {
   carbonate + water.cyanuric_acid.div(3, :half_even)
 }
 

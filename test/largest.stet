@@ -1,0 +1,62 @@
+// Runs the built server at its largest sizes, on real sockets and files.
+import exec
+import json { Json }
+import settings
+import tasks
+import web
+
+data Joined is Json { token: Text }
+data Saved is Json { id: Text }
+data NewKey is Json { key: Text }
+data Step is Json { product: Text, amount: Int }
+data Steps is Json { steps: List<Step> }
+data Basis is Json { reading_id: Text }
+data CurrentPlan is Json { based_on: Basis, plan: Steps }
+
+const most_pools = 1_000
+const reading_count = 3_000
+
+// This takes nine additions or more to put right.
+const neglected = """
+  \{"ph": 8.4, "total_alkalinity": 60, "calcium_hardness": 50, "cyanuric_acid": 100,
+   "dissolved_solids": 1000, "temperature_celsius": 27}
+  """
+
+// Starts the server, and waits until it says that it's ready.
+fn start() -> exec.Child {
+  program = settings.program("PROGRAM") else panic("PROGRAM isn't set")
+  options = exec.Start { output: :pipe, overrides: exec.any_environment() }
+  :started(server) = exec.start(program, options) else panic("the server didn't start")
+  if Exec.stream(server, :output)?.next() is none { panic("the server didn't start") }
+  server
+}
+
+fn main() {
+  url = settings.url("URL") else panic("URL isn't set")
+  var api = web.Client { site: web.site(url) }, server = start()
+  token = api.post_json<Joined>("/join", `{"name": "ann", "password": "a long password"}`).token
+  api.auth = web.bearer_from_secret(copy token, url)
+
+  details = json.object().put("name", "é".repeat(200)).put("volume_liters", 100_000_000).finish()
+  pools = tasks.map_index(most_pools, _ => api.post_json<Saved>("/pools", details), max_tasks: 16)
+  id = pools[0].id
+  _ = tasks.map_index(
+    reading_count,
+    _ => api.post_json<Saved>("/pools/{id}/readings", neglected),
+    max_tasks: 16,
+  )
+
+  key = api.post_json<NewKey>("/pools/{id}/keys", `{"label": "Deep end"}`).key
+  strip = web.Client { site: web.site(url), auth: web.bearer_from_secret(copy key, url) }
+  latest = strip.post_json<Saved>("/strip/readings", neglected)
+  offered = api.get_json<CurrentPlan>("/pools/{id}/plan")
+  if offered.based_on.reading_id != latest.id { panic("the plan isn't for the latest reading") }
+  if offered.plan.steps.size < 9 { panic("the plan is cut short") }
+
+  _ = exec.stop(server, :kill, 0s)
+  server = start()
+  if api.get_json<CurrentPlan>("/pools/{id}/plan") != offered { panic("a crash changed the plan") }
+
+  _ = api.request("/pools/{id}", web.Request { method: "DELETE" })
+  if exec.stop(server, :term, 10s) is not :exited(0) { panic("the server didn't stop cleanly") }
+}
