@@ -6,6 +6,8 @@
   the water after the first addition is. So that addition has to bring the index into range, and if
   none can, no plan is offered. Badly unbalanced pools therefore get no doses. A recovery in several
   additions would help them, but would break rule 1, so it's for the owner to allow.
+- **Which products, limits and waits?** The spec names none. Those in the table below are rules of
+  thumb, and should be checked against the labels of the products in use.
 
 ## Rules that must always hold
 1. Following a plan never leaves my water scaling or corrosive: the index is in range after every
@@ -16,3 +18,33 @@
 5. I'm never offered a plan for a reading that's older than my pool's latest.
 6. A plan never balances the index by making the pH harsh to swim in.
 7. Only the people and test strips that I've let in can see my pool or add readings to it.
+
+## Other rules
+- The index counts a third of the cyanuric acid as alkalinity that isn't carbonate. Water with no
+  carbonate alkalinity, calcium or solids is recorded as corrosive, with no index, and gets a plan
+  only if one addition balances it.
+- A reading may have pH 0 to 14, alkalinity to 1,500, hardness to 5,000, cyanuric acid to 1,000,
+  solids to 50,000 and -5 to 60 °C. pH has up to two decimals, solids none and the rest one. Anything
+  else is refused, and not rounded.
+- The latest reading is the one taken last, or of two that tie, the one that arrived last. An undated
+  one is the latest. A time up to five minutes ahead is saved as now, and a later one is refused.
+- A reading can't be edited or deleted, so a mistake is put right by a newer one. A plan doesn't
+  expire, and doesn't track which steps have been done. It follows a corrected volume at once.
+- The targets are pH 7.2 to 7.8, carbonate alkalinity 70 to 120 and hardness 200 to 400. Low
+  alkalinity is raised toward 90 and low hardness toward 275. The pH is adjusted if it's over 0.1 from
+  its goal, which is 7.5, or from 7.3 to 7.7 if that offsets cold or hard water.
+- The order is alkalinity, pH, calcium, unless the index has more room for another product first.
+  Doses stop at an index of ±0.2, except for a first one that can't get into range otherwise.
+- A plan has at most 12 additions. It doesn't drain, aerate or add stabilizer. `still_off_target`
+  lists what it leaves outside the targets.
+- Whoever adds a pool is its only manager, for good. Closing their account deletes the pool.
+- A member manages at most 1,000 pools, and records at most 10,000 readings a day. A pool has at most
+  100,000,000 liters, 100 people and 20 keys. Its strips may send 300 readings at once, and then one
+  a minute.
+
+| Product | Measuring unit | Most at once, per 1,000 liters | Wait afterward |
+|-|-|-|-|
+| Baking soda | 25 g | 80 g | 6 h |
+| Soda ash | 5 g | 24 g | 6 h |
+| Muriatic acid, 31.45% | 5 ml | 25 ml | 4 h |
+| Calcium chloride flakes (dihydrate) | 25 g | 120 g | 12 h |
