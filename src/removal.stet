@@ -18,7 +18,7 @@ pub fn add_routes(edit router: http.Router<Text>) {
     jobs.when_due(
       database,
       state => state.deleted_pools.times(it => it.next_batch),
-      (state, tx, pool_id) => clear_readings(edit state, tx.now, pool_id, batch_size),
+      (state, tx, pool_id) => clear_readings(edit state, edit tx, pool_id, batch_size),
     )
   })
 }
@@ -50,11 +50,12 @@ fn remove_pool(edit state: State, edit tx: Tx, pool_id: Str) {
   state.deleted_pools.insert(pool_id, tx.now)
 }
 
-fn clear_readings(edit state: State, now: Moment, pool_id: Str, limit: Size) {
+fn clear_readings(edit state: State, edit tx: Tx, pool_id: Str, limit: Size) {
   removed = state.readings.remove_range(:under(pool_id), limit)
   if removed.size < limit {
     state.deleted_pools.remove(pool_id)
+    tx.log_after_commit("cleared the readings of deleted pool {pool_id}")
   } else {
-    state.deleted_pools.put(pool_id, now + 1ms)
+    state.deleted_pools.put(pool_id, tx.now + 1ms)
   }
 }

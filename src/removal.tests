@@ -1,7 +1,7 @@
 import tasks
 import server/private_rows { Private }
-import server/scenarios { becomes_true, kill, start }
-import server/scenarios_disk { disk_store_rows }
+import server/saved_state
+import server/scenarios { becomes_true, checkpoint, kill, start }
 import ./samples { ideal }
 import ./scenes { add_pool, add_strip, reading, share, sign_up, with_server }
 import ./state { Reading }
@@ -15,12 +15,13 @@ test "deleting a pool ends its plan, its people's roles and its keys" with scena
     for pool in [lido, spa] { _ = ann.post("{pool}/readings", reading(ideal)) }
     expect tom.get("{lido}/plan").status() == 200
 
+    since = checkpoint()
     expect tom.delete(lido).status() == 403 and ann.delete(lido).status() == 204
     kill()
     start([])
     expect tom.get("{lido}/plan").status() == 404 and tom.get("/pools").int_at("pools.size") == 0
     expect strip.post("/strip/readings", reading(ideal)).status() == 401
-    expect becomes_true(1m, () => disk_store_rows("readings").size == 1)
+    expect becomes_true(1m, () => since.was_logged("cleared the readings of deleted pool"))
     expect ann.get("{spa}/plan").status() == 200
   })
 }
@@ -53,22 +54,34 @@ test "a closed account takes its own pools with it, and leaves its visits to oth
     expect tom.delete("/me").status() == 204
     expect becomes_true(1m, () => ann.get(toms).status() == 404)
     expect strip.post("/strip/readings", reading(ideal)).status() == 401
-    expect disk_store_rows("roles").size == 1 and ann.get("{anns}/plan").status() == 200
+    expect ann.get("{anns}/plan").status() == 200
   })
+}
+
+test "a removed member leaves no roles behind" {
+  var state = State {}, tx = saved_state.fake_tx("tom", Moment.epoch())
+  for (manager, guest) in [("ann", "tom"), ("tom", "ann")] {
+    state.roles.put((manager, "{manager}'s"), :manager)
+    state.roles.put((guest, "{manager}'s"), :technician)
+  }
+
+  remove_member(edit state, edit tx, "tom")
+  expect state.roles.size() == 1 and state.role("ann", "ann's") == :manager
 }
 
 test "a deleted pool's readings are cleared in batches, and no other pool's are" {
   var state = State {}
   now = Moment.epoch()
+  var tx = saved_state.fake_tx("", now)
   for pool_id in ["lido", "lido2"] {
     row = Private(pool_id, Reading { water: ideal, source: :visit })
     for id in ["a", "b", "c"] { state.readings.put((pool_id, now, id), row) }
   }
 
   state.deleted_pools.put("lido", now)
-  clear_readings(edit state, now, "lido", 2)
+  clear_readings(edit state, edit tx, "lido", 2)
   expect state.readings.count_under("lido") == 1 and state.deleted_pools.get("lido") == now + 1ms
-  clear_readings(edit state, now, "lido", 2)
+  clear_readings(edit state, edit tx, "lido", 2)
   expect state.readings.count_under("lido") == 0 and not state.deleted_pools.has("lido")
   expect state.readings.count_under("lido2") == 3
 }
