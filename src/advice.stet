@@ -1,9 +1,10 @@
 // The index and the plan for a reading, as they're sent to clients and kept in the cache.
 import json { Json }
 import server/cached
+import ./mixing
 import ./plan { Plan, Step }
 import ./planner
-import ./products { Liters, Product, Unit }
+import ./products { Dose, Liters, Product, Unit }
 import ./targets { Concern }
 import ./water { Balance, Index, Water }
 
@@ -47,14 +48,10 @@ pub type Cache = cached.Cache<Adviser>
 
 fn advise(water: Water, volume: Liters) -> Advice {
   // The figures that are sent keep the rules, and not just the Plan that they're copied from.
-  claim if result.plan is some(offered) {
-    every step in offered.steps {
-      -0.3 <= step.expected_index <= 0.3
-        and step.expected_water.index() == step.expected_index
-        and 0 < step.amount * 1000 <= step.product.limit * volume
-        and step.amount % step.product.scoop == 0
-    }
-  }
+  claim is_sound(result, water, volume)
+
+  // No step is left out, even where the rest would be safe without it.
+  claim result.plan?.steps.size == planner.plan_for(water, volume)?.steps.size
 
   Advice {
     saturation_index: water.index(),
@@ -82,3 +79,40 @@ fn view_of_step(step: Step) -> StepView {
     expected_index: step.after.index() else panic("a step leaves the index in range"),
   }
 }
+
+// All that a reader relies on, in the advice for a reading of `water` in a pool of `volume`.
+pub spec fn is_sound(advice: Advice, water: Water, volume: Liters) -> Bool {
+  describes(advice, water) and match advice.plan {
+    some(offered) => is_safe_to_follow(offered, water, volume)
+    none => not is_in_range(water.index())
+  }
+}
+
+spec fn describes(advice: Advice, water: Water) -> Bool {
+  advice.saturation_index == water.index()
+    and advice.balance == water.balance()
+    and advice.off_target == targets.concerns(water)
+}
+
+spec fn is_safe_to_follow(offered: PlanView, start: Water, volume: Liters) -> Bool {
+  steps = offered.steps
+  end = steps.last()?.expected_water else start
+  is_in_range(end.index())
+    and offered.still_off_target == targets.concerns(end)
+    and every i, step in steps {
+      is_safe_after(if i == 0 { start } else { steps[i - 1].expected_water }, step, volume)
+    }
+}
+
+// Adding just this amount to `before` gives the expected water, which is in range and no harsher.
+spec fn is_safe_after(before: Water, step: StepView, volume: Liters) -> Bool {
+  after = step.expected_water
+  0 < step.amount * 1000 <= step.product.limit * volume
+    and step.amount % step.product.scoop == 0
+    and mixing.mix(before, Dose.measure(step.product, step.amount, volume)) == after
+    and after.index() == step.expected_index
+    and is_in_range(step.expected_index)
+    and min(before.ph, 7.0) <= after.ph <= max(before.ph, 8.2)
+}
+
+spec fn is_in_range(index: Index?) -> Bool { index is some(known) and -0.3 <= known <= 0.3 }
