@@ -107,12 +107,26 @@ spec fn is_safe_to_follow(offered: PlanView, start: Water, volume: Liters) -> Bo
 // Adding just this amount to `before` gives the expected water, which is in range and no harsher.
 spec fn is_safe_after(before: Water, step: StepView, volume: Liters) -> Bool {
   after = step.expected_water
-  0 < step.amount * 1000 <= step.product.limit * volume
-    and step.amount % step.product.scoop == 0
+  follows_label(step, volume)
     and mixing.mix(before, Dose.measure(step.product, step.amount, volume)) == after
     and after.index() == step.expected_index
     and is_in_range(step.expected_index)
     and min(before.ph, 7.0) <= after.ph <= max(before.ph, 8.2)
+}
+
+// These are the figures in NOTES.md. They repeat Product's on purpose, so that a slip there shows.
+spec fn follows_label(step: StepView, volume: Liters) -> Bool {
+  (unit, scoop, most_per_1000_liters, wait_hours) = match step.product {
+    :baking_soda => (Unit.g, 25, 80, 6)
+    :soda_ash => (Unit.g, 5, 24, 6)
+    :muriatic_acid => (Unit.ml, 5, 25, 4)
+    :calcium_chloride => (Unit.g, 25, 120, 12)
+  }
+
+  step.unit == unit
+    and step.wait_minutes == wait_hours * 60
+    and step.amount % scoop == 0
+    and 0 < step.amount * 1000 <= most_per_1000_liters * volume
 }
 
 spec fn is_in_range(index: Index?) -> Bool { index is some(known) and -0.3 <= known <= 0.3 }

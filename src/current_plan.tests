@@ -31,6 +31,35 @@ test "a plan lists each addition, its wait and the water to expect" with scenari
   })
 }
 
+// Each step of the plan for this water, as a technician would read it out.
+fn instructions(water: Water) -> List<Text> {
+  ann = sign_up("ann")
+  pool = add_pool(ann)
+  _ = ann.post("{pool}/readings", reading(water))
+  json.parse(ann.get("{pool}/plan").body).at("plan").at("steps").items().map(step => {
+    amount = "{step.at("amount").int()} {step.at("unit").text()}"
+    "{amount} of {step.at("product").text()}, then {step.at("wait_minutes").int()} minutes"
+  })
+}
+
+test "acid is sent in ml, and waits keep it apart from baking soda" with scenarios {
+  with_server(() => {
+    expect instructions(Water { ..ideal, ph: 7.9, total_alkalinity: 60, calcium_hardness: 380 })
+      == [
+        "300 ml of muriatic_acid, then 240 minutes",
+        "3025 g of baking_soda, then 360 minutes",
+        "200 ml of muriatic_acid, then 240 minutes",
+      ]
+  })
+}
+
+test "soda ash is sent in grams, with its own wait" with scenarios {
+  with_server(() => {
+    expect instructions(Water { ..ideal, ph: 7.1, total_alkalinity: 70, calcium_hardness: 350 })
+      == ["2500 g of baking_soda, then 360 minutes", "585 g of soda_ash, then 360 minutes"]
+  })
+}
+
 test "a pool with no readings has no plan" with scenarios {
   with_server(() => {
     ann = sign_up("ann")
