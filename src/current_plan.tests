@@ -1,5 +1,6 @@
 import tasks
 import server/scenarios { TestClient, checkpoint, kill, start }
+import ./handbook
 import ./samples { ideal }
 import ./scenes { add_pool, reading, sign_up, with_server }
 
@@ -57,6 +58,46 @@ test "soda ash is sent in grams, with its own wait" with scenarios {
   with_server(() => {
     expect instructions(Water { ..ideal, ph: 7.1, total_alkalinity: 70, calcium_hardness: 350 })
       == ["2500 g of baking_soda, then 360 minutes", "585 g of soda_ash, then 360 minutes"]
+  })
+}
+
+fn is_index_of(sent: json.Node, water: Water) -> Bool {
+  (sent.float() - handbook.index(water)).abs() < 0.002
+}
+
+test "the reply has the index of the reading, and of the water after each step" with scenarios {
+  (water, step_count) = each(
+    (Water { ..ideal, ph: 7.9, total_alkalinity: 60, calcium_hardness: 380 }, 3),
+    (Water { ..ideal, ph: 7.1, total_alkalinity: 70, calcium_hardness: 350 }, 2),
+    (soft, 2),
+    (ideal, 0),
+  )
+
+  with_server(() => {
+    ann = sign_up("ann")
+    pool = add_pool(ann)
+    _ = ann.post("{pool}/readings", reading(water))
+    body = ann.get("{pool}/plan").body
+    shown = json.parse(body)
+    expect is_index_of(shown.at("saturation_index"), water)
+
+    steps = shown.at("plan").at("steps").items().list()
+    expect steps.size == step_count
+    for step in steps {
+      expect is_index_of(step.at("expected_index"), step.at("expected_water").decode<Water>())
+    }
+
+    expect ann.get("{pool}/plan").body == body  // This one comes from the cache.
+  })
+}
+
+test "water with no index is sent as corrosive" with scenarios {
+  with_server(() => {
+    ann = sign_up("ann")
+    pool = add_pool(ann)
+    _ = ann.post("{pool}/readings", reading(Water { ..ideal, dissolved_solids: 0 }))
+    shown = ann.get("{pool}/plan")
+    expect shown.json_at("saturation_index") == "null" and shown.text_at("balance") == "corrosive"
   })
 }
 

@@ -1,16 +1,8 @@
+import ./handbook
 import ./samples { ideal }
 
-// The formula as handbooks print it.
-fn plain_index(water: Water) -> F64 {
-  a = (F64(water.dissolved_solids).log10() - 1.0) / 10.0
-  b = -13.12 * (F64(water.temperature_celsius) + 273.15).log10() + 34.55
-  c = F64(water.calcium_hardness).log10() - 0.4
-  d = (F64(water.total_alkalinity) - F64(water.cyanuric_acid) / 3.0).log10()
-  F64(water.ph) - ((9.3 + a + b) - (c + d))
-}
-
 test "the index agrees with the formula in floating point" (water: Water) {
-  if water.index() is some(index) { expect (F64(index) - plain_index(water)).abs() < 0.002 }
+  if water.index() is some(index) { expect (F64(index) - handbook.index(water)).abs() < 0.002 }
 }
 
 test "a worked example has an index of -0.73" {
