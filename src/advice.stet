@@ -41,10 +41,21 @@ pub Adviser is cached.Source {
   name = "advice"
   ttl = 720h
 
-  fn answer(self, question: Question) -> Advice { advise(question.water, question.volume) }
+  fn answer(self, question: Question) -> Advice {
+    claim succeeds and is_sound(result, question.water, question.volume)
+
+    advise(question.water, question.volume)
+  }
 }
 
 pub type Cache = cached.Cache<Adviser>
+
+// The cache keeps JSON. Since that loses nothing, two questions can't share an entry, and an answer
+// comes out as it went in.
+pub proof fn cache_loses_nothing(question: Question, advice: Advice) {
+  claim json.try_decode<Question>(json.encode(question)) == question
+  claim json.try_decode<Advice>(json.encode(advice)) == advice
+}
 
 fn advise(water: Water, volume: Liters) -> Advice {
   // The figures that are sent keep the rules, and not just the Plan that they're copied from.

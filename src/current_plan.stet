@@ -3,6 +3,7 @@ import error
 import format
 import json { Json }
 import settings
+import server/cached
 import server/http { Request, SignedIn }
 import server/verbs { Verbs }
 import ./access
@@ -20,6 +21,21 @@ data Basis { reading_id: Text, taken_at: Moment, water: Water, volume_liters: Li
 data CurrentPlan is Json { based_on: Basis, advice: format.Flat<Advice> }
 
 fn show(caller: SignedIn<Text>, request: Request, id: Str) -> CurrentPlan {
+  // The reply is based on what this request looked up for this pool.
+  claim if succeeds {
+    any basis_for(_, permit) returned basis { permit.pool_id() == id and result.based_on == basis }
+  }
+
+  // Its advice is the answer for that water and that volume.
+  claim if succeeds {
+    any cached.Cache<advice.Adviser>.ask(_, question) returned answer {
+      question.pool_id == id
+        and question.water == result.based_on.water
+        and question.volume == result.based_on.volume_liters
+        and answer == result.advice.value
+    }
+  }
+
   basis = database.read(request, state => basis_for(state, access.permit(state, caller, id, :view)))
   question = advice.Question { pool_id: id, volume: basis.volume_liters, water: basis.water }
   answer = settings.Given<advice.Cache>.get().ask(question)
@@ -40,6 +56,12 @@ fn basis_for(state: State, permit: access.Permit) -> Basis {
   claim if succeeds {
     state.readings.row((permit.pool_id(), result.taken_at, result.reading_id)) is some(stored)
       and permit.open(stored).water == result.water
+  }
+
+  // The volume is the pool's own, as it's saved now.
+  claim if succeeds {
+    state.pools.row(permit.pool_id()) is some(stored)
+      and permit.open(stored).volume == result.volume_liters
   }
 
   key = history.latest_key(state, permit.pool_id())
