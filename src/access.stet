@@ -5,7 +5,7 @@ import server/http { SignedIn }
 import server/members { Members }
 import server/private_rows { Private, Reader }
 import server/saved_state { Tx }
-import ./state { Pool, Role, State }
+import ./state { is_by_strip, Pool, Role, State }
 
 pub type Action = view | record | manage
 
@@ -20,13 +20,26 @@ table may(role: Role, action: Action) -> Bool {
 // Shows that the caller was allowed what they asked to do with one pool.
 pub check Permit { reader: Reader }
 
-// A pool that the caller has no role in gets 404, as if it didn't exist.
 pub fn permit(state: State, caller: SignedIn<Text>, pool_id: Str, action: Action) -> Permit {
   claim succeeds == (state.role(caller.id, pool_id) is some(role) and may(role, action))
   claim if succeeds { result.reader.owner == pool_id }
 
-  role = error.found(state.role(caller.id, pool_id))
+  member_permit(state, caller.id, pool_id, action)
+}
+
+// The same inside a change, for the member that `State.rules` will hold to account for it.
+pub fn change_permit(state: State, tx: Tx, pool_id: Str, action: Action) -> Permit {
+  claim succeeds == (state.role(tx.user_id, pool_id) is some(role) and may(role, action))
+  claim if succeeds { result.reader.owner == pool_id }
+
+  member_permit(state, tx.user_id, pool_id, action)
+}
+
+// A pool that the member has no role in gets 404, as if it didn't exist.
+fn member_permit(state: State, member_id: Str, pool_id: Str, action: Action) -> Permit {
+  role = error.found(state.role(member_id, pool_id))
   if not may(role, action) { fail error.forbidden(code: "not_allowed") }
+  if not state.pools.has(pool_id) { panic("a role ends with its pool") }
   Permit { reader: private_rows.read_as(pool_id) }
 }
 
@@ -36,7 +49,9 @@ pub fn pool_of_strip(members: Members, caller: SignedIn<Text>) -> Text {
 }
 
 pub fn strip_permit(tx: Tx, caller: SignedIn<Text>) -> Permit {
-  Permit { reader: private_rows.read_as(pool_of_strip(tx.members, caller)) }
+  pool_id = pool_of_strip(tx.members, caller)
+  if not is_by_strip(tx, pool_id) { panic("a strip's change is made for its key") }
+  Permit { reader: private_rows.read_as(pool_id) }
 }
 
 pub fn Permit.pool_id(self) -> Str { @reader.owner }
@@ -48,6 +63,6 @@ pub fn Permit.open<T: Copy>(self, stored: Private<T>) -> T {
 pub fn Permit.pool(self, state: State) -> Pool { @open(error.found(state.pools.get(@pool_id()))) }
 
 // Anyone may leave a pool, but removing someone else is managing it.
-pub fn action_to_remove(caller: SignedIn<Text>, member_id: Str) -> Action {
-  if member_id == caller.id { :view } else { :manage }
+pub fn action_to_remove(tx: Tx, member_id: Str) -> Action {
+  if member_id == tx.user_id { :view } else { :manage }
 }

@@ -24,7 +24,11 @@ import ./state { database }
 import ./strip_keys
 
 // A pool's rows can only be read through a Permit.
-claim never uses private_rows.read_as except [access.permit, access.strip_permit]
+claim never uses private_rows.read_as except [
+  access.permit,
+  access.change_permit,
+  access.strip_permit,
+]
 
 fn add_routes(edit router: http.Router<Text>) {
   accounts.add_routes(edit router)

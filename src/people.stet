@@ -28,7 +28,7 @@ fn give_role(
   new: NewRole,
 ) -> Response {
   database.write(request, caller, (state, tx) => {
-    _ = access.permit(state, caller, id, :manage)
+    _ = access.change_permit(state, tx, id, :manage)
     member = tx.members.get(member_id)
       else fail error.new(404, "no member has that id", code: "no_such_member")
     refuse_manager(state, member.id, id)
@@ -54,7 +54,7 @@ fn list(caller: SignedIn<Text>, request: Request, id: Str) -> People {
 
 fn remove(caller: SignedIn<Text>, request: Request, id: Str, member_id: Str) -> Response {
   database.write(request, caller, (state, tx) => {
-    _ = access.permit(state, caller, id, access.action_to_remove(caller, member_id))
+    _ = access.change_permit(state, tx, id, access.action_to_remove(tx, member_id))
     _ = error.found(state.role(member_id, id))
     refuse_manager(state, member_id, id)
     state.roles.remove((member_id, id))

@@ -35,7 +35,7 @@ fn create(caller: SignedIn<Text>, request: Request, details: Details) -> Respons
   database.write(request, caller, (state, tx) => {
     id = tx.new_id()
     state.pools.insert(id, Private(id, details.pool()))
-    state.roles.insert((caller.id, id), :manager)
+    state.roles.insert((tx.user_id, id), :manager)
     Created(view_of(state, caller, id)).respond()
   })
 }
@@ -57,8 +57,8 @@ fn change(
   id: Str,
   patch: http.Patch<Details>,
 ) -> Response {
-  database.write(request, caller, (state, _) => {
-    pool = access.permit(state, caller, id, :manage).pool(state)
+  database.write(request, caller, (state, tx) => {
+    pool = access.change_permit(state, tx, id, :manage).pool(state)
     details = patch.applied_to(Details { name: pool.name, volume_liters: pool.volume })
     state.pools.put(id, Private(id, details.pool()))
     http.json_of(200, view_of(state, caller, id))

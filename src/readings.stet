@@ -56,7 +56,7 @@ fn view_of(key: ReadingKey, reading: Reading) -> ReadingView {
 fn record_visit(caller: SignedIn<Text>, request: Request, id: Str, new: NewReading) -> Response {
   rate.enforce(visits, caller.id)
   database.write(request, caller, (state, tx) => {
-    save(edit state, edit tx, access.permit(state, caller, id, :record), new, :visit)
+    save(edit state, edit tx, access.change_permit(state, tx, id, :record), new, :visit)
   })
 }
 

@@ -25,7 +25,7 @@ pub fn add_routes(edit router: http.Router<Text>) {
 
 fn delete(caller: SignedIn<Text>, request: Request, id: Str) -> Response {
   database.write(request, caller, (state, tx) => {
-    _ = access.permit(state, caller, id, :manage)
+    _ = access.change_permit(state, tx, id, :manage)
     remove_pool(edit state, edit tx, id)
     http.empty(204)
   })
@@ -33,24 +33,81 @@ fn delete(caller: SignedIn<Text>, request: Request, id: Str) -> Response {
 
 // The readings that they took at other people's pools stay, and don't name them.
 fn remove_member(edit state: State, edit tx: Tx, member_id: Str) {
-  for (_, pool_id) in state.roles.all_with_key(it => it.manager, member_id).keys() {
+  // They keep no role, and nobody else loses a pool that they manage.
+  claim every id: Text { state.role(member_id, id) is none }
+  claim every id: Text {
+    is_managed_by(old state, id, member_id) or state.pools.row(id) == (old state).pools.row(id)
+  }
+
+  if member_id != tx.user_id { panic("the change is made for the member who has left") }
+  managed = state.roles.all_with_key(it => it.manager, member_id).keys()
+  prove every key in managed {
+    key.0 == member_id and state.roles.row(key) is some(:manager)
+  }
+
+  for (_, pool_id) in managed {
+    invariant only_removes_own(old state, state, member_id)
+
+    if not state.pools.has(pool_id) { panic("a role ends with its pool") }
     remove_pool(edit state, edit tx, pool_id)
   }
 
   _ = state.roles.remove_range(:under(member_id))
 }
 
+// Whether all that has changed is that pools which the member managed have gone, with their roles.
+spec fn only_removes_own(before: State, after: State, member_id: Str) -> Bool {
+  (every id: Text {
+    after.pools.row(id) == before.pools.row(id)
+      or (after.pools.row(id) is none and is_managed_by(before, id, member_id))
+  })
+    and every key: (Text, Text) {
+      after.roles.row(key) == before.roles.row(key)
+        or (after.roles.row(key) is none
+          and after.pools.row(key.1) is none
+          and is_managed_by(before, key.1, member_id))
+    }
+}
+
+spec fn is_managed_by(state: State, pool_id: Str, member_id: Str) -> Bool {
+  state.pools.has(pool_id) and state.role(member_id, pool_id) is some(:manager)
+}
+
 fn remove_pool(edit state: State, edit tx: Tx, pool_id: Str) {
+  // The pool and all of its roles go, and no other pool's do.
+  claim every id: Text {
+    state.pools.row(id) == if id == pool_id { none } else { (old state).pools.row(id) }
+  }
+
+  claim every key: (Text, Text) {
+    state.roles.row(key) == if key.1 == pool_id { none } else { (old state).roles.row(key) }
+  }
+
   // A new table won't compile until it's listed here.
   State { pools: _, roles: _, readings: _, deleted_pools: _ } = state
 
   state.pools.remove(pool_id)
-  for key in state.roles.all_with_key(it => it.pool, pool_id).keys() { state.roles.remove(key) }
+  people = state.roles.all_with_key(it => it.pool, pool_id).keys()
+  prove every key in people { key.1 == pool_id }
+  prove every key: (Text, Text) {
+    if key.1 == pool_id and state.roles.row(key) is not none { people.has(key) }
+  }
+
+  for done, person in people {
+    invariant every key: (Text, Text) {
+      state.roles.row(key)
+        == if people[..done].has(key) { none } else { (old state).roles.row(key) }
+    }
+
+    state.roles.remove(person)
+  }
+
   api_keys.revoke_team_keys(edit tx, pool_id)
   state.deleted_pools.insert(pool_id, tx.now)
 }
 
 fn clear_readings(edit state: State, edit tx: Tx, pool_id: Str, limit: Size) {
+  if state.pools.has(pool_id) { panic("a deleted pool's id isn't used again") }
   removed = state.readings.remove_range(:under(pool_id), limit)
   if removed.size < limit {
     state.deleted_pools.remove(pool_id)

@@ -4,7 +4,7 @@ import server/saved_state
 import server/scenarios { becomes_true, checkpoint, kill, start }
 import ./samples { ideal }
 import ./scenes { add_pool, add_strip, reading, share, sign_up, with_server }
-import ./state { Reading }
+import ./state { Pool, Reading }
 
 test "deleting a pool ends its plan, its people's roles and its keys" with scenarios {
   with_server(() => {
@@ -61,6 +61,7 @@ test "a closed account takes its own pools with it, and leaves its visits to oth
 test "a removed member leaves no roles behind" {
   var state = State {}, tx = saved_state.fake_tx("tom", Moment.epoch())
   for (manager, guest) in [("ann", "tom"), ("tom", "ann")] {
+    state.pools.put("{manager}'s", Private("{manager}'s", Pool { name: "A pool", volume: 50_000 }))
     state.roles.put((manager, "{manager}'s"), :manager)
     state.roles.put((guest, "{manager}'s"), :technician)
   }

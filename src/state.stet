@@ -66,30 +66,37 @@ pub State is saved_state.Stored {
 
     under_own_id =
       pools.all_changes(before.pools, (id, _, pool) => pool is none or pool?.owner == id)
-    tx.guard_rule("a pool's row belongs to that pool", under_own_id)
+    kept_under_own_id = tx.keeps_rule("a pool's row belongs to that pool", under_own_id)
+    proved require kept_under_own_id
 
     pools_managed = pools.all_changes(before.pools, (id, _, _) => manages(before, after, tx, id))
-    tx.guard_rule("only its manager changes a pool", pools_managed)
+    kept_pools_managed = tx.keeps_rule("only its manager changes a pool", pools_managed)
+    proved require kept_pools_managed
 
     roles_managed = roles.all_changes(before.roles, ((member_id, pool_id), _, role) => {
       is_leaving = role is none and member_id == tx.user_id
       is_leaving or manages(before, after, tx, pool_id)
     })
 
-    tx.guard_rule("only its manager gives out a pool's roles", roles_managed)
+    kept_roles_managed = tx.keeps_rule("only its manager gives out a pool's roles", roles_managed)
+    proved require kept_roles_managed
 
     recorded_by_tester = readings.all_changes(before.readings, ((pool_id, _, _), _, added) => {
       added is none or tests(before, tx, pool_id)
     })
 
-    tx.guard_rule("only those who test a pool add its readings", recorded_by_tester)
+    kept_recorded_by_tester =
+      tx.keeps_rule("only those who test a pool add its readings", recorded_by_tester)
+    proved require kept_recorded_by_tester
 
     // Otherwise an older reading could become the latest again.
     readings_are_fixed = readings.all_changes(before.readings, ((pool_id, _, _), was, now) => {
       was is none or (now is none and not pools.has(pool_id))
     })
 
-    tx.guard_rule("a reading stays as it is for as long as its pool does", readings_are_fixed)
+    kept_readings_are_fixed =
+      tx.keeps_rule("a reading stays as it is for as long as its pool does", readings_are_fixed)
+    proved require kept_readings_are_fixed
 
     tx.guard_rule(
       "a member manages at most 1,000 pools",
@@ -117,6 +124,9 @@ fn manages(before: State, after: State, tx: Tx, pool_id: Str) -> Bool {
 
 // Whether the change is made for the pool's manager, or one of its technicians or test strips.
 fn tests(state: State, tx: Tx, pool_id: Str) -> Bool {
-  state.role(tx.user_id, pool_id) is some(:manager | :technician)
-    or api_keys.list(tx.members, :team(pool_id)).any(key => tx.user_id == "key:{key.id}")
+  state.role(tx.user_id, pool_id) is some(:manager | :technician) or is_by_strip(tx, pool_id)
+}
+
+pub fn is_by_strip(tx: Tx, pool_id: Str) -> Bool {
+  api_keys.list(tx.members, :team(pool_id)).any(key => tx.user_id == "key:{key.id}")
 }

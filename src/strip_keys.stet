@@ -45,7 +45,7 @@ fn list(caller: SignedIn<Text>, id: Str) -> Keys {
 
 fn revoke(caller: SignedIn<Text>, request: Request, id: Str, key_id: Str) -> Response {
   database.write(request, caller, (state, tx) => {
-    _ = access.permit(state, caller, id, :manage)
+    _ = access.change_permit(state, tx, id, :manage)
     api_keys.revoke(edit tx, :team(id), key_id)
     http.empty(204)
   })
