@@ -33,10 +33,14 @@ fn delete(caller: SignedIn<Text>, request: Request, id: Str) -> Response {
 
 // The readings that they took at other people's pools stay, and don't name them.
 fn remove_member(edit state: State, edit tx: Tx, member_id: Str) {
-  // They keep no role, and nobody else loses a pool that they manage.
+  // They keep no role, and the pools that go are just those that they managed.
   claim every id: Text { state.role(member_id, id) is none }
   claim every id: Text {
-    is_managed_by(old state, id, member_id) or state.pools.row(id) == (old state).pools.row(id)
+    if is_managed_by(old state, id, member_id) {
+      is_gone(state, id)
+    } else {
+      state.pools.row(id) == (old state).pools.row(id)
+    }
   }
 
   if member_id != tx.user_id { panic("the change is made for the member who has left") }
@@ -45,14 +49,28 @@ fn remove_member(edit state: State, edit tx: Tx, member_id: Str) {
     key.0 == member_id and state.roles.row(key) is some(:manager)
   }
 
-  for (_, pool_id) in managed {
+  prove every id: Text {
+    if state.role(member_id, id) is some(:manager) { managed.has((member_id, id)) }
+  }
+
+  for done, (_, pool_id) in managed {
     invariant only_removes_own(old state, state, member_id)
+    invariant every i in 0..done {
+      is_gone(state, managed[i].1) and (old state).pools.has(managed[i].1)
+    }
 
     if not state.pools.has(pool_id) { panic("a role ends with its pool") }
     remove_pool(edit state, edit tx, pool_id)
   }
 
   _ = state.roles.remove_range(:under(member_id))
+
+  // State.rules counts a pool's roles in the index.
+  prove every id: Text {
+    if is_gone(state, id) { state.roles.count_by(it => it.pool, id) == 0 }
+  } by {
+    none_are_counted(state, id)
+  }
 }
 
 // Whether all that has changed is that pools which the member managed have gone, with their roles.
@@ -67,6 +85,15 @@ spec fn only_removes_own(before: State, after: State, member_id: Str) -> Bool {
           and after.pools.row(key.1) is none
           and is_managed_by(before, key.1, member_id))
     }
+}
+
+spec fn is_gone(state: State, pool_id: Str) -> Bool {
+  state.pools.row(pool_id) is none
+    and every member_id: Text { state.roles.row((member_id, pool_id)) is none }
+}
+
+proof fn none_are_counted(state: State, pool_id: Text) {
+  claim if is_gone(state, pool_id) { state.roles.count_by(it => it.pool, pool_id) == 0 }
 }
 
 spec fn is_managed_by(state: State, pool_id: Str, member_id: Str) -> Bool {

@@ -81,6 +81,36 @@ pub State is saved_state.Stored {
     kept_roles_managed = tx.keeps_rule("only its manager gives out a pool's roles", roles_managed)
     proved require kept_roles_managed
 
+    has_one_manager = roles.all_changes(before.roles, ((member_id, pool_id), was, now) => {
+      match (was is some(:manager), now is some(:manager)) {
+        (false, true) => member_id == tx.user_id and not before.pools.has(pool_id)
+        (true, false) => not pools.has(pool_id)
+        else => true
+      }
+    })
+
+    kept_has_one_manager = tx.keeps_rule("whoever adds a pool is its only manager", has_one_manager)
+    proved require kept_has_one_manager
+
+    roles_have_pools = roles.all_changes(
+      before.roles,
+      ((_, pool_id), _, role) => role is none or pools.has(pool_id),
+    )
+      and pools.all_changes(
+        before.pools,
+        (id, _, pool) => pool is not none or roles.count_by(it => it.pool, id) == 0,
+      )
+    kept_roles_have_pools = tx.keeps_rule("a role ends with its pool", roles_have_pools)
+    proved require kept_roles_have_pools
+
+    readings_under_own_id = readings.all_changes(before.readings, ((pool_id, _, _), _, reading) => {
+      reading is none or reading?.owner == pool_id
+    })
+
+    kept_readings_under_own_id =
+      tx.keeps_rule("a reading belongs to the pool that it's under", readings_under_own_id)
+    proved require kept_readings_under_own_id
+
     recorded_by_tester = readings.all_changes(before.readings, ((pool_id, _, _), _, added) => {
       added is none or tests(before, tx, pool_id)
     })

@@ -48,6 +48,32 @@ test "people may leave a pool, but not remove each other" {
   expect not is_allowed("tom", state => state.roles.remove(("olga", "lido")))
 }
 
+test "whoever adds a pool is its only manager" {
+  expect is_allowed("bo", state => add_pool(edit state, "bo", "spa"))
+  expect not is_allowed("ann", state => state.roles.put(("tom", "lido"), :manager))
+  expect not is_allowed("ann", state => state.roles.put(("ann", "lido"), :owner))
+  expect not is_allowed("ann", state => state.roles.remove(("ann", "lido")))
+  expect not is_allowed("bo", state => {
+    add_pool(edit state, "bo", "spa")
+    state.roles.put(("tom", "spa"), :manager)
+  })
+}
+
+fn remove_lido(edit state: State) {
+  state.pools.remove("lido")
+  for member_id in ["ann", "tom", "olga"] { state.roles.remove((member_id, "lido")) }
+}
+
+test "a role ends with its pool" {
+  expect is_allowed("ann", state => remove_lido(edit state))
+  expect not is_allowed("ann", state => state.pools.remove("lido"))
+  member_id = each("tom", "bo")
+  expect not is_allowed("ann", state => {
+    remove_lido(edit state)
+    state.roles.put((member_id, "lido"), :technician)
+  })
+}
+
 test "a pool has at most 100 people" {
   expect is_allowed("ann", state => for i in 3..100 { state.roles.put(("{i}", "lido"), :owner) })
   expect not is_allowed(
@@ -68,6 +94,11 @@ fn add_reading(edit state: State, pool_id: Str, id: Str, water: Water = ideal) {
   }))
 }
 
+test "a reading belongs to the pool that it's under" {
+  row = Private("spa", Reading { water: ideal, source: :visit })
+  expect not is_allowed("ann", state => state.readings.put(("lido", Moment.epoch(), "second"), row))
+}
+
 test "only those who test a pool add its readings" {
   user_id = each("ann", "tom", "olga", "bo", "key:unknown")
   expect is_allowed(user_id, state => add_reading(edit state, "lido", "second"))
@@ -79,7 +110,7 @@ test "a reading stays as it is for as long as its pool does" {
   expect not is_allowed("ann", state => add_reading(edit state, "lido", "first", changed))
   expect not is_allowed("ann", state => state.readings.remove(("lido", Moment.epoch(), "first")))
   expect is_allowed("ann", state => {
-    state.pools.remove("lido")
+    remove_lido(edit state)
     state.readings.remove(("lido", Moment.epoch(), "first"))
   })
 }
