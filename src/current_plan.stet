@@ -43,11 +43,20 @@ fn show(caller: SignedIn<Text>, request: Request, id: Str) -> CurrentPlan {
 }
 
 fn basis_for(state: State, permit: access.Permit) -> Basis {
-  // None of the pool's readings was taken later.
+  // A pool that has a reading isn't refused.
+  claim every key: ReadingKey {
+    if key.0 == permit.pool_id()
+        and state.readings.row(key) is not none
+        and state.pools.row(key.0) is not none {
+      succeeds
+    }
+  }
+
+  // None of the pool's readings was taken later, or at the same time with a later id.
   claim if succeeds {
     every key: ReadingKey {
       if key.0 == permit.pool_id() and state.readings.row(key) is not none {
-        key.1 <= result.taken_at
+        key.1 <= result.taken_at and (key.1 < result.taken_at or key.2 <= result.reading_id)
       }
     }
   }

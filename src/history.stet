@@ -13,7 +13,7 @@ pub fn latest_key(state: State, pool_id: Str) -> ReadingKey? {
   claim if result is some(key) { key.0 == pool_id and state.readings.row(key) is not none }
   claim every key: ReadingKey {
     if key.0 == pool_id and state.readings.row(key) is not none {
-      result is some(latest) and key.1 <= latest.1
+      result is some(latest) and key.1 <= latest.1 and (key.1 < latest.1 or key.2 <= latest.2)
     }
   }
 
@@ -27,6 +27,25 @@ pub fn record(
   reading: Reading,
   stated_time: Moment?,
 ) -> ReadingKey {
+  // It adds just this reading to the permit's pool, and only a time in the future is refused.
+  claim fails == (stated_time is some(time) and time > (old tx).now + 5m)
+  claim if succeeds {
+    result.0 == permit.pool_id()
+      and state.readings.differs_only_at((old state).readings, result)
+      and state.readings.row(result) is some(stored)
+      and permit.open(stored) == reading
+  }
+
+  // A late reading keeps its own time, so it can't pass for a newer one.
+  claim if succeeds and stated_time is some(time) { result.1 == min(time, tx.now) }
+
+  // No saved reading was taken after an undated one.
+  claim if succeeds and stated_time is none {
+    every key: ReadingKey {
+      if key.0 == result.0 and state.readings.row(key) is not none { key.1 <= result.1 }
+    }
+  }
+
   pool_id = permit.pool_id()
   taken_at = time_taken(stated_time, tx.now, latest_key(state, pool_id)?.1)
   key: ReadingKey = (pool_id, taken_at, tx.new_id())

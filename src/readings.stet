@@ -75,6 +75,12 @@ fn save(
   new: NewReading,
   source: Source,
 ) -> Response {
+  // What's recorded is the water and the time that were sent.
+  claim if succeeds { history.record returned _ }
+  claim before history.record(_, _, _, recorded, stated_time) {
+    recorded.water == new.water.value and stated_time == new.taken_at
+  }
+
   reading = Reading { water: new.water.value, source }
   key = history.record(edit state, edit tx, permit, reading, new.taken_at)
   Created(view_of(key, reading)).respond()
