@@ -63,6 +63,11 @@ fn advise(water: Water, volume: Liters) -> Advice {
 
   // No step is left out, even where the rest would be safe without it.
   claim result.plan?.steps.size == planner.plan_for(water, volume)?.steps.size
+  claim (result.plan?.steps.size else 0) <= 12
+
+  // Otherwise a reading could be saved whose plan can never be opened.
+  claim never panics
+  claim terminates
 
   Advice {
     saturation_index: water.index(),

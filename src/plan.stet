@@ -31,7 +31,9 @@ spec fn is_in_range(water: Water) -> Bool { water.index() is some(index) and -0.
 // The plan that adds nothing, which is only safe for water that's balanced already.
 pub fn Plan.empty(start: Water, volume: Liters) -> Plan? {
   claim (result is not none) == is_in_range(start)
-  claim if result is some(plan) { plan.start == start and plan.volume == volume }
+  claim if result is some(plan) {
+    plan.start == start and plan.volume == volume and plan.steps.size == 0
+  }
 
   if start.balance() is :balanced { Plan { volume, start, steps: [] } } else { none }
 }
@@ -39,6 +41,7 @@ pub fn Plan.empty(start: Water, volume: Liters) -> Plan? {
 // The plan that adds one dose, if that's safe. The water needn't be balanced before it.
 pub fn Plan.starting_with(start: Water, dose: Dose) -> Plan? {
   claim if result is some(plan) { plan.start == start and plan.volume == dose.volume }
+  claim if result is some(plan) { plan.steps.size == 1 }
 
   Plan { volume: dose.volume, start, steps: [try safe_step(start, dose)] }
 }
@@ -48,6 +51,8 @@ pub fn Plan.followed_by(take self, dose: Dose) -> Plan? {
   require dose.volume == @volume
 
   claim if result is some(plan) { plan.start == @start and plan.volume == @volume }
+  claim if result is some(plan) { plan.steps.size == @steps.size + 1 }
+  claim (result is not none) == (safe_step(@end(), dose) is not none)
 
   step = try safe_step(@end(), dose)
   Plan { ..self, steps: @steps + [step] }

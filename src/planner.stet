@@ -19,11 +19,12 @@ const least_progress: Index = 0.03
 // Returns none if the water is out of range and no single addition brings it in.
 pub fn plan_for(water: Water, volume: Liters) -> Plan? {
   claim if result is some(made) { made.start == water and made.volume == volume }
+  claim if result is some(made) { made.steps.size <= 12 }
   claim if water.balance() is :balanced { result is not none }
 
   var made = try (Plan.empty(water, volume) else rescue(water, volume))
   while made.steps.size < max_steps {
-    invariant made.start == water and made.volume == volume
+    invariant made.start == water and made.volume == volume and made.steps.size <= 12
 
     dose = next_dose(made.end(), water, volume) else break
     made = made.followed_by(dose) else panic("next_dose offers only safe doses")
@@ -35,6 +36,7 @@ pub fn plan_for(water: Water, volume: Liters) -> Plan? {
 // Brings unbalanced water into range, if possible by a dose that it needs anyway.
 fn rescue(water: Water, volume: Liters) -> Plan? {
   claim if result is some(made) { made.start == water and made.volume == volume }
+  claim if result is some(made) { made.steps.size == 1 }
 
   if next_dose(water, water, volume) is some(dose) { return Plan.starting_with(water, dose) }
 
@@ -53,7 +55,9 @@ fn rescue(water: Water, volume: Liters) -> Plan? {
 // The usual order is alkalinity, pH and then calcium. But a product waits its turn if the index
 // has no room for its whole dose and has room for a larger share of another's.
 fn next_dose(water: Water, start: Water, volume: Liters) -> Dose? {
-  claim if result is some(dose) { dose.volume == volume }
+  claim if result is some(dose) {
+    dose.volume == volume and plan.safe_step(water, dose) is not none
+  }
 
   goal = targets.goal_for(water, start)
   options = Product.all.filter_map(product => option_for(product, water, goal, volume))
