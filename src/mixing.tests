@@ -1,4 +1,6 @@
-import ./samples { ideal }
+import random
+import ./handbook
+import ./samples { between, ideal, neglected_water }
 
 const ten_thousand_gallons = 37_854
 
@@ -48,6 +50,33 @@ test "acid never raises the pH, and baking soda never lowers one under 7.8" (
 
   if water.ph < 7.8 and mix(water, Dose.measure(:baking_soda, amount, 1000)) is some(mixed) {
     expect mixed.ph >= water.ph
+  }
+}
+
+// Every claim about a plan's safety rests on `mix`, and would share its mistakes.
+test "a prediction agrees with the handbook, for any product and size of pool" (seed: u32) {
+  var rng = random.new(seed)
+  for product in Product.all {
+    water = neglected_water(edit rng)
+    volume = between(edit rng, 1_000, 10_000) * 10.pow(between(edit rng, 0, 4))
+    dose = Dose.measure(product, rng.below(product.limit_for(volume) + 1), volume)
+    expected = handbook.dosed(water, product, dose.amount, volume)
+
+    // Nothing is predicted where carbon or alkalinity would be negative. The two sets of constants
+    // may disagree about that within 0.01 of zero.
+    least = min(handbook.makeup_of(water).carbon, expected.alkalinity)
+    if least.abs() >= 0.01 { expect (mix(water, dose) is none) == (least < 0.0) }
+
+    mixed = mix(water, dose) else continue
+    found = handbook.makeup_of(mixed)
+    expect (found.alkalinity - expected.alkalinity).abs() < 0.002  // That's 0.1 ppm.
+    expect (found.calcium - expected.calcium).abs() < 0.001
+
+    // The pH that leaves the right amount of carbon is within 0.02 of the predicted one.
+    expect handbook.carbon_in(mixed, F64(mixed.ph) - 0.02, expected.alkalinity) > expected.carbon
+    expect handbook.carbon_in(mixed, F64(mixed.ph) + 0.02, expected.alkalinity) < expected.carbon
+    expect mixed.cyanuric_acid == water.cyanuric_acid
+    expect mixed.temperature_celsius == water.temperature_celsius
   }
 }
 

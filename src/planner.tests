@@ -1,5 +1,5 @@
 import random
-import ./samples { ideal }
+import ./samples { between, ideal, neglected_water }
 import ./water { Hundredths, Tenths }
 
 fn additions(water: Water, volume: Liters = 50_000) -> List<(Product, Int)>? {
@@ -39,20 +39,6 @@ test "a pool too small for one scoop gets no doses" {
 
 test "any reading and volume can be planned for" (water: Water, volume: Liters) {
   if plan_for(water, volume) is some(made) { expect made.steps.size <= 12 }
-}
-
-// Generated readings are seldom like a pool's, so these tests draw their own.
-fn between(edit rng: random.Rng, low: Int, high: Int) -> Int { low + rng.below(high - low + 1) }
-
-fn neglected_water(edit rng: random.Rng) -> Water {
-  Water {
-    ph: Hundredths.units(between(edit rng, 660, 860)),
-    total_alkalinity: Tenths(between(edit rng, 20, 250)),
-    calcium_hardness: Tenths(between(edit rng, 20, 800)),
-    cyanuric_acid: Tenths(between(edit rng, 0, 150)),
-    dissolved_solids: between(edit rng, 300, 6_000),
-    temperature_celsius: Tenths(between(edit rng, 5, 40)),
-  }
 }
 
 test "a plan is withheld only if no dose of any product would be safe" (seed: u32) {

@@ -1,5 +1,6 @@
 // Water for the tests to start from.
-import ./water { Water }
+import random
+import ./water { Hundredths, Tenths, Water }
 
 pub const ideal = Water {
   ph: 7.5,
@@ -8,4 +9,18 @@ pub const ideal = Water {
   cyanuric_acid: 30,
   dissolved_solids: 1000,
   temperature_celsius: 27,
+}
+
+// Generated readings are seldom like a pool's, so tests can draw their own.
+pub fn between(edit rng: random.Rng, low: Int, high: Int) -> Int { low + rng.below(high - low + 1) }
+
+pub fn neglected_water(edit rng: random.Rng) -> Water {
+  Water {
+    ph: Hundredths.units(between(edit rng, 660, 860)),
+    total_alkalinity: Tenths(between(edit rng, 20, 250)),
+    calcium_hardness: Tenths(between(edit rng, 20, 800)),
+    cyanuric_acid: Tenths(between(edit rng, 0, 150)),
+    dissolved_solids: between(edit rng, 300, 6_000),
+    temperature_celsius: Tenths(between(edit rng, 5, 40)),
+  }
 }
