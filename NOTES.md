@@ -6,6 +6,8 @@
   the water after the first addition is. So that addition has to bring the index into range, and if
   none can, no plan is offered. Badly unbalanced pools therefore get no doses. A recovery in several
   additions would help them, but would break rule 1, so it's for the owner to allow.
+- **May a plan make water too hard?** Only draining undoes that. It does so only if nothing else can
+  bring corrosive water into range, and then by the fewest scoops. The other choice is no plan.
 - **Which products, limits and waits?** The spec names none. Those in the table below are rules of
   thumb, and should be checked against the labels of the products in use.
 
@@ -23,6 +25,8 @@
 - The index counts a third of the cyanuric acid as alkalinity that isn't carbonate. Water with no
   carbonate alkalinity, calcium or solids is recorded as corrosive, with no index, and gets a plan
   only if one addition balances it.
+- Nothing can be predicted for a reading whose cyanuric acid and pH account for more alkalinity than
+  was measured, so it gets no doses.
 - A reading may have pH 0 to 14, alkalinity to 1,500, hardness to 5,000, cyanuric acid to 1,000,
   solids to 50,000 and -5 to 60 °C. pH has up to two decimals, solids none and the rest one. Anything
   else is refused, and not rounded.

@@ -44,12 +44,23 @@ fn rescue(water: Water, volume: Liters) -> Plan? {
   // first, because it's the easiest to put back.
   for bound in [-margin, 0, 0.3] {
     for product in [Product.muriatic_acid, :soda_ash, :baking_soda, :calcium_chloride] {
-      dose = largest_dose(product, water, volume, after => is_within(bound, product, water, after))
+      dose = largest_dose(product, water, volume, after => {
+        is_within(bound, product, water, after) and not is_overhardened(water, after)
+      })
+
       if Plan.starting_with(water, dose) is some(started) { return started }
     }
   }
 
-  none
+  // Only fresh water takes calcium out, so an excess of it is the last resort, by the fewest
+  // scoops.
+  calcium = Product.calcium_chloride
+  too_little = largest_dose(calcium, water, volume, after => after.balance() is :corrosive)
+  Plan.starting_with(water, Dose.measure(calcium, too_little.amount + calcium.scoop, volume))
+}
+
+fn is_overhardened(before: Water, after: Water) -> Bool {
+  after.calcium_hardness > before.calcium_hardness and targets.applies(:calcium_high, after)
 }
 
 // The usual order is alkalinity, pH and then calcium. But a product waits its turn if the index

@@ -52,10 +52,52 @@ test "a plan is withheld only if no dose of any product would be safe" (seed: u3
   }
 }
 
-test "a plan never adds calcium to water that's too hard" (seed: u32) {
+// Whether the water is corrosive, and every safe first addition leaves it at least this hard.
+fn takes_hardness(water: Water, volume: Liters, hardness: Tenths) -> Bool {
+  for product in Product.all {
+    for amount in 0..=product.limit_for(volume) by product.scoop {
+      step = plan.safe_step(water, Dose.measure(product, amount, volume)) else continue
+      if step.after.calcium_hardness < hardness { return false }
+    }
+  }
+
+  water.balance() is :corrosive
+}
+
+test "a plan never makes water too hard, unless nothing less would balance it" (seed: u32) {
   var rng = random.new(seed)
-  made = plan_for(neglected_water(edit rng), 50_000) else return
-  expect made.end().calcium_hardness <= max(made.start.calcium_hardness, 400)
+  water = neglected_water(edit rng)
+  for volume in [50_000, between(edit rng, 200, 3_000)] {
+    hardness = plan_for(water, volume)?.end().calcium_hardness else continue
+    expect hardness <= max(water.calcium_hardness, 400) or takes_hardness(water, volume, hardness)
+  }
+}
+
+test "corrosive water gets no more calcium than it takes" {
+  water = Water {
+    ph: 8.2,
+    total_alkalinity: 21,
+    calcium_hardness: 358,
+    cyanuric_acid: 29,
+    dissolved_solids: 339,
+    temperature_celsius: 14,
+  }
+
+  expect plan_for(water, 50_000)?.end().calcium_hardness == 401.2
+  expect takes_hardness(water, 50_000, 401.2)
+}
+
+test "a spa isn't made too hard when less would balance it" {
+  water = Water {
+    ph: 7.42,
+    total_alkalinity: 79,
+    calcium_hardness: 376,
+    cyanuric_acid: 22,
+    dissolved_solids: 2_204,
+    temperature_celsius: 18,
+  }
+
+  expect plan_for(water, 930)?.end().calcium_hardness == 394.3
 }
 
 test "a summer pool's plan leaves nothing off target that chemicals can mend" (seed: u32) {
