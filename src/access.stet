@@ -17,6 +17,13 @@ table may(role: Role, action: Action) -> Bool {
   :technician or :owner | :manage => false
 }
 
+// Everyone with a role may look, an owner does nothing else, and only the manager manages.
+claim every role: Role {
+  may(role, :view)
+    and may(role, :record) == (role is not :owner)
+    and may(role, :manage) == (role is :manager)
+}
+
 // Shows that the caller was allowed what they asked to do with one pool.
 pub check Permit { reader: Reader }
 
@@ -49,6 +56,8 @@ pub fn pool_of_strip(members: Members, caller: SignedIn<Text>) -> Text {
 }
 
 pub fn strip_permit(tx: Tx, caller: SignedIn<Text>) -> Permit {
+  claim if succeeds { api_keys.team_of(tx.members, caller) == result.reader.owner }
+
   pool_id = pool_of_strip(tx.members, caller)
   if not is_by_strip(tx, pool_id) { panic("a strip's change is made for its key") }
   Permit { reader: private_rows.read_as(pool_id) }
