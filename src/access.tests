@@ -1,6 +1,7 @@
 import server/scenarios { anonymous }
+import server/two_worlds
 import ./samples { ideal }
-import ./scenes { add_pool, add_strip, reading, share, sign_up, with_server }
+import ./scenes { add_pool, add_strip, id_of, reading, share, sign_up, with_server }
 
 type Caller = manager | technician | owner | stranger | strip | nobody
 
@@ -68,5 +69,37 @@ test "someone who was removed can't get an earlier reply by repeating its reques
 
     _ = ann.delete("{pool}/people/{tom_id}")
     expect repeating.post("{pool}/readings", reading(ideal)).status() == 409
+  })
+}
+
+test "a stranger can't tell that a pool exists" with scenarios {
+  two_worlds.run(with_server, worlds => {
+    (ann, bo) = (sign_up("ann"), sign_up("bo"))
+    _ = bo.post("{add_pool(bo)}/readings", reading(ideal))
+    added = worlds.secretly(
+      owner: ann,
+      outsiders: [bo, anonymous()],
+      () => ann.post("/pools", `{"name":"Lido","volume_liters":50000}`),
+    )
+
+    pool = "/pools/{added.text_at("id")}"
+    worlds.also_get([pool, "{pool}/plan", "{pool}/readings", "/pools?limit=1"])
+  })
+}
+
+test "a stranger can't tell that a pool has a reading, a key or another person" with scenarios {
+  set_time_limit(5m)
+  (method, route) = each(("POST", "/readings"), ("POST", "/keys"), ("PUT", "/people/:member_id"))
+  two_worlds.run(with_server, worlds => {
+    (ann, tom, bo) = (sign_up("ann"), sign_up("tom"), sign_up("bo"))
+    (lido, spa) = (add_pool(ann), add_pool(bo))
+    _ = share(bo, spa, tom, "technician")
+    _ = bo.post("{spa}/readings", reading(ideal))
+    path = lido + route.replace(":member_id", id_of(tom))
+    _ = worlds.secretly(
+      owner: ann,
+      outsiders: [bo, anonymous()],
+      () => ann.call(method, path, body_for(method, route)),
+    )
   })
 }

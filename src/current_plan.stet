@@ -5,12 +5,13 @@ import json { Json }
 import settings
 import server/cached
 import server/http { Request, SignedIn }
+import server/private_rows { Private }
 import server/verbs { Verbs }
 import ./access
 import ./advice { Advice }
 import ./history
 import ./products { Liters }
-import ./state { database, ReadingKey, State }
+import ./state { database, Pool, Reading, ReadingKey, State }
 import ./water { Water }
 
 pub fn add_routes(edit router: http.Router<Text>) { router.read("GET /pools/:id/plan", show) }
@@ -36,10 +37,14 @@ fn show(caller: SignedIn<Text>, request: Request, id: Str) -> CurrentPlan {
     }
   }
 
-  basis = database.read(request, state => basis_for(state, access.permit(state, caller, id, :view)))
+  basis = database.read(request, state => look_up(state, caller, id))
   question = advice.Question { pool_id: id, volume: basis.volume_liters, water: basis.water }
   answer = settings.Given<advice.Cache>.get().ask(question)
   CurrentPlan { based_on: basis, advice: format.Flat(answer) }
+}
+
+fn look_up(state: State, caller: SignedIn<Text>, id: Str) -> Basis {
+  basis_for(state, access.permit(state, caller, id, :view))
 }
 
 fn basis_for(state: State, permit: access.Permit) -> Basis {
@@ -79,4 +84,31 @@ fn basis_for(state: State, permit: access.Permit) -> Basis {
   (_, taken_at, reading_id) = key
   volume_liters = permit.pool(state).volume
   Basis { reading_id, taken_at, water: permit.open(stored).water, volume_liters }
+}
+
+type Outcome = found(Basis) | refused(error.Error)
+
+fn outcome(state: State, caller: SignedIn<Text>, id: Str) -> Outcome {
+  :found(look_up(state, caller, id) catch refusal { return :refused(refusal) })
+}
+
+// Nothing calls this. It proves that adding or changing a pool, or its readings, makes no
+// difference to any plan or refusal that's looked up for someone who has no role there.
+pub fn hides_other_pools(
+  edit state: State,
+  caller: SignedIn<Text>,
+  asked_id: Str,
+  key: ReadingKey,
+  pool: Pool,
+  reading: Reading,
+) -> ProofOnly<Bool> fails nothing {
+  claim result
+
+  hidden_id = key.0
+  if state.role(caller.id, hidden_id) is not none { return proof_only(true) }
+  before = outcome(state, caller, asked_id)
+  state.pools.put(hidden_id, Private(hidden_id, pool))
+  state.readings.put(key, Private(hidden_id, reading))
+  after = outcome(state, caller, asked_id)
+  proof_only(identical(before, after))
 }
