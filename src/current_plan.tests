@@ -1,8 +1,8 @@
 import tasks
-import server/scenarios { TestClient, checkpoint, kill, start }
+import server/scenarios { TestClient, checkpoint, kill, move_clock, power_loss, start }
 import ./handbook
 import ./samples { ideal }
-import ./scenes { add_pool, reading, sign_up, with_server }
+import ./scenes { add_pool, add_strip, reading, sign_up, with_server }
 
 const high_ph = Water { ..ideal, ph: 8.2 }
 const soft = Water { ..ideal, calcium_hardness: 150, temperature_celsius: 30 }
@@ -174,5 +174,88 @@ test "those who reopen the plan while a reading is saved can't bring the old one
 
     expect seen[0].json_at("based_on.water.ph") == "8.20"
     expect first_product(ann, pool) == "muriatic_acid"
+  })
+}
+
+type Which = lido | spa
+type Sample = balanced | acidic | alkaline | low_calcium
+type HoursAgo = Int where 0 <= it <= 2
+
+// A reading with no time is undated.
+type Event =
+  | visit(Which, Sample, HoursAgo?)
+  | upload(Which, Sample, HoursAgo?)
+  | resize(Which, Bool)
+  | set_clock_back
+  | power_cut
+
+type Events = List<Event> where it.size <= 12
+
+data ModelPool { volume: Liters = 50_000, latest: Basis? = none }
+
+table water_of(sample: Sample) -> Water {
+  :balanced    => ideal
+  :acidic      => Water { ..ideal, ph: 6.2 }
+  :alkaline    => high_ph
+  :low_calcium => soft
+}
+
+// A reading that ties with the latest replaces it.
+fn ModelPool.note(edit self, saved: scenarios.Reply, water: Water, stated: Moment?) {
+  taken_at = json.parse(saved.body).at("taken_at").decode<Moment>()
+  if stated is some(time) { expect taken_at == time }
+  if stated is some(time) and @latest is some(latest) and time < latest.taken_at { return }
+  @latest = Basis { reading_id: saved.text_at("id"), taken_at, water, volume_liters: @volume }
+}
+
+fn ModelPool.expect_plan(self, shown: scenarios.Reply) {
+  latest = @latest else {
+    expect shown.status() == 404
+    return
+  }
+
+  question = advice.Question { pool_id: "", volume: @volume, water: latest.water }
+  expect shown.body == json.encode(CurrentPlan {
+    based_on: Basis { ..latest, volume_liters: @volume },
+    advice: format.Flat(advice.Adviser {}.answer(question)),
+  })
+}
+
+test "whatever has happened, each pool's plan is the uncached one for its latest reading" (
+  events: Events,
+) with scenarios {
+  set_time_limit(120s)
+  with_server(() => {
+    ann = sign_up("ann")
+    pools = [add_pool(ann), add_pool(ann)]
+    strips = pools.map(pool => add_strip(ann, pool))
+    first_day = Moment.from_ms(checkpoint().at) - 24h
+    var model = [ModelPool {}, ModelPool {}]
+    for event in events {
+      match event {
+        :visit(which, sample, hours) | :upload(which, sample, hours) => {
+          (i, water, stated) = (Int(which), water_of(sample), hours.map(n => first_day - 1h * n))
+          (sender, path) = if event is :visit(_, _, _) {
+            (ann, pools[i])
+          } else {
+            (strips[i], "/strip")
+          }
+
+          model[i].note(sender.post("{path}/readings", reading(water, stated)), water, stated)
+        }
+        :resize(which, is_small) => {
+          volume = if is_small { 5_000 } else { 50_000 }
+          _ = ann.patch(pools[Int(which)], json.object().put("volume_liters", volume).finish())
+          model[Int(which)].volume = volume
+        }
+        :set_clock_back => move_clock(-10m)
+        :power_cut => {
+          power_loss()
+          start([])
+        }
+      }
+
+      for i, pool in pools { model[i].expect_plan(ann.get("{pool}/plan")) }
+    }
   })
 }
