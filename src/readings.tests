@@ -40,6 +40,38 @@ test "a reading that's incomplete or impossible is refused" with scenarios {
   })
 }
 
+// The ranges and the decimal places in NOTES.md: two values that just fit, and three that don't.
+const bounds: List<(Text, [Text; 2], [Text; 3])> = [
+  ("ph", ["0.00", "14.00"], ["-0.01", "14.01", "7.001"]),
+  ("total_alkalinity", ["0.0", "1500.0"], ["-0.1", "1500.1", "90.01"]),
+  ("calcium_hardness", ["0.0", "5000.0"], ["-0.1", "5000.1", "90.01"]),
+  ("cyanuric_acid", ["0.0", "1000.0"], ["-0.1", "1000.1", "90.01"]),
+  ("dissolved_solids", ["0", "50000"], ["-1", "50001", "90.1"]),
+  ("temperature_celsius", ["-5.0", "60.0"], ["-5.1", "60.1", "27.01"]),
+]
+
+fn reading_with(field: Str, value: Str) -> Text {
+  usual = json.parse(reading(ideal)).at(field).json()
+  reading(ideal).replace("\"{field}\":{usual}", "\"{field}\":{value}")
+}
+
+test "each figure is accepted to the ends of its range, and no further" with scenarios {
+  with_server(() => {
+    ann = sign_up("ann")
+    pool = add_pool(ann)
+    for (field, accepted, refused) in bounds {
+      for value in accepted {
+        expect ann.post("{pool}/readings", reading_with(field, value)).status() == 201
+        expect ann.get("{pool}/plan").json_at("based_on.water.{field}") == value
+      }
+
+      for value in refused {
+        expect ann.post("{pool}/readings", reading_with(field, value)).status() == 400
+      }
+    }
+  })
+}
+
 test "readings are listed by when they were taken, and then by when they arrived" with scenarios {
   with_server(() => {
     ann = sign_up("ann")

@@ -83,3 +83,16 @@ test "a runaway strip is slowed down, and doesn't keep a technician out" with sc
     expect strip.post("/strip/readings", reading(ideal)).status() == 201
   })
 }
+
+test "a pool has at most 20 keys, and a stranger can't tell that it's full" with scenarios {
+  with_server(() => {
+    (ann, bo) = (sign_up("ann"), sign_up("bo"))
+    keys = "{add_pool(ann)}/keys"
+    for _ in 0..20 {
+      expect ann.post(keys, `{"label":"Deep end"}`).status() == 201
+    }
+
+    expect ann.post(keys, `{"label":"Deep end"}`).status() == 409
+    expect bo.post(keys, `{"label":"Deep end"}`).status() == 404
+  })
+}
