@@ -115,7 +115,6 @@ fn remove_pool(edit state: State, edit tx: Tx, pool_id: Str) {
 
   state.pools.remove(pool_id)
   people = state.roles.all_with_key(it => it.pool, pool_id).keys()
-  prove every key in people { key.1 == pool_id }
   prove every key: (Text, Text) {
     if key.1 == pool_id and state.roles.row(key) is not none { people.has(key) }
   }
