@@ -20,6 +20,7 @@
 5. I'm never offered a plan for a reading that's older than my pool's latest.
 6. A plan never balances the index by making the pH harsh to swim in.
 7. Only the people and test strips that I've let in can see my pool or add readings to it.
+8. The doses are for my pool's own volume, each in its product's unit and followed by its wait.
 
 ## Other rules
 - The index counts a third of the cyanuric acid as alkalinity that isn't carbonate. Water with no

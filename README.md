@@ -55,23 +55,52 @@ that's repeated with the same `idempotency-key` header is saved once. Making a k
 account needs `password` if the session is over ten minutes old.
 
 ## What's proved
-- In every plan, the predicted index is in range after each addition and at the end. No addition
-  takes the predicted pH outside 7.0 to 8.2, or further outside than it was. Both hold because each
-  step is checked as it's added to a plan, on every call.
-- Water that's in range always gets a plan, though it may have no steps.
-- Every dose is positive, a whole number of measuring units, and within the limit for the pool's
-  volume. Measuring a dose rounds it down, never up.
+Of the advice that's worked out for a reading and a volume, in the form that it's sent:
+- Each amount, added to the water that the step before it left, gives that step's expected water. The
+  steps are all of the planner's, and there are at most 12.
+- The predicted index is in range after each addition and at the end. No addition takes the predicted
+  pH outside 7.0 to 8.2, or further outside than it was. Both hold because each step is checked as
+  it's added to a plan, on every call.
+- Water that's in range always gets a plan, though it may have no steps. Planning always ends, and
+  never panics.
+- Every dose is positive, a whole number of measuring units, and within the limit for the volume. Its
+  unit and its wait are its product's. All four are held to the figures in NOTES.md. Measuring a dose
+  rounds it down, never up.
+- `saturation_index` is the reading's, and each `expected_index` is its step's expected water's.
 - If a reading has an index, raising its pH, alkalinity or calcium gives a higher one.
-- The reading that's looked up for a plan is the pool's latest: none was taken after it.
+
+Of the reading and the volume that a plan is for:
+- The plan's route asks for advice on the pool's own saved volume and its latest reading, and sends
+  the answer that it gets. When that reading was looked up, none had been taken after it.
+- A reading is saved with the water and the time that were sent, or as now if that time is slightly
+  ahead. No saved reading is dated after a new undated one.
+
+Of access:
 - A member gets access to a pool exactly when their role there allows the action that's asked for.
+  Every role may look, an owner may do nothing else, and only the manager may manage.
+- Adding or changing a pool, or its readings, makes no difference to the reading, volume or refusal
+  that the plan's route looks up for someone who has no role there.
+- No route or job lets anyone but its manager change a pool or give out its roles, or anyone but its
+  manager, technicians and strips add a reading. None gives a pool another manager, leaves a role in
+  a deleted pool, or changes or removes a reading while its pool lasts. These rules are also checked
+  at run time, on every change. For a strip, the rule holds because its key is checked on every upload.
+
+The proofs stop at the libraries: they trust the store, sign-in, the keys and the cache to work as
+documented. The cache's questions and answers are proved to survive being written as JSON.
 
 ## What's only tested
 - That the index matches the handbook formula, and that the predictions match the trade's rules of
-  thumb. Nothing has been compared with a real pool.
-- That plans reach the targets, and that one is withheld only when no first addition is safe.
-- That the cache and the route send the plan for the reading that was looked up, even while another
-  arrives, and which of two readings with the same time is the later.
-- What each role allows, that each route asks for the right action, that a key only uploads to its
-  own pool, and that saved readings survive a crash.
+  thumb and a separate model of the chemistry. Every proof about a plan takes both as given, and
+  nothing has been compared with a real pool.
+- That plans reach the targets, that one is withheld only when no first addition is safe, and that
+  water is made too hard only when nothing less would balance it.
+- That the cache returns the answer to the question that it was asked, even while another reading
+  arrives, and that of two readings with the same time, the later to arrive has the later id.
+- That requests and replies have the fields described above, and that a pool's volume is saved as it
+  was sent.
+- That each route asks for the right action, that a key can only upload, and that the other routes
+  tell a stranger nothing. How long a reply takes isn't compared.
+- That saved readings survive a crash, and the limits on a pool's keys and uploads.
 
-Who may change a pool, its roles or its readings is also checked at run time, on every change.
+The limits of 1,000 pools and 100 people are checked at run time, on every change, and tested. The
+limit of 10,000 readings a day is only checked at run time.
