@@ -32,6 +32,19 @@ test "water that no single addition can balance gets no plan" {
   expect plan_for(Water { ..ideal, ph: 8.4, total_alkalinity: 400 }, 50_000) is none
 }
 
+test "a reading with fewer solids than its own calcium gets no doses" {
+  water = Water {
+    ph: 7.69,
+    total_alkalinity: 48,
+    calcium_hardness: 649,
+    cyanuric_acid: 65,
+    dissolved_solids: each(0, 3),
+    temperature_celsius: 10,
+  }
+
+  expect (additions(water) else []) == []
+}
+
 test "a pool too small for one scoop gets no doses" {
   expect additions(Water { ..ideal, ph: 7.8 }, 100)?.size == 0
   expect additions(Water { ..ideal, ph: 8.2 }, 100) is none
