@@ -60,7 +60,7 @@ test "a prediction agrees with the handbook, for any product and size of pool" (
     water = neglected_water(edit rng)
     volume = between(edit rng, 1_000, 10_000) * 10.pow(between(edit rng, 0, 4))
     dose = Dose.measure(product, rng.below(product.limit_for(volume) + 1), volume)
-    expected = handbook.dosed(water, product, dose.amount, volume)
+    expected = handbook.dosed(handbook.makeup_of(water), product, dose.amount, volume)
 
     // Nothing is predicted where carbon or alkalinity would be negative. The two sets of constants
     // may disagree about that within 0.01 of zero.
@@ -71,6 +71,7 @@ test "a prediction agrees with the handbook, for any product and size of pool" (
     found = handbook.makeup_of(mixed)
     expect (found.alkalinity - expected.alkalinity).abs() < 0.002  // That's 0.1 ppm.
     expect (found.calcium - expected.calcium).abs() < 0.001
+    expect (found.solids - expected.solids).abs() < 0.6
 
     // The pH that leaves the right amount of carbon is within 0.02 of the predicted one.
     expect handbook.carbon_in(mixed, F64(mixed.ph) - 0.02, expected.alkalinity) > expected.carbon

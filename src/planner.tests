@@ -1,4 +1,5 @@
 import random
+import ./handbook
 import ./samples { between, ideal, neglected_water }
 import ./water { Hundredths, Tenths }
 
@@ -52,6 +53,24 @@ test "a pool too small for one scoop gets no doses" {
 
 test "any reading and volume can be planned for" (water: Water, volume: Liters) {
   if plan_for(water, volume) is some(made) { expect made.steps.size <= 12 }
+}
+
+// The plan rounds the water after each step, and the pool doesn't. That may cost 0.02 of the index.
+test "following a whole plan keeps a real pool in range, even if its solids were understated" (
+  seed: u32,
+) {
+  var rng = random.new(seed)
+  (water, volume) = (neglected_water(edit rng), between(edit rng, 500, 200_000))
+  for solids in [water.dissolved_solids, 0, between(edit rng, 1, 300)] {
+    made = plan_for(Water { ..water, dissolved_solids: solids }, volume) else continue
+    least = handbook.least_solids(water).to_int_clamped(0, 50_000)
+    pool = Water { ..water, dissolved_solids: max(solids, least) }
+    var makeup = handbook.makeup_of(pool)
+    for step in made.steps {
+      makeup = handbook.dosed(makeup, step.dose.product, step.dose.amount, volume)
+      expect handbook.settled_index(pool, makeup).abs() <= 0.32
+    }
+  }
 }
 
 test "a plan is withheld only if no dose of any product would be safe" (seed: u32) {
