@@ -26,8 +26,9 @@
 - The index counts a third of the cyanuric acid as alkalinity that isn't carbonate. Water with no
   carbonate alkalinity, calcium or solids is recorded as corrosive, with no index, and gets a plan
   only if one addition balances it.
-- Nothing can be predicted for a reading whose cyanuric acid and pH account for more alkalinity than
-  was measured, so it gets no doses.
+- Nothing can be predicted for a reading that contradicts itself, so it's saved but gets no doses.
+  That's one whose cyanuric acid and pH account for more alkalinity than was measured, or whose
+  solids are under 40% of its hardness plus 60% of its alkalinity.
 - A reading may have pH 0 to 14, alkalinity to 1,500, hardness to 5,000, cyanuric acid to 1,000,
   solids to 50,000 and -5 to 60 °C. pH has up to two decimals, solids none and the rest one. Anything
   else is refused, and not rounded.

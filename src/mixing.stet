@@ -22,9 +22,11 @@ const ppm_per_alkalinity = 50.043
 const ppm_per_calcium = 100.087
 const ppm_per_cyanuric_acid = 129.07
 
-// Returns none if the water would be outside the ranges of a reading, or if its cyanuric acid and
-// pH already account for more alkalinity than was measured.
+// Returns none if the water would be outside the ranges of a reading, or if the reading contradicts
+// itself: it has too few solids, or its cyanuric acid and pH account for more alkalinity than was
+// measured.
 pub fn mix(water: Water, dose: Dose) -> Water? {
+  if has_too_few_solids(water) { return none }
   contents = contents_of(dose.product)
   strength = F64(dose.amount) / F64(dose.volume)
   buffers = Buffers.of(water)
@@ -43,6 +45,11 @@ pub fn mix(water: Water, dose: Dose) -> Water? {
     calcium_hardness: try Hardness.of(try nearest_tenth(hardness)),
     dissolved_solids: try Solids.of(try solids.round().to_int()),
   }
+}
+
+// Calcium is 40% of calcium carbonate's weight, and carbonate is the rest. Both count as solids.
+fn has_too_few_solids(water: Water) -> Bool {
+  4 * water.calcium_hardness.units + 6 * water.total_alkalinity.units > 100 * water.dissolved_solids
 }
 
 fn nearest_tenth(ppm: F64) -> Tenths? { Tenths.units(try (ppm * 10.0).round().to_int()) }

@@ -62,9 +62,10 @@ test "a prediction agrees with the handbook, for any product and size of pool" (
     dose = Dose.measure(product, rng.below(product.limit_for(volume) + 1), volume)
     expected = handbook.dosed(handbook.makeup_of(water), product, dose.amount, volume)
 
-    // Nothing is predicted where carbon or alkalinity would be negative. The two sets of constants
-    // may disagree about that within 0.01 of zero.
-    least = min(handbook.makeup_of(water).carbon, expected.alkalinity)
+    // Nothing is predicted where carbon, alkalinity or the other solids would be negative. The two
+    // sets of constants may disagree about that within 0.01 of zero.
+    other_solids = (F64(water.dissolved_solids) - handbook.least_solids(water)) / 100.09
+    least = min(min(handbook.makeup_of(water).carbon, expected.alkalinity), other_solids)
     if least.abs() >= 0.01 { expect (mix(water, dose) is none) == (least < 0.0) }
 
     mixed = mix(water, dose) else continue
@@ -84,4 +85,10 @@ test "a prediction agrees with the handbook, for any product and size of pool" (
 test "nothing is predicted for readings that contradict each other" {
   water = Water { ..ideal, ph: 8.2, total_alkalinity: 35, cyanuric_acid: 100 }
   expect mix(water, Dose.measure(:muriatic_acid, 10, 1000)) is none
+}
+
+test "300 ppm of hardness and 100 of alkalinity take 180 of solids" {
+  acid = Dose.measure(:muriatic_acid, 10, 1000)
+  expect mix(Water { ..ideal, dissolved_solids: 179 }, acid) is none
+  expect mix(Water { ..ideal, dissolved_solids: 180 }, acid) is not none
 }
