@@ -107,6 +107,19 @@ test "an undated reading is the latest, even after the server's clock is set bac
   })
 }
 
+test "a dated reading is the latest too, after the server's clock is set back" with scenarios {
+  // In the first case the server's clock has gone wrong, and in the second it has been put right.
+  (set_back, caller_is_ahead) = each((2m, 3m), (1h, 0s))
+  with_server(() => {
+    ann = sign_up("ann")
+    pool = add_pool(ann)
+    _ = record(ann, pool)
+    move_clock(-set_back)
+    second = record(ann, pool, now() + caller_is_ahead).text_at("id")
+    expect ann.get("{pool}/plan").text_at("based_on.reading_id") == second
+  })
+}
+
 test "whatever fails, an acknowledged reading is kept and a retry doesn't save it twice"
     with scenarios {
   with_server(() => {
