@@ -39,10 +39,14 @@ pub fn record(
   // A late reading keeps its own time, so it can't pass for a newer one.
   claim if succeeds and stated_time is some(time) { result.1 == min(time, tx.now) }
 
-  // No saved reading was taken after an undated one.
-  claim if succeeds and stated_time is none {
+  // It isn't hidden behind a saved reading that it follows.
+  claim if succeeds {
     every key: ReadingKey {
-      if key.0 == result.0 and state.readings.row(key) is not none { key.1 <= result.1 }
+      if key.0 == result.0
+          and state.readings.row(key) is not none
+          and follows(stated_time, key.1, tx.now) {
+        key.1 <= result.1
+      }
     }
   }
 
@@ -51,6 +55,14 @@ pub fn record(
   key: ReadingKey = (pool_id, taken_at, tx.new_id())
   state.readings.insert(key, Private(pool_id, reading))
   key
+}
+
+// Whether a reading that arrives `now` is known to be no older than one that was saved for the time
+// `saved`. It is if it's undated, or dated no earlier. So is one that was taken just now, if
+// `saved` is far enough in the future to have come from a wrong clock.
+spec fn follows(stated: Moment?, saved: Moment, now: Moment) -> Bool {
+  time = stated else return true
+  time >= saved or (time >= now - 5m and saved > now + 5m)
 }
 
 // A reading that was dated in the future would hide the ones that are really taken after it.
