@@ -34,6 +34,8 @@
   else is refused, and not rounded.
 - The latest reading is the one taken last, or of two that tie, the one that arrived last. An undated
   one is the latest. A time up to five minutes ahead is saved as now, and a later one is refused.
+- If the server's clock is set back, a reading may be saved ahead of it, up to the latest one's
+  time. While that's over five minutes ahead, one dated within five minutes of now counts as undated.
 - A reading can't be edited or deleted, so a mistake is put right by a newer one. A plan doesn't
   expire, and doesn't track which steps have been done. It follows a corrected volume at once.
 - The targets are pH 7.2 to 7.8, carbonate alkalinity 70 to 120 and hardness 200 to 400. Low

@@ -72,8 +72,11 @@ Of the advice that's worked out for a reading and a volume, in the form that it'
 Of the reading and the volume that a plan is for:
 - The plan's route asks for advice on the pool's own saved volume and its latest reading, and sends
   the answer that it gets. When that reading was looked up, none had been taken after it.
-- A reading is saved with the water and the time that were sent, or as now if that time is slightly
-  ahead. No saved reading is dated after a new undated one.
+- A reading is saved with the water that was sent. It keeps the time that was sent too, unless that's
+  slightly ahead, or it was just taken and an earlier reading is dated far in the future. It's dated
+  in the future only to follow a reading that already is.
+- No saved reading is dated after a new one that's undated, or that was sent with the same time as it
+  or a later one. That holds even if the server's clock has been set back.
 
 Of access:
 - A member gets access to a pool exactly when their role there allows the action that's asked for.

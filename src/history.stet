@@ -37,7 +37,16 @@ pub fn record(
   }
 
   // A late reading keeps its own time, so it can't pass for a newer one.
-  claim if succeeds and stated_time is some(time) { result.1 == min(time, tx.now) }
+  claim if succeeds and stated_time is some(time) {
+    result.1 >= min(time, tx.now)
+      and (result.1 <= time
+        or (time >= tx.now - 5m and has_reading_from(old state, result.0, tx.now + 5m)))
+  }
+
+  // It's dated in the future only to follow a reading that already is.
+  claim if succeeds {
+    result.1 <= tx.now or has_reading_from(old state, result.0, result.1)
+  }
 
   // It isn't hidden behind a saved reading that it follows.
   claim if succeeds {
@@ -65,17 +74,22 @@ spec fn follows(stated: Moment?, saved: Moment, now: Moment) -> Bool {
   time >= saved or (time >= now - 5m and saved > now + 5m)
 }
 
+spec fn has_reading_from(state: State, pool_id: Str, time: Moment) -> Bool {
+  any key: ReadingKey {
+    key.0 == pool_id and state.readings.row(key) is not none and key.1 >= time
+  }
+}
+
 // A reading that was dated in the future would hide the ones that are really taken after it.
 fn time_taken(stated: Moment?, now: Moment, latest: Moment?) -> Moment {
-  claim if succeeds and stated is not none { result <= now }
-  claim if stated is some(time) and time <= now { succeeds and result == time }
-  claim if stated is none { succeeds and result >= (latest else now) }
-
-  // With no time of its own it's the newest, even if the server's clock has been set back.
-  time = stated else return max(now, latest else now)
+  // This is after `now` only if the server's clock has been set back.
+  newest = max(now, latest else now)
+  time = stated else return newest
   if time > now + clock_tolerance {
     fail error.bad_request("taken_at is in the future", code: "future_reading")
   }
 
-  min(time, now)
+  // Two clocks agree that this one was just taken, so it's the latest reading's date that's wrong.
+  if newest > now + clock_tolerance and time >= now - clock_tolerance { return newest }
+  min(time, newest)
 }

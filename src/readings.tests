@@ -120,6 +120,18 @@ test "a dated reading is the latest too, after the server's clock is set back" w
   })
 }
 
+test "a late reading still isn't the latest, after the server's clock is set back" with scenarios {
+  (set_back, age) = each((2m, 1m), (1h, 6m))
+  with_server(() => {
+    ann = sign_up("ann")
+    pool = add_pool(ann)
+    first = record(ann, pool).text_at("id")
+    move_clock(-set_back)
+    late = record(ann, pool, now() - age).text_at("id")
+    expect listed_ids(ann, pool) == [first, late]
+  })
+}
+
 test "whatever fails, an acknowledged reading is kept and a retry doesn't save it twice"
     with scenarios {
   with_server(() => {
