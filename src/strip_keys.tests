@@ -84,6 +84,19 @@ test "a runaway strip is slowed down, and doesn't keep a technician out" with sc
   })
 }
 
+test "a strip whose clock is wrong doesn't keep the pool's other strips out" with scenarios {
+  with_server(() => {
+    ann = sign_up("ann")
+    (pool, now) = (add_pool(ann), Moment.from_ms(checkpoint().at))
+    broken = add_strip(ann, pool)
+    for _ in 0..300 {
+      expect broken.post("/strip/readings", reading(ideal, now + 1h)).status() == 400
+    }
+
+    expect add_strip(ann, pool).post("/strip/readings", reading(ideal)).status() == 201
+  })
+}
+
 test "a pool has at most 20 keys, and a stranger can't tell that it's full" with scenarios {
   with_server(() => {
     (ann, bo) = (sign_up("ann"), sign_up("bo"))
