@@ -1,7 +1,7 @@
 import tasks
 import server/scenarios { TestClient, checkpoint, move_clock, wait }
 import ./samples { ideal }
-import ./scenes { add_pool, reading, sign_up, with_server }
+import ./scenes { add_pool, add_strip, reading, sign_up, with_server }
 
 fn now() -> Moment { Moment.from_ms(checkpoint().at) }
 
@@ -146,5 +146,32 @@ test "whatever fails, an acknowledged reading is kept and a retry doesn't save i
 
     expect senders.all(sender => record(sender, pool).status() == 201)
     expect listed_ids(ann, pool).size == 2
+  })
+}
+
+test "each limit lets in all of its readings, whatever else was sent, and no more" with scenarios {
+  set_time_limit(5m)
+  (is_strip, at_once, refill) = each((true, 300, 1m), (false, 10_000, 24h / 10_000))
+  with_server(() => {
+    ann = sign_up("ann")
+    pool = add_pool(ann)
+    sender = if is_strip { add_strip(ann, pool) } else { ann }
+    path = if is_strip { "/strip/readings" } else { "{pool}/readings" }
+    (repeating, start) = (sender.with_header("idempotency-key", "first"), now())
+    expect repeating.post(path, reading(ideal)).status() == 201
+
+    // None of these saves a reading.
+    for _ in 0..20 {
+      expect repeating.post(path, reading(ideal)).status() == 201
+      expect repeating.post(path, reading(ideal, start)).status() == 409
+      expect sender.post(path, reading(ideal, start + 1h)).status() == 400
+      expect sender.post(path, `{"ph":7.5}`).status() == 400
+      expect ann.post("/pools/gone/readings", reading(ideal)).status() == 404
+    }
+
+    var saved = 1
+    while sender.post(path, reading(ideal)).status() == 201 { saved += 1 }
+    expect saved == at_once + (now() - start).ms() / refill.ms()
+    expect sender.post(path, reading(ideal)).status() == 429
   })
 }
