@@ -46,9 +46,9 @@
 - A plan has at most 12 additions. It doesn't drain, aerate or add stabilizer. `still_off_target`
   lists what it leaves outside the targets.
 - Whoever adds a pool is its only manager, for good. Closing their account deletes the pool.
-- A member manages at most 1,000 pools, and records at most 10,000 readings a day. A pool has at most
-  100,000,000 liters, 100 people and 20 keys. Its strips may send 300 readings at once, and then one
-  a minute.
+- A member manages at most 1,000 pools. A pool has at most 100,000,000 liters, 100 people and 20 keys.
+- A member may record 10,000 readings at once, and then 10,000 a day. A pool's strips may upload 300
+  between them, and then one a minute. Refusals and repeats don't count, and a restart resets both.
 
 | Product | Measuring unit | Most at once, per 1,000 liters | Wait afterward |
 |-|-|-|-|

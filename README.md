@@ -103,7 +103,6 @@ documented. The cache's questions and answers are proved to survive being writte
   was sent.
 - That each route asks for the right action, that a key can only upload, and that the other routes
   tell a stranger nothing. How long a reply takes isn't compared.
-- That saved readings survive a crash, and the limits on a pool's keys and uploads.
+- That saved readings survive a crash, and the limits on keys, uploads and a member's readings.
 
-The limits of 1,000 pools and 100 people are checked at run time, on every change, and tested. The
-limit of 10,000 readings a day is only checked at run time.
+The limits of 1,000 pools and 100 people are checked at run time, on every change, and tested.

@@ -1,4 +1,5 @@
 // The routes that record and list a pool's readings.
+import error
 import format
 import json { Json }
 import server/http { Created, Reply, Request, Response, SignedIn }
@@ -21,7 +22,7 @@ pub fn add_routes(edit router: http.Router<Text>) {
 
 // These are for each member and each pool. A quota on the total would one day refuse every new
 // reading, and leave an old plan on offer.
-const visits = rate.Rate { name: "visits", n: 10_000, per: 24h }
+const visits = rate.Rate { name: "visits", n: 10_000, per: 24h, burst: 10_000 }
 const uploads = rate.Rate { name: "uploads", n: 1, per: 1m, burst: 300 }
 
 data NewReading is Json { water: format.Flat<Water>, taken_at: Moment? = none }
@@ -54,17 +55,28 @@ fn view_of(key: ReadingKey, reading: Reading) -> ReadingView {
 }
 
 fn record_visit(caller: SignedIn<Text>, request: Request, id: Str, new: NewReading) -> Response {
-  rate.enforce(visits, caller.id)
-  database.write(request, caller, (state, tx) => {
+  within_limit(visits, caller.id, () => database.write(request, caller, (state, tx) => {
     save(edit state, edit tx, access.change_permit(state, tx, id, :record), new, :visit)
-  })
+  }))
 }
 
 fn upload(caller: SignedIn<Text>, request: Request, new: NewReading) -> Response {
-  rate.enforce(uploads, access.pool_of_strip(database.members(), caller))
-  database.write(request, caller, (state, tx) => {
+  pool_id = access.pool_of_strip(database.members(), caller)
+  within_limit(uploads, pool_id, () => database.write(request, caller, (state, tx) => {
     save(edit state, edit tx, access.strip_permit(tx, caller), new, :test_strip)
-  })
+  }))
+}
+
+// A write that saves nothing doesn't count, or one faulty strip could keep all of its pool's out.
+fn within_limit(limit: rate.Rate, key: Str, write: fn() -> Response fails error.Error) -> Response {
+  receipt = rate.try_charge(limit, key, 1) else fail rate.over_limit_error(limit, key)
+  response = write() catch e {
+    if e.had_no_effect() { rate.refund(limit, take receipt) } else { rate.commit(take receipt) }
+    fail e
+  }
+
+  if response.is_repeat { rate.refund(limit, take receipt) } else { rate.commit(take receipt) }
+  response
 }
 
 // The reply has no plan, because a repeat of the request gets the same reply however late it comes.
