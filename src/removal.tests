@@ -70,6 +70,20 @@ test "a removed member leaves no roles behind" {
   expect state.roles.size() == 1 and state.role("ann", "ann's") == :manager
 }
 
+test "closing a large account doesn't make one change that holds up everyone else's" {
+  var state = State {}, tx = saved_state.fake_tx("ann", Moment.epoch())
+  for n in 0..200 {
+    state.pools.put("{n}", Private("{n}", Pool { name: "A pool", volume: 50_000 }))
+    state.roles.put(("ann", "{n}"), :manager)
+    for guest in 1..100 { state.roles.put(("{guest}", "{n}"), :technician) }
+  }
+
+  remove_member(edit state, edit tx, "ann")
+
+  // The store's guide allows a change about 10,000 rows.
+  expect 20_000 - state.roles.size() <= 10_000
+}
+
 test "a deleted pool's readings are cleared in batches, and no other pool's are" {
   var state = State {}
   now = Moment.epoch()
