@@ -102,6 +102,7 @@ spec fn is_managed_by(state: State, pool_id: Str, member_id: Str) -> Bool {
 
 fn remove_pool(edit state: State, edit tx: Tx, pool_id: Str) {
   // The pool and all of its roles go, and no other pool's do.
+  claim state.pools.size() >= (old state).pools.size() - 1
   claim every id: Text {
     state.pools.row(id) == if id == pool_id { none } else { (old state).pools.row(id) }
   }

@@ -103,6 +103,11 @@ pub State is saved_state.Stored {
     kept_roles_have_pools = tx.keeps_rule("a role ends with its pool", roles_have_pools)
     proved require kept_roles_have_pools
 
+    // Each takes its people and keys with it, and other writers wait for the whole change.
+    one_at_a_time = before.pools.size() - pools.size() <= 1
+    kept_one_at_a_time = tx.keeps_rule("pools are deleted one at a time", one_at_a_time)
+    proved require kept_one_at_a_time
+
     readings_under_own_id = readings.all_changes(before.readings, ((pool_id, _, _), _, reading) => {
       reading is none or reading?.owner == pool_id
     })

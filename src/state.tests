@@ -74,6 +74,19 @@ test "a role ends with its pool" {
   })
 }
 
+test "pools are deleted one at a time" {
+  var before = State {}, tx = saved_state.fake_tx("ann", Moment.epoch())
+  for pool_id in ["lido", "spa"] { add_pool(edit before, "ann", pool_id) }
+  var after = copy before
+  for pool_id in ["lido", "spa"] {
+    after.pools.remove(pool_id)
+    after.roles.remove(("ann", pool_id))
+  }
+
+  saved_state.run_rules(before, after, edit tx)
+  expect tx.broken_rule is not none
+}
+
 test "a pool has at most 100 people" {
   expect is_allowed("ann", state => for i in 3..100 { state.roles.put(("{i}", "lido"), :owner) })
   expect not is_allowed(
