@@ -45,7 +45,8 @@
   Doses stop at an index of ±0.2, except for a first one that can't get into range otherwise.
 - A plan has at most 12 additions. It doesn't drain, aerate or add stabilizer. `still_off_target`
   lists what it leaves outside the targets.
-- Whoever adds a pool is its only manager, for good. Closing their account deletes the pool.
+- Whoever adds a pool is its only manager, for good. Closing their account deletes their pools,
+  one after another, within seconds.
 - A member manages at most 1,000 pools. A pool has at most 100,000,000 liters, 100 people and 20 keys.
 - A member may record 10,000 readings at once, and then 10,000 a day. A pool's strips may upload 300
   between them, and then one a minute. Refusals and repeats don't count, and a restart resets both.

@@ -85,8 +85,9 @@ Of access:
   that the plan's route looks up for someone who has no role there.
 - No route or job lets anyone but its manager change a pool or give out its roles, or anyone but its
   manager, technicians and strips add a reading. None gives a pool another manager, leaves a role in
-  a deleted pool, or changes or removes a reading while its pool lasts. These rules are also checked
-  at run time, on every change. For a strip, the rule holds because its key is checked on every upload.
+  a deleted pool, deletes two pools in one change, or changes or removes a reading while its pool
+  lasts. These rules are also checked at run time, on every change. For a strip, the rule holds
+  because its key is checked on every upload.
 
 The proofs stop at the libraries: they trust the store, sign-in, the keys and the cache to work as
 documented. The cache's questions and answers are proved to survive being written as JSON.

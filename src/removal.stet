@@ -13,7 +13,12 @@ const batch_size = 1_000
 
 pub fn add_routes(edit router: http.Router<Text>) {
   router.write("DELETE /pools/:id", delete)
-  members.on_removed(edit router, database, remove_member)
+  database.background(edit router, operator => {
+    members.clean_up_removed(operator, database, (state, tx, member_id) => {
+      clear_member(edit state, edit tx, member_id, batch_size)
+    })
+  })
+
   router.background(() => {
     jobs.when_due(
       database,
@@ -31,12 +36,14 @@ fn delete(caller: SignedIn<Text>, request: Request, id: Str) -> Response {
   })
 }
 
-// The readings that they took at other people's pools stay, and don't name them.
-fn remove_member(edit state: State, edit tx: Tx, member_id: Str) {
-  // They keep no role, and the pools that go are just those that they managed.
-  claim every id: Text { state.role(member_id, id) is none }
+// Removes one of a departed member's pools, or else a batch of their other roles, and returns
+// whether there may be more. The readings that they took at other people's pools stay, and don't
+// name them.
+fn clear_member(edit state: State, edit tx: Tx, member_id: Str, limit: Size) -> Bool {
+  // In the end they keep no role, and the pools that go are just those that they managed.
+  claim result or every id: Text { state.role(member_id, id) is none }
   claim every id: Text {
-    if is_managed_by(old state, id, member_id) {
+    if is_managed_by(old state, id, member_id) and state.role(member_id, id) is not some(:manager) {
       is_gone(state, id)
     } else {
       state.pools.row(id) == (old state).pools.row(id)
@@ -44,47 +51,15 @@ fn remove_member(edit state: State, edit tx: Tx, member_id: Str) {
   }
 
   if member_id != tx.user_id { panic("the change is made for the member who has left") }
-  managed = state.roles.all_with_key(it => it.manager, member_id).keys()
-  prove every key in managed {
-    key.0 == member_id and state.roles.row(key) is some(:manager)
-  }
-
-  prove every id: Text {
-    if state.role(member_id, id) is some(:manager) { managed.has((member_id, id)) }
-  }
-
-  for done, (_, pool_id) in managed {
-    invariant only_removes_own(old state, state, member_id)
-    invariant every i in 0..done {
-      is_gone(state, managed[i].1) and (old state).pools.has(managed[i].1)
-    }
-
+  managed = state.roles.all_with_key(it => it.manager, member_id).limit(1).keys()
+  if managed.first() is some((_, pool_id)) {
     if not state.pools.has(pool_id) { panic("a role ends with its pool") }
     remove_pool(edit state, edit tx, pool_id)
+    proof none_are_counted(state, pool_id)  // State.rules counts a pool's roles in the index.
+    return true
   }
 
-  _ = state.roles.remove_range(:under(member_id))
-
-  // State.rules counts a pool's roles in the index.
-  prove every id: Text {
-    if is_gone(state, id) { state.roles.count_by(it => it.pool, id) == 0 }
-  } by {
-    none_are_counted(state, id)
-  }
-}
-
-// Whether all that has changed is that pools which the member managed have gone, with their roles.
-spec fn only_removes_own(before: State, after: State, member_id: Str) -> Bool {
-  (every id: Text {
-    after.pools.row(id) == before.pools.row(id)
-      or (after.pools.row(id) is none and is_managed_by(before, id, member_id))
-  })
-    and every key: (Text, Text) {
-      after.roles.row(key) == before.roles.row(key)
-        or (after.roles.row(key) is none
-          and after.pools.row(key.1) is none
-          and is_managed_by(before, key.1, member_id))
-    }
+  state.roles.remove_range(:under(member_id), limit).size >= limit
 }
 
 spec fn is_gone(state: State, pool_id: Str) -> Bool {

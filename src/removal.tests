@@ -1,7 +1,7 @@
 import tasks
 import server/private_rows { Private }
 import server/saved_state
-import server/scenarios { becomes_true, checkpoint, kill, start }
+import server/scenarios { becomes_true, checkpoint, kill, power_loss, start }
 import ./samples { ideal }
 import ./scenes { add_pool, add_strip, reading, share, sign_up, with_server }
 import ./state { Pool, Reading }
@@ -58,6 +58,22 @@ test "a closed account takes its own pools with it, and leaves its visits to oth
   })
 }
 
+test "all of a closed account's pools go, even if the power fails meanwhile" with scenarios {
+  with_server(() => {
+    (ann, tom) = (sign_up("ann"), sign_up("tom"))
+    for _ in 0..20 { _ = share(ann, add_pool(ann), tom, "technician") }
+    toms = add_pool(tom)
+    _ = share(tom, toms, ann, "owner")
+
+    expect ann.delete("/me").status() == 204
+    expect tom.get("/pools").int_at("pools.size") > 1
+    power_loss()
+    start([])
+    expect becomes_true(1m, () => tom.get("/pools").int_at("pools.size") == 1)
+    expect tom.get(toms).status() == 200
+  })
+}
+
 test "a removed member leaves no roles behind" {
   var state = State {}, tx = saved_state.fake_tx("tom", Moment.epoch())
   for (manager, guest) in [("ann", "tom"), ("tom", "ann")] {
@@ -66,7 +82,7 @@ test "a removed member leaves no roles behind" {
     state.roles.put((guest, "{manager}'s"), :technician)
   }
 
-  remove_member(edit state, edit tx, "tom")
+  while clear_member(edit state, edit tx, "tom", 1) {}
   expect state.roles.size() == 1 and state.role("ann", "ann's") == :manager
 }
 
@@ -78,7 +94,7 @@ test "closing a large account doesn't make one change that holds up everyone els
     for guest in 1..100 { state.roles.put(("{guest}", "{n}"), :technician) }
   }
 
-  remove_member(edit state, edit tx, "ann")
+  expect clear_member(edit state, edit tx, "ann", batch_size)
 
   // The store's guide allows a change about 10,000 rows.
   expect 20_000 - state.roles.size() <= 10_000
