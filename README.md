@@ -81,8 +81,8 @@ Of the reading and the volume that a plan is for:
 Of access:
 - A member gets access to a pool exactly when their role there allows the action that's asked for.
   Every role may look, an owner may do nothing else, and only the manager may manage.
-- Adding or changing a pool, or its readings, makes no difference to the reading, volume or refusal
-  that the plan's route looks up for someone who has no role there.
+- Adding or changing a pool, its people or its readings makes no difference to the reading, volume or
+  refusal that the plan's route looks up for someone who has no role there.
 - No route or job lets anyone but its manager change a pool or give out its roles, or anyone but its
   manager, technicians and strips add a reading. None gives a pool another manager, leaves a role in
   a deleted pool, deletes two pools in one change, or changes or removes a reading while its pool

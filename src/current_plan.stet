@@ -11,7 +11,7 @@ import ./access
 import ./advice { Advice }
 import ./history
 import ./products { Liters }
-import ./state { database, Pool, Reading, ReadingKey, State }
+import ./state { database, Pool, Reading, ReadingKey, Role, State }
 import ./water { Water }
 
 pub fn add_routes(edit router: http.Router<Text>) { router.read("GET /pools/:id/plan", show) }
@@ -92,7 +92,7 @@ fn outcome(state: State, caller: SignedIn<Text>, id: Str) -> Outcome {
   :found(look_up(state, caller, id) catch refusal { return :refused(refusal) })
 }
 
-// Nothing calls this. It proves that adding or changing a pool, or its readings, makes no
+// Nothing calls this. It proves that adding or changing a pool, its people or its readings makes no
 // difference to any plan or refusal that's looked up for someone who has no role there.
 pub fn hides_other_pools(
   edit state: State,
@@ -101,13 +101,19 @@ pub fn hides_other_pools(
   key: ReadingKey,
   pool: Pool,
   reading: Reading,
+  member_id: Text,
+  role: Role,
 ) -> ProofOnly<Bool> fails nothing {
   claim result
 
   hidden_id = key.0
-  if state.role(caller.id, hidden_id) is not none { return proof_only(true) }
+  if state.role(caller.id, hidden_id) is not none or member_id == caller.id {
+    return proof_only(true)
+  }
+
   before = outcome(state, caller, asked_id)
   state.pools.put(hidden_id, Private(hidden_id, pool))
+  state.roles.put((member_id, hidden_id), role)
   state.readings.put(key, Private(hidden_id, reading))
   after = outcome(state, caller, asked_id)
   proof_only(identical(before, after))
