@@ -96,8 +96,9 @@ documented. The cache's questions and answers are proved to survive being writte
 - That the index matches the handbook formula, and that the predictions match the trade's rules of
   thumb and a separate model of the chemistry. Every proof about a plan takes both as given, and
   nothing has been compared with a real pool.
-- That plans reach the targets, that one is withheld only when no first addition is safe, and that
-  water is made too hard only when nothing less would balance it.
+- That plans reach the targets, and that water is made too hard only when nothing less would balance
+  it. That a plan is withheld only when no first addition is safe, apart from baking soda for scaling
+  water above pH 9, which the planner doesn't try.
 - That the cache returns the answer to the question that it was asked, even while another reading
   arrives, and that of two readings with the same time, the later to arrive has the later id.
 - That requests and replies have the fields described above, and that a pool's volume is saved as it

@@ -84,6 +84,28 @@ test "a plan is withheld only if no dose of any product would be safe" (seed: u3
   }
 }
 
+// Above pH 9, a little baking soda can lower the index. The planner only uses it to raise one.
+test "unusual water is refused a plan only if no dose that the planner uses is safe" (seed: u32) {
+  var rng = random.new(seed)
+  water = Water {
+    ph: Hundredths.units(between(edit rng, 500, 1_100)),
+    total_alkalinity: Tenths(between(edit rng, 0, 1_500) / between(edit rng, 1, 30)),
+    calcium_hardness: Tenths(between(edit rng, 0, 5_000) / between(edit rng, 1, 50)),
+    cyanuric_acid: Tenths(between(edit rng, 0, 300) / between(edit rng, 1, 20)),
+    dissolved_solids: between(edit rng, 0, 50_000) / between(edit rng, 1, 50),
+    temperature_celsius: Tenths(between(edit rng, -5, 60)),
+  }
+
+  volume = between(edit rng, 200, 20_000)
+  if plan_for(water, volume) is not none { return }
+  for product in Product.all {
+    if product is :baking_soda and water.ph > 9 and water.balance() is :scaling { continue }
+    for amount in 0..=product.limit_for(volume) by product.scoop {
+      expect plan.safe_step(water, Dose.measure(product, amount, volume)) is none
+    }
+  }
+}
+
 // Whether the water is corrosive, and every safe first addition leaves it at least this hard.
 fn takes_hardness(water: Water, volume: Liters, hardness: Tenths) -> Bool {
   for product in Product.all {
