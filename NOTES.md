@@ -1,15 +1,36 @@
 # Notes
 
 ## Open questions about the spec
+- **Whose clock says which reading is the latest?** A time up to five minutes ahead is saved as now.
+  So if a strip with a fast clock sends two readings out of order, the plan can be for the older one,
+  by up to five minutes. Trusting its times would let it hide a technician's newer reading for as long,
+  and refusing them would lose its uploads. A slow clock is believed, even one that says 1970, so that
+  strip's readings may never become the latest. Such a strip should leave out `taken_at`.
+- **Should an upload replace a plan that's being followed?** It does. A strip that reads the water
+  before a dose has mixed in gets that dose offered again, with no wait. The other choice is to have
+  technicians mark each step as done, and to offer no doses until its wait is over.
 - **What is the allowed range?** The spec gives no figures. It's -0.3 to +0.3, for every pool.
 - **What if the water is out of range already?** The reading isn't a state that the plan makes, but
   the water after the first addition is. So that addition has to bring the index into range, and if
   none can, no plan is offered. Badly unbalanced pools therefore get no doses. A recovery in several
   additions would help them, but would break rule 1, so it's for the owner to allow.
 - **May a plan make water too hard?** Only draining undoes that. It does so only if nothing else can
-  bring corrosive water into range, and then by the fewest scoops. The other choice is no plan.
+  bring corrosive water into range, and then by the fewest scoops. That's the least that would do,
+  taken up to a whole scoop, so a strict reading of rule 3 forbids it. The other choice is no plan.
+- **Does the range apply while a dose is going in?** It's applied once each dose has mixed in. Above
+  pH 9, baking soda lowers the index before it raises it, so part of a dose can leave it near -0.35.
+  The other choice is no baking soda for such water, which would often stay caustic.
+- **Should a first dose keep clear of the range's ends?** It may land right at one, if that's all that
+  it can do. Predictions are rounded, which can move the index by 0.02, and test kits are coarser
+  still. The other choice is no plan for those pools.
+- **What should a reading with no dissolved solids be called?** It has no index, and is called
+  corrosive whatever its pH, though it probably wasn't measured. It could be refused, or be "unknown".
 - **Which products, limits and waits?** The spec names none. Those in the table below are rules of
   thumb, and should be checked against the labels of the products in use.
+- **Who may sign up, and how much may they store?** Anyone may, and readings are kept for as long as
+  their pool. One account's strips can add 1.4 million a day, and a full disk refuses everyone's new
+  readings. A manager who has a member's id can also add pools to their list without asking. A public
+  service would need invitations, and an age at which old readings go.
 
 ## Rules that must always hold
 1. Following a plan never leaves my water scaling or corrosive: the index is in range after every
@@ -24,8 +45,7 @@
 
 ## Other rules
 - The index counts a third of the cyanuric acid as alkalinity that isn't carbonate. Water with no
-  carbonate alkalinity, calcium or solids is recorded as corrosive, with no index, and gets a plan
-  only if one addition balances it.
+  carbonate alkalinity, calcium or solids is recorded as corrosive, with no index.
 - Nothing can be predicted for a reading that contradicts itself, so it's saved but gets no doses.
   That's one whose cyanuric acid and pH account for more alkalinity than was measured, or whose
   solids are under 40% of its hardness plus 60% of its alkalinity.

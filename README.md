@@ -31,7 +31,7 @@ It listens on 127.0.0.1:8080 and saves its data in data/. `HOST`, `PORT` and `DA
 
 This water needs alkalinity, but baking soda alone would make it scale, so the plan begins with acid.
 Each of `plan.steps` has a `product`, an `amount` and its `unit`, the `wait_minutes` after it, and the
-`expected_water` and `expected_index`. `plan` is null if no plan is safe.
+`expected_water` and `expected_index`. `plan` is null if no safe plan was found.
 
 ## Routes
 
@@ -51,21 +51,21 @@ Each of `plan.steps` has a `product`, an `amount` and its `unit`, the `wait_minu
 
 A reading is in ppm, with alkalinity and hardness as calcium carbonate, and may have `taken_at` in
 RFC 3339. Lists of pools and readings take `limit`, and the last page's `next` as `from`. A write
-that's repeated with the same `idempotency-key` header is saved once. Making a key or closing an
-account needs `password` if the session is over ten minutes old.
+that's repeated within a day with the same `idempotency-key` header is saved once. Making a key or
+closing an account needs `password` if the session is over ten minutes old.
 
 ## What's proved
 Of the advice that's worked out for a reading and a volume, in the form that it's sent:
 - Each amount, added to the water that the step before it left, gives that step's expected water. The
   steps are all of the planner's, and there are at most 12.
-- The predicted index is in range after each addition and at the end. No addition takes the predicted
-  pH outside 7.0 to 8.2, or further outside than it was. Both hold because each step is checked as
-  it's added to a plan, on every call.
+- The predicted index is in range once each addition has mixed in, and at the end. No addition takes
+  the predicted pH outside 7.0 to 8.2, or further outside than it was. Both hold because each step is
+  checked as it's added to a plan, on every call.
 - Water that's in range always gets a plan, though it may have no steps. Planning always ends, and
   never panics.
 - Every dose is positive, a whole number of measuring units, and within the limit for the volume. Its
   unit and its wait are its product's. All four are held to the figures in NOTES.md. Measuring a dose
-  rounds it down, never up.
+  rounds it down, never up, but choosing how much to measure is only tested.
 - `saturation_index` is the reading's, and each `expected_index` is its step's expected water's.
 - If a reading has an index, raising its pH, alkalinity or calcium gives a higher one.
 
@@ -95,7 +95,8 @@ documented. The cache's questions and answers are proved to survive being writte
 ## What's only tested
 - That the index matches the handbook formula, and that the predictions match the trade's rules of
   thumb and a separate model of the chemistry. Every proof about a plan takes both as given, and
-  nothing has been compared with a real pool.
+  nothing has been compared with a real pool. In that model, with nothing rounded, following a whole
+  plan keeps the index within 0.02 of the range.
 - That plans reach the targets, and that water is made too hard only when nothing less would balance
   it. That a plan is withheld only when no first addition is safe, apart from baking soda for scaling
   water above pH 9, which the planner doesn't try.
