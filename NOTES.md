@@ -3,9 +3,10 @@
 ## Open questions about the spec
 - **Whose clock says which reading is the latest?** A time up to five minutes ahead is saved as now.
   So if a strip with a fast clock sends two readings out of order, the plan can be for the older one,
-  by up to five minutes. Trusting its times would let it hide a technician's newer reading for as long,
-  and refusing them would lose its uploads. A slow clock is believed, even one that says 1970, so that
-  strip's readings may never become the latest. Such a strip should leave out `taken_at`.
+  by up to five minutes. Trusting its times would let it hide a technician's newer reading for as
+  long, and refusing them would lose its uploads. A slow clock is believed, even one that says 1970,
+  so that strip's readings may never become the latest, unless it leaves out `taken_at`. And a reading
+  saved while the server's clock was ahead hides backdated ones until its own time has passed.
 - **Should an upload replace a plan that's being followed?** It does. A strip that reads the water
   before a dose has mixed in gets that dose offered again, with no wait. The other choice is to have
   technicians mark each step as done, and to offer no doses until its wait is over.
