@@ -1,5 +1,6 @@
 // What a test kit measures, and the saturation index that follows from it.
 import json { Json }
+import ./buffers { Buffers }
 import ./logarithm { log10 }
 
 pub type Hundredths = Decimal(2)
@@ -24,6 +25,21 @@ pub data Water {
 }
 
 pub Water is Json
+
+// The ways in which a reading can't be true.
+pub type Contradiction = too_few_solids | too_little_alkalinity
+
+// Solids come first, since the test of the alkalinity depends on them.
+pub fn Water.contradiction(self) -> Contradiction? {
+  if @has_too_few_solids() { return :too_few_solids }
+  if Buffers.of(self).carbon_in(self) <= 0.0 { return :too_little_alkalinity }
+  none
+}
+
+// Calcium is 40% of calcium carbonate's weight, and carbonate is the rest. Both count as solids.
+pub fn Water.has_too_few_solids(self) -> Bool {
+  4 * @calcium_hardness.units + 6 * @total_alkalinity.units > 100 * @dissolved_solids
+}
 
 // Six places are enough for the smallest rise in any reading to show.
 pub type Index = Decimal(6)
