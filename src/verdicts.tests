@@ -1,0 +1,86 @@
+// What's said of a reading that can't be true, beside one that's nearly the same and can be.
+import server/scenarios
+import ./scenes { add_pool, add_strip, reading, sign_up, with_server }
+import ./water { Alkalinity, Celsius, CyanuricAcid, Hardness, Ph, Solids, Water }
+
+fn water(
+  ph: Ph,
+  total_alkalinity: Alkalinity,
+  calcium_hardness: Hardness,
+  cyanuric_acid: CyanuricAcid,
+  dissolved_solids: Solids,
+  temperature_celsius: Celsius,
+) -> Water {
+  Water {
+    ph,
+    total_alkalinity,
+    calcium_hardness,
+    cyanuric_acid,
+    dissolved_solids,
+    temperature_celsius,
+  }
+}
+
+// Each has its index to three places, its balance, and how many steps its plan has.
+const examples: List<(Water, Text?, Text, Int?)> = [
+  (water(7.2, 90, 250, 30, 3, 26), "-0.212", "unknown", none),
+  (water(7.2, 90, 250, 30, 3_000, 26), "-0.512", "corrosive", 1),
+  (water(8.2, 180, 500, 30, 0, 28), none, "unknown", none),
+  (water(8.2, 180, 500, 30, 1_500, 28), "1.184", "scaling", none),
+  (water(7.5, 100, 300, 30, 179, 27), "0.060", "unknown", none),
+  (water(7.5, 100, 300, 30, 180, 27), "0.059", "balanced", 0),
+  (water(8.2, 108, 400, 300, 2_000, 27), "-0.271", "unknown", none),
+  (water(8.2, 108, 400, 300, 3, 27), "0.011", "unknown", none),
+  (water(7.5, 20, 300, 90, 1_000, 27), none, "unknown", none),
+  (water(6.5, 20, 300, 90, 1_000, 27), none, "corrosive", none),
+  (water(6.5, 0, 0, 0, 0, 27), none, "unknown", none),
+  (water(6.5, 0, 0, 0, 1, 27), none, "corrosive", none),
+]
+
+test "a reading that can't be true replaces the plan, but gets no verdict or plan" with scenarios {
+  is_strip = each(false, true)
+  with_server(() => {
+    ann = sign_up("ann")
+    pool = add_pool(ann)
+    (sender, path) = if is_strip { (add_strip(ann, pool), "/strip") } else { (ann, pool) }
+    for (sample, index, balance, step_count) in examples {
+      saved = sender.post("{path}/readings", reading(sample))
+      expect saved.status() == 201 and saved.text_at("balance") == balance
+      expect ann.get("{pool}/readings").json_at("readings.0") == saved.body
+
+      shown = ann.get("{pool}/plan")
+      expect shown.text_at("based_on.reading_id") == saved.text_at("id")
+      expect shown.text_at("balance") == balance
+      expect shown.json_at("saturation_index") == saved.json_at("saturation_index")
+      expect shown.json_at("saturation_index").to_float()?.to_fixed(3) == index
+      match step_count {
+        some(count) => expect shown.int_at("plan.steps.size") == count
+        none => expect shown.json_at("plan") == "null"
+      }
+    }
+  })
+}
+
+fn plan_of(sample: Water) -> scenarios.Reply {
+  ann = sign_up("ann")
+  pool = add_pool(ann)
+  _ = ann.post("{pool}/readings", reading(sample))
+  ann.get("{pool}/plan")
+}
+
+test "a reading that can't be true still says what's off target" with scenarios {
+  (sample, off_target) = each(
+    (water(7.2, 90, 250, 30, 3, 26), "[]"),
+    (water(8.2, 180, 500, 30, 0, 28), `["ph_high","alkalinity_high","calcium_high"]`),
+  )
+
+  with_server(() => { expect plan_of(sample).json_at("off_target") == off_target })
+}
+
+test "with its solids put right, the water that seemed balanced gets soda ash" with scenarios {
+  with_server(() => {
+    shown = plan_of(water(7.2, 90, 250, 30, 3_000, 26))
+    expect shown.text_at("plan.steps.0.product") == "soda_ash"
+    expect shown.int_at("plan.steps.0.amount") == 745 and shown.text_at("plan.steps.0.unit") == "g"
+  })
+}
