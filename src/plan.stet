@@ -11,6 +11,9 @@ pub type Plan {
   pub readonly start: Water,
   pub readonly steps: List<Step>,
 }
+  // There's no plan for a reading that can't be true, not even one that adds nothing.
+  claim @start.contradiction() is none
+
   // Each step starts from the water that the last one left, and ends as predicted for this pool.
   claim every i, step in @steps {
     step.before == if i == 0 { @start } else { @steps[i - 1].after }

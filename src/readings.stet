@@ -42,6 +42,8 @@ data ReadingList { readings: List<ReadingView>, next: Text? }
 ReadingList is Json { writes_null = true }
 
 fn view_of(key: ReadingKey, reading: Reading) -> ReadingView {
+  claim result.water == reading.water and result.balance == reading.water.balance()
+
   (_, taken_at, id) = key
   water = reading.water
   ReadingView {

@@ -1,7 +1,13 @@
 // What's said of a reading that can't be true, beside one that's nearly the same and can be.
+import random
 import server/scenarios
+import ./advice
+import ./handbook
+import ./samples { between }
 import ./scenes { add_pool, add_strip, reading, sign_up, with_server }
-import ./water { Alkalinity, Celsius, CyanuricAcid, Hardness, Ph, Solids, Water }
+import ./water {
+  Alkalinity, Celsius, CyanuricAcid, Hardness, Hundredths, Ph, Solids, Tenths, Water,
+}
 
 fn water(
   ph: Ph,
@@ -83,4 +89,33 @@ test "with its solids put right, the water that seemed balanced gets soda ash" w
     expect shown.text_at("plan.steps.0.product") == "soda_ash"
     expect shown.int_at("plan.steps.0.amount") == 745 and shown.text_at("plan.steps.0.unit") == "g"
   })
+}
+
+// Water that may have too few solids, too little alkalinity, both or neither.
+fn doubtful_water(edit rng: random.Rng) -> Water {
+  Water {
+    ph: Hundredths.units(between(edit rng, 600, 1_000)),
+    total_alkalinity: Tenths(between(edit rng, 0, 200)),
+    calcium_hardness: Tenths(between(edit rng, 0, 800)),
+    cyanuric_acid: Tenths(between(edit rng, 0, 400)),
+    dissolved_solids: between(edit rng, 0, 6_000) / 10.pow(between(edit rng, 0, 3)),
+    temperature_celsius: Tenths(between(edit rng, 5, 40)),
+  }
+}
+
+// The claims take the test of the alkalinity as given, so this asks the handbook.
+test "a reading is judged only if the handbook says that it can be true" (seed: u32) {
+  var rng = random.new(seed)
+  for _ in 0..10 {
+    sample = doubtful_water(edit rng)
+    other_solids = F64(sample.dissolved_solids) - handbook.least_solids(sample)
+    carbon = handbook.makeup_of(sample).carbon
+
+    // The two sets of constants may disagree this close to zero.
+    if other_solids.abs() < 0.5 or carbon.abs() < 0.01 { continue }
+    given = advice.Adviser {}.answer(advice.Question { pool_id: "", volume: 50_000, water: sample })
+    is_judged = given.balance is :corrosive | :balanced | :scaling
+    expect is_judged == (other_solids > 0.0 and carbon > 0.0)
+    if not is_judged { expect given.plan is none }
+  }
 }

@@ -31,6 +31,10 @@ pub type Contradiction = too_few_solids | too_little_alkalinity
 
 // Solids come first, since the test of the alkalinity depends on them.
 pub fn Water.contradiction(self) -> Contradiction? {
+  claim (result is some(:too_few_solids))
+    == (@dissolved_solids == 0
+      or Tenths(10 * @dissolved_solids) < 4 * @calcium_hardness + 6 * @total_alkalinity)
+
   if @has_too_few_solids() { return :too_few_solids }
   if Buffers.of(self).carbon_in(self) <= 0.0 { return :too_little_alkalinity }
   none
@@ -72,7 +76,13 @@ pub fn Water.index(self) -> Index? {
 }
 
 pub fn Water.balance(self) -> Balance {
-  claim (result is :balanced) == (@index() is some(index) and -0.3 <= index <= 0.3)
+  // Each verdict is given to just the believable readings that deserve it.
+  spec is_believable = @contradiction() is none
+  claim (result is :balanced)
+    == (is_believable and @index() is some(index) and -0.3 <= index <= 0.3)
+  claim (result is :scaling) == (is_believable and @index() is some(index) and index > 0.3)
+  claim (result is :corrosive)
+    == (is_believable and not (@index() is some(index) and index >= -0.3))
 
   index = @index() else return :corrosive
   if index < lowest_allowed {
