@@ -24,8 +24,6 @@
 - **Should a first dose keep clear of the range's ends?** It may land right at one, if that's all that
   it can do. Predictions are rounded, which can move the index by 0.02, and test kits are coarser
   still. The other choice is no plan for those pools.
-- **What should a reading with no dissolved solids be called?** It has no index, and is called
-  corrosive whatever its pH, though it probably wasn't measured. It could be refused, or be "unknown".
 - **Which products, limits and waits?** The spec names none. Those in the table below are rules of
   thumb, and should be checked against the labels of the products in use.
 - **Who may sign up, and how much may they store?** Anyone may, and readings are kept for as long as
@@ -43,13 +41,16 @@
 6. A plan never balances the index by making the pH harsh to swim in.
 7. Only the people and test strips that I've let in can see my pool or add readings to it.
 8. The doses are for my pool's own volume, each in its product's unit and followed by its wait.
+9. A reading that contradicts itself is never called balanced, corrosive or scaling, and never gets a
+   plan.
 
 ## Other rules
 - The index counts a third of the cyanuric acid as alkalinity that isn't carbonate. Water with no
-  carbonate alkalinity, calcium or solids is recorded as corrosive, with no index.
-- Nothing can be predicted for a reading that contradicts itself, so it's saved but gets no doses.
-  That's one whose cyanuric acid and pH account for more alkalinity than was measured, or whose
-  solids are under 40% of its hardness plus 60% of its alkalinity.
+  carbonate alkalinity, calcium or solids has no index, and is corrosive unless it contradicts itself.
+- A reading contradicts itself if its solids are 0, or under 40% of its hardness plus 60% of its
+  alkalinity, or if its cyanuric acid and pH account for more alkalinity than was measured. It's saved
+  and replaces the last plan. Its `balance` is `unknown`, however long ago it was saved, and its
+  `plan` is null. Its `saturation_index` and `off_target` are worked out as usual.
 - A reading may have pH 0 to 14, alkalinity to 1,500, hardness to 5,000, cyanuric acid to 1,000,
   solids to 50,000 and -5 to 60 °C. pH has up to two decimals, solids none and the rest one. Anything
   else is refused, and not rounded.

@@ -61,6 +61,10 @@ fn advise(water: Water, volume: Liters) -> Advice {
   // The figures that are sent keep the rules, and not just the Plan that they're copied from.
   claim is_sound(result, water, volume)
 
+  // Water that's called balanced always has a plan, and a reading that isn't judged never has.
+  claim if result.balance is :balanced { result.plan is not none }
+  claim if result.balance is :unknown { result.plan is none }
+
   // No step is left out, even where the rest would be safe without it.
   claim result.plan?.steps.size == planner.plan_for(water, volume)?.steps.size
   claim (result.plan?.steps.size else 0) <= 12
@@ -99,8 +103,8 @@ fn view_of_step(step: Step) -> StepView {
 // All that a reader relies on, in the advice for a reading of `water` in a pool of `volume`.
 pub spec fn is_sound(advice: Advice, water: Water, volume: Liters) -> Bool {
   describes(advice, water) and match advice.plan {
-    some(offered) => is_safe_to_follow(offered, water, volume)
-    none => not is_in_range(water.index())
+    some(offered) => water.contradiction() is none and is_safe_to_follow(offered, water, volume)
+    none => water.contradiction() is not none or not is_in_range(water.index())
   }
 }
 

@@ -91,11 +91,11 @@ test "the reply has the index of the reading, and of the water after each step" 
   })
 }
 
-test "water with no index is sent as corrosive" with scenarios {
+test "believable water with no index is sent as corrosive" with scenarios {
   with_server(() => {
     ann = sign_up("ann")
     pool = add_pool(ann)
-    _ = ann.post("{pool}/readings", reading(Water { ..ideal, dissolved_solids: 0 }))
+    _ = ann.post("{pool}/readings", reading(Water { ..ideal, calcium_hardness: 0 }))
     shown = ann.get("{pool}/plan")
     expect shown.json_at("saturation_index") == "null" and shown.text_at("balance") == "corrosive"
   })

@@ -33,7 +33,7 @@ spec fn is_in_range(water: Water) -> Bool { water.index() is some(index) and -0.
 
 // The plan that adds nothing, which is only safe for water that's balanced already.
 pub fn Plan.empty(start: Water, volume: Liters) -> Plan? {
-  claim (result is not none) == is_in_range(start)
+  claim (result is not none) == (is_in_range(start) and start.contradiction() is none)
   claim if result is some(plan) {
     plan.start == start and plan.volume == volume and plan.steps.size == 0
   }
@@ -71,7 +71,7 @@ pub fn Plan.end(self) -> Water {
 pub fn safe_step(before: Water, dose: Dose) -> Step? {
   if dose.amount == 0 { return none }
   after = try mixing.mix(before, dose)
-  if after.balance() is not :balanced or is_harsher(before, after) { return none }
+  if not after.is_in_range() or is_harsher(before, after) { return none }
   Step { before, dose, after }
 }
 

@@ -32,3 +32,10 @@ test "a dose that balances the index at a harsh pH is refused" {
   soda = dose(:soda_ash, 500)
   expect mixing.mix(soft, soda)?.balance() == :balanced and Plan.starting_with(soft, soda) is none
 }
+
+test "a step isn't refused because rounding leaves its prediction short of solids" {
+  water = Water { ..ideal, dissolved_solids: 180 }
+  after = Plan.starting_with(water, dose(:calcium_chloride, 25))?.end()
+  expect after == Water { ..water, calcium_hardness: 300.3 }
+  expect after?.contradiction() == :too_few_solids
+}

@@ -16,7 +16,8 @@ const margin: Index = 0.2
 // A dose that the index cuts short has to move it this much to be worth a step and its wait.
 const least_progress: Index = 0.03
 
-// Returns none if the water is out of range and no single addition brings it in.
+// Returns none if the reading contradicts itself, or if the water is out of range and no single
+// addition brings it in.
 pub fn plan_for(water: Water, volume: Liters) -> Plan? {
   claim if result is some(made) { made.start == water and made.volume == volume }
   claim if result is some(made) { made.steps.size <= 12 }
@@ -55,7 +56,7 @@ fn rescue(water: Water, volume: Liters) -> Plan? {
   // Only fresh water takes calcium out, so an excess of it is the last resort, by the fewest
   // scoops.
   calcium = Product.calcium_chloride
-  too_little = largest_dose(calcium, water, volume, after => after.balance() is :corrosive)
+  too_little = largest_dose(calcium, water, volume, after => after.is_under_range())
   Plan.starting_with(water, Dose.measure(calcium, too_little.amount + calcium.scoop, volume))
 }
 
@@ -87,7 +88,7 @@ fn option_for(product: Product, water: Water, goal: Water, volume: Liters) -> Op
 
   step = try plan.safe_step(water, dose)
   if dose.amount >= needed.amount { return Option { dose, percent_of_need: 100 } }
-  if water.balance() is :balanced {
+  if water.is_in_range() {
     progress = (try step.after.index()) - (try water.index())
     if progress.abs() < least_progress { return none }
   }

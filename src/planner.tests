@@ -33,7 +33,7 @@ test "water that no single addition can balance gets no plan" {
   expect plan_for(Water { ..ideal, ph: 8.4, total_alkalinity: 400 }, 50_000) is none
 }
 
-test "a reading with fewer solids than its own calcium gets no doses" {
+test "a reading with fewer solids than its own calcium gets no plan" {
   water = Water {
     ph: 7.69,
     total_alkalinity: 48,
@@ -43,7 +43,7 @@ test "a reading with fewer solids than its own calcium gets no doses" {
     temperature_celsius: 10,
   }
 
-  expect (additions(water) else []) == []
+  expect additions(water) is none
 }
 
 test "a pool too small for one scoop gets no doses" {

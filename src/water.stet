@@ -42,6 +42,7 @@ pub fn Water.contradiction(self) -> Contradiction? {
 
 // Calcium is 40% of calcium carbonate's weight, and carbonate is the rest. Both count as solids.
 pub fn Water.has_too_few_solids(self) -> Bool {
+  if @dissolved_solids == 0 { return true }
   4 * @calcium_hardness.units + 6 * @total_alkalinity.units > 100 * @dissolved_solids
 }
 
@@ -51,7 +52,7 @@ pub type Index = Decimal(6)
 const lowest_allowed: Index = -0.3
 const highest_allowed: Index = 0.3
 
-pub type Balance = corrosive | balanced | scaling
+pub type Balance = corrosive | balanced | scaling | unknown
 pub Balance is Json
 
 // The Langelier index. It's none for water that lacks calcium, carbonate alkalinity or dissolved
@@ -75,6 +76,7 @@ pub fn Water.index(self) -> Index? {
   Index.units(@ph.units * 10_000 - saturation_ph)
 }
 
+// The verdict on a reading.
 pub fn Water.balance(self) -> Balance {
   // Each verdict is given to just the believable readings that deserve it.
   spec is_believable = @contradiction() is none
@@ -84,14 +86,20 @@ pub fn Water.balance(self) -> Balance {
   claim (result is :corrosive)
     == (is_believable and not (@index() is some(index) and index >= -0.3))
 
-  index = @index() else return :corrosive
-  if index < lowest_allowed {
-    :corrosive
-  } else if index > highest_allowed {
-    :scaling
-  } else {
-    :balanced
-  }
+  if @contradiction() is not none { return :unknown }
+  if @is_in_range() { return :balanced }
+  if @is_under_range() { :corrosive } else { :scaling }
+}
+
+// These two go by the index alone, for predicted water. Rounding its figures can make them
+// contradict each other, though the reading that they came from is sound.
+pub fn Water.is_in_range(self) -> Bool {
+  @index() is some(index) and lowest_allowed <= index <= highest_allowed
+}
+
+pub fn Water.is_under_range(self) -> Bool {
+  index = @index() else return true
+  index < lowest_allowed
 }
 
 // Raising pH, alkalinity or calcium, or several of them, raises the index.

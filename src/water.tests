@@ -25,12 +25,16 @@ test "water is corrosive, balanced or scaling by its index" {
   expect Water { ..ideal, ph: 7.82 }.balance() == :scaling
 }
 
-test "water with no calcium, carbonate or solids has no index, and is corrosive" {
+test "water with no calcium or carbonate has no index, and is corrosive" {
   water = each(
     Water { ..ideal, calcium_hardness: 0 },
     Water { ..ideal, total_alkalinity: 40, cyanuric_acid: 120 },
-    Water { ..ideal, dissolved_solids: 0 },
   )
 
   expect water.index() is none and water.balance() == :corrosive
+}
+
+test "water with no solids has no index, and can't be true whatever else is in it" (water: Water) {
+  unmeasured = Water { ..water, dissolved_solids: 0 }
+  expect unmeasured.index() is none and unmeasured.balance() == :unknown
 }
