@@ -43,6 +43,8 @@
 8. The doses are for my pool's own volume, each in its product's unit and followed by its wait.
 9. A reading that contradicts itself is never called balanced, corrosive or scaling, and never gets a
    plan.
+10. Whenever there's no plan for my latest reading, I'm told the true reason. Water that's called
+    balanced always has a plan.
 
 ## Other rules
 - The index counts a third of the cyanuric acid as alkalinity that isn't carbonate. Water with no

@@ -31,7 +31,17 @@ It listens on 127.0.0.1:8080 and saves its data in data/. `HOST`, `PORT` and `DA
 
 This water needs alkalinity, but baking soda alone would make it scale, so the plan begins with acid.
 Each of `plan.steps` has a `product`, an `amount` and its `unit`, the `wait_minutes` after it, and the
-`expected_water` and `expected_index`. `plan` is null if no safe plan was found.
+`expected_water` and `expected_index`.
+
+The reading's `balance` is `corrosive`, `balanced` or `scaling`, or `unknown` if its figures contradict
+each other. `no_plan_reason` is null if there's a plan, even one with no steps. Otherwise `plan` is
+null, and the reason is the first of these that applies:
+
+| `no_plan_reason` | Means |
+|-|-|
+| `check_solids` | The solids are 0, or too few for the hardness and alkalinity. Are they in ppm? |
+| `check_alkalinity` | The cyanuric acid and pH account for more alkalinity than was measured |
+| `no_safe_addition` | The reading can be believed, but no safe first addition was found |
 
 ## Routes
 

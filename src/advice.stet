@@ -8,15 +8,18 @@ import ./products { Dose, Liters, Product, Unit }
 import ./targets { Concern }
 import ./water { Balance, Index, Water }
 
-// `plan` is none if there's no safe one.
+// It has either a plan or the reason why there's none.
 pub data Advice {
   saturation_index: Index?,
   balance: Balance,
   off_target: List<Concern>,
   plan: PlanView?,
+  no_plan_reason: NoPlanReason?,
 }
 
 pub Advice is Json { writes_null = true }
+
+pub type NoPlanReason = check_solids | check_alkalinity | no_safe_addition
 
 pub data PlanView { steps: List<StepView>, still_off_target: List<Concern> }
 
@@ -73,11 +76,21 @@ fn advise(water: Water, volume: Liters) -> Advice {
   claim never panics
   claim terminates
 
+  offered = planner.plan_for(water, volume).map(made => view_of_plan(made))
   Advice {
     saturation_index: water.index(),
     balance: water.balance(),
     off_target: targets.concerns(water),
-    plan: planner.plan_for(water, volume).map(made => view_of_plan(made)),
+    plan: offered,
+    no_plan_reason: if offered is none { why_no_plan(water) } else { none },
+  }
+}
+
+fn why_no_plan(water: Water) -> NoPlanReason {
+  match water.contradiction() {
+    some(:too_few_solids) => :check_solids
+    some(:too_little_alkalinity) => :check_alkalinity
+    none => :no_safe_addition
   }
 }
 
@@ -102,9 +115,13 @@ fn view_of_step(step: Step) -> StepView {
 
 // All that a reader relies on, in the advice for a reading of `water` in a pool of `volume`.
 pub spec fn is_sound(advice: Advice, water: Water, volume: Liters) -> Bool {
-  describes(advice, water) and match advice.plan {
-    some(offered) => water.contradiction() is none and is_safe_to_follow(offered, water, volume)
-    none => water.contradiction() is not none or not is_in_range(water.index())
+  contradiction = water.contradiction()
+  describes(advice, water) and match (advice.plan, advice.no_plan_reason) {
+    (some(offered), none) => contradiction is none and is_safe_to_follow(offered, water, volume)
+    (none, some(:check_solids)) => contradiction is some(:too_few_solids)
+    (none, some(:check_alkalinity)) => contradiction is some(:too_little_alkalinity)
+    (none, some(:no_safe_addition)) => contradiction is none and not is_in_range(water.index())
+    else => false
   }
 }
 

@@ -27,20 +27,22 @@ fn water(
   }
 }
 
-// Each has its index to three places, its balance, and how many steps its plan has.
-const examples: List<(Water, Text?, Text, Int?)> = [
-  (water(7.2, 90, 250, 30, 3, 26), "-0.212", "unknown", none),
-  (water(7.2, 90, 250, 30, 3_000, 26), "-0.512", "corrosive", 1),
-  (water(8.2, 180, 500, 30, 0, 28), none, "unknown", none),
-  (water(8.2, 180, 500, 30, 1_500, 28), "1.184", "scaling", none),
-  (water(7.5, 100, 300, 30, 179, 27), "0.060", "unknown", none),
-  (water(7.5, 100, 300, 30, 180, 27), "0.059", "balanced", 0),
-  (water(8.2, 108, 400, 300, 2_000, 27), "-0.271", "unknown", none),
-  (water(8.2, 108, 400, 300, 3, 27), "0.011", "unknown", none),
-  (water(7.5, 20, 300, 90, 1_000, 27), none, "unknown", none),
-  (water(6.5, 20, 300, 90, 1_000, 27), none, "corrosive", none),
-  (water(6.5, 0, 0, 0, 0, 27), none, "unknown", none),
-  (water(6.5, 0, 0, 0, 1, 27), none, "corrosive", none),
+type Offer = steps(Int) | no_plan(Text)
+
+// Each has its index to three places, its balance, and how long its plan is or why there's none.
+const examples: List<(Water, Text?, Text, Offer)> = [
+  (water(7.2, 90, 250, 30, 3, 26), "-0.212", "unknown", :no_plan("check_solids")),
+  (water(7.2, 90, 250, 30, 3_000, 26), "-0.512", "corrosive", :steps(1)),
+  (water(8.2, 180, 500, 30, 0, 28), none, "unknown", :no_plan("check_solids")),
+  (water(8.2, 180, 500, 30, 1_500, 28), "1.184", "scaling", :no_plan("no_safe_addition")),
+  (water(7.5, 100, 300, 30, 179, 27), "0.060", "unknown", :no_plan("check_solids")),
+  (water(7.5, 100, 300, 30, 180, 27), "0.059", "balanced", :steps(0)),
+  (water(8.2, 108, 400, 300, 2_000, 27), "-0.271", "unknown", :no_plan("check_alkalinity")),
+  (water(8.2, 108, 400, 300, 3, 27), "0.011", "unknown", :no_plan("check_solids")),
+  (water(7.5, 20, 300, 90, 1_000, 27), none, "unknown", :no_plan("check_alkalinity")),
+  (water(6.5, 20, 300, 90, 1_000, 27), none, "corrosive", :no_plan("no_safe_addition")),
+  (water(6.5, 0, 0, 0, 0, 27), none, "unknown", :no_plan("check_solids")),
+  (water(6.5, 0, 0, 0, 1, 27), none, "corrosive", :no_plan("no_safe_addition")),
 ]
 
 test "a reading that can't be true replaces the plan, but gets no verdict or plan" with scenarios {
@@ -49,7 +51,7 @@ test "a reading that can't be true replaces the plan, but gets no verdict or pla
     ann = sign_up("ann")
     pool = add_pool(ann)
     (sender, path) = if is_strip { (add_strip(ann, pool), "/strip") } else { (ann, pool) }
-    for (sample, index, balance, step_count) in examples {
+    for (sample, index, balance, offer) in examples {
       saved = sender.post("{path}/readings", reading(sample))
       expect saved.status() == 201 and saved.text_at("balance") == balance
       expect ann.get("{pool}/readings").json_at("readings.0") == saved.body
@@ -59,9 +61,15 @@ test "a reading that can't be true replaces the plan, but gets no verdict or pla
       expect shown.text_at("balance") == balance
       expect shown.json_at("saturation_index") == saved.json_at("saturation_index")
       expect shown.json_at("saturation_index").to_float()?.to_fixed(3) == index
-      match step_count {
-        some(count) => expect shown.int_at("plan.steps.size") == count
-        none => expect shown.json_at("plan") == "null"
+      match offer {
+        :steps(count) => {
+          expect shown.int_at("plan.steps.size") == count
+          expect shown.json_at("no_plan_reason") == "null"
+        }
+        :no_plan(reason) => {
+          expect shown.json_at("plan") == "null"
+          expect shown.text_at("no_plan_reason") == reason
+        }
       }
     }
   })
@@ -117,5 +125,9 @@ test "a reading is judged only if the handbook says that it can be true" (seed: 
     is_judged = given.balance is :corrosive | :balanced | :scaling
     expect is_judged == (other_solids > 0.0 and carbon > 0.0)
     if not is_judged { expect given.plan is none }
+
+    reason = given.no_plan_reason
+    expect (reason is some(:check_solids)) == (other_solids < 0.0)
+    expect (reason is some(:check_alkalinity)) == (other_solids > 0.0 and carbon < 0.0)
   }
 }
