@@ -57,16 +57,28 @@ fn view_of(key: ReadingKey, reading: Reading) -> ReadingView {
 }
 
 fn record_visit(caller: SignedIn<Text>, request: Request, id: Str, new: NewReading) -> Response {
-  within_limit(visits, caller.id, () => database.write(request, caller, (state, tx) => {
+  reply = within_limit(visits, caller.id, () => database.write(request, caller, (state, tx) => {
     save(edit state, edit tx, access.change_permit(state, tx, id, :record), new, :visit)
   }))
+
+  with_current_verdict(reply)
 }
 
 fn upload(caller: SignedIn<Text>, request: Request, new: NewReading) -> Response {
   pool_id = access.pool_of_strip(database.members(), caller)
-  within_limit(uploads, pool_id, () => database.write(request, caller, (state, tx) => {
+  reply = within_limit(uploads, pool_id, () => database.write(request, caller, (state, tx) => {
     save(edit state, edit tx, access.strip_permit(tx, caller), new, :test_strip)
   }))
+
+  with_current_verdict(reply)
+}
+
+// A repeat gets the reply that was stored, perhaps by a release that judged the reading otherwise.
+fn with_current_verdict(take reply: Response) -> Response {
+  if not reply.is_repeat or reply.status != 201 { return reply }
+  body = reply.bytes()?.utf8() else panic("a reading's reply is plain JSON")
+  view = json.try_decode<ReadingView>(body) else panic("save made this reply")
+  Created(ReadingView { ..view, balance: view.water.balance() }).respond().as_repeat()
 }
 
 // A write that saves nothing doesn't count, or one faulty strip could keep all of its pool's out.

@@ -149,6 +149,28 @@ test "whatever fails, an acknowledged reading is kept and a retry doesn't save i
   })
 }
 
+test "a repeat gets the first reply, however old its reading is" with scenarios {
+  time =
+    each("2027-03-01T08:00:00.123456Z", "1969-12-31T23:59:59.999Z", "0000-01-01T00:00:00+23:59")
+  body = reading(ideal, Moment.epoch()).replace("{Moment.epoch()}", time)
+  with_server(() => {
+    ann = sign_up("ann")
+    (pool, repeating) = (add_pool(ann), ann.with_header("idempotency-key", "first"))
+    first = repeating.post("{pool}/readings", body)
+    again = repeating.post("{pool}/readings", body)
+    expect again.status() == 201 and again.body == first.body
+    expect again.header("x-already-done") == "1"
+  })
+}
+
+test "a repeat doesn't bring back an earlier release's verdict on a reading that can't be true" {
+  water = Water { ..ideal, dissolved_solids: 179 }
+  view = view_of(("lido", Moment.epoch(), "first"), Reading { water, source: :visit })
+  stored = Created(ReadingView { ..view, balance: :balanced }).respond().as_repeat()
+  expect view.balance == :unknown
+  expect with_current_verdict(stored).bytes()?.utf8() == json.encode(view)
+}
+
 test "each limit lets in all of its readings, whatever else was sent, and no more" with scenarios {
   set_time_limit(5m)
   (is_strip, at_once, refill) = each((true, 300, 1m), (false, 10_000, 24h / 10_000))
