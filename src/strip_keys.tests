@@ -1,5 +1,6 @@
+import json
 import tasks
-import server/scenarios { checkpoint, count_writes_containing, day, wait }
+import server/scenarios { checkpoint, count_writes_containing, day, move_clock, wait }
 import ./samples { ideal }
 import ./scenes { add_pool, add_strip, reading, share, sign_up, with_server }
 import ./water { Water }
@@ -94,6 +95,55 @@ test "a strip whose clock is wrong doesn't keep the pool's other strips out" wit
     }
 
     expect add_strip(ann, pool).post("/strip/readings", reading(ideal)).status() == 201
+  })
+}
+
+const just_reset = Moment.from_ms(300_000)  // 1970-01-01T00:05:00Z
+
+test "an upload that's over 30 days old is refused, and changes nothing" with scenarios {
+  with_server(() => {
+    ann = sign_up("ann")
+    pool = add_pool(ann)
+    strip = add_strip(ann, pool)
+    latest = strip.post("/strip/readings", reading(ideal))
+    (listed, shown) = (ann.get("{pool}/readings").body, ann.get("{pool}/plan").body)
+
+    // The store's time stands still through a small step back, so these ages are exact.
+    now = json.parse(latest.body).at("taken_at").decode<Moment>()
+    move_clock(-30s)
+    for time in [just_reset, now - day * 30 - 1s, now - day * 30 - 1ms] {
+      refused = strip.post("/strip/readings", reading(Water { ..ideal, ph: 8.2 }, time))
+      expect refused.status() == 400 and refused.text_at("error") == "stale_reading"
+      expect ann.get("{pool}/readings").body == listed and ann.get("{pool}/plan").body == shown
+    }
+
+    expect strip.post("/strip/readings", reading(ideal, now - day * 30)).status() == 201
+  })
+}
+
+test "a strip whose clock was reset doesn't keep the pool's other strips out" with scenarios {
+  with_server(() => {
+    ann = sign_up("ann")
+    pool = add_pool(ann)
+    (broken, working) = (add_strip(ann, pool), add_strip(ann, pool))
+    for _ in 0..300 {
+      expect broken.post("/strip/readings", reading(ideal, just_reset)).status() == 400
+    }
+
+    expect working.post("/strip/readings", reading(ideal)).status() == 201
+  })
+}
+
+test "a technician may still copy in a reading of any age" with scenarios {
+  with_server(() => {
+    (ann, tom) = (sign_up("ann"), sign_up("tom"))
+    pool = add_pool(ann)
+    _ = share(ann, pool, tom, "technician")
+    latest = add_strip(ann, pool).post("/strip/readings", reading(ideal))
+    copied = tom.post("{pool}/readings", reading(Water { ..ideal, ph: 8.2 }, just_reset))
+    expect copied.status() == 201
+    expect ann.get("{pool}/readings").json_at("readings") == "[{latest.body},{copied.body}]"
+    expect ann.get("{pool}/plan").text_at("based_on.reading_id") == latest.text_at("id")
   })
 }
 
