@@ -116,6 +116,15 @@ pub State is saved_state.Stored {
       tx.keeps_rule("a reading belongs to the pool that it's under", readings_under_own_id)
     proved require kept_readings_under_own_id
 
+    // People copy in old log books, but a strip that's this far behind has lost its clock.
+    old_by_person = readings.all_changes(before.readings, ((pool_id, taken_at, _), _, added) => {
+      added is none or taken_at >= tx.now - 720h or before.role(tx.user_id, pool_id) is not none
+    })
+
+    kept_old_by_person =
+      tx.keeps_rule("only people add a reading that's over 30 days old", old_by_person)
+    proved require kept_old_by_person
+
     recorded_by_tester = readings.all_changes(before.readings, ((pool_id, _, _), _, added) => {
       added is none or tests(before, tx, pool_id)
     })

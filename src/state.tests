@@ -5,15 +5,19 @@ import ./samples { ideal }
 // Returns whether the rules let `user_id` make this edit, starting from a State in which Ann
 // manages the pool "lido", where Tom is a technician and Olga is the owner.
 fn is_allowed(user_id: Str, make_edit: fn(edit State)) -> Bool {
+  first_broken_rule(user_id, Moment.epoch(), make_edit) is none
+}
+
+fn first_broken_rule(user_id: Str, now: Moment, make_edit: fn(edit State)) -> Text? {
   var before = State {}
   add_pool(edit before, "ann", "lido")
   before.roles.put(("tom", "lido"), :technician)
   before.roles.put(("olga", "lido"), :owner)
   add_reading(edit before, "lido", "first")
-  var after = copy before, tx = saved_state.fake_tx(user_id, Moment.epoch())
+  var after = copy before, tx = saved_state.fake_tx(user_id, now)
   make_edit(edit after)
   saved_state.run_rules(before, after, edit tx)
-  tx.broken_rule is none
+  "{try tx.broken_rule}"
 }
 
 fn pool_row(pool_id: Str, volume: Liters) -> Private<Pool> {
@@ -116,6 +120,16 @@ test "only those who test a pool add its readings" {
   user_id = each("ann", "tom", "olga", "bo", "key:unknown")
   expect is_allowed(user_id, state => add_reading(edit state, "lido", "second"))
     == (user_id == "ann" or user_id == "tom")
+}
+
+test "only people add a reading that's over 30 days old" {
+  (user_id, age) = (each("ann", "tom", "key:strip"), each(720h, 720h + 1ms))
+  broken = first_broken_rule(user_id, Moment.epoch() + age, state => {
+    add_reading(edit state, "lido", "second")
+  })
+
+  expect (broken == "only people add a reading that's over 30 days old")
+    == (user_id == "key:strip" and age > 720h)
 }
 
 test "a reading stays as it is for as long as its pool does" {
