@@ -4,7 +4,7 @@
 - **Whose clock says which reading is the latest?** A time up to five minutes ahead is saved as now.
   So if a strip with a fast clock sends two readings out of order, the plan can be for the older one,
   by up to five minutes. Trusting its times would let it hide a technician's newer reading for as
-  long, and refusing them would lose its uploads. A slow clock is believed, even one that says 1970,
+  long, and refusing them would lose its uploads. A clock that's slow by 30 days or less is believed,
   so that strip's readings may never become the latest, unless it leaves out `taken_at`. And a reading
   saved while the server's clock was ahead hides backdated ones until its own time has passed.
 - **Should an upload replace a plan that's being followed?** It does. A strip that reads the water
@@ -45,6 +45,8 @@
    plan.
 10. Whenever there's no plan for my latest reading, I'm told the true reason. Water that's called
     balanced always has a plan.
+11. A strip's upload that's dated more than 30 days before the server's time is refused, so that I
+    find out about its clock. People may record readings of any age.
 
 ## Other rules
 - The index counts a third of the cyanuric acid as alkalinity that isn't carbonate. Water with no

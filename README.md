@@ -64,6 +64,9 @@ RFC 3339. Lists of pools and readings take `limit`, and the last page's `next` a
 that's repeated within a day with the same `idempotency-key` header is saved once. Making a key or
 closing an account needs `password` if the session is over ten minutes old.
 
+A strip's upload that's dated more than 30 days before the server's time gets 400 `stale_reading`. It
+isn't saved, and doesn't use up the pool's allowance. People may record readings of any age.
+
 ## What's proved
 Of the advice that's worked out for a reading and a volume, in the form that it's sent:
 - Each amount, added to the water that the step before it left, gives that step's expected water. The

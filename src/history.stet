@@ -8,6 +8,9 @@ import ./state { Reading, ReadingKey, State }
 // How far ahead of the server's a caller's clock may be.
 const clock_tolerance = 5m
 
+// A strip that dates an upload further back than these 30 days has probably had its clock reset.
+const max_upload_age = 720h
+
 // The key of the reading that was taken last. Of two that tie, it's the one that arrived last.
 pub fn latest_key(state: State, pool_id: Str) -> ReadingKey? {
   claim if result is some(key) { key.0 == pool_id and state.readings.row(key) is not none }
@@ -27,8 +30,13 @@ pub fn record(
   reading: Reading,
   stated_time: Moment?,
 ) -> ReadingKey {
-  // It adds just this reading to the permit's pool, and only a time in the future is refused.
-  claim fails == (stated_time is some(time) and time > (old tx).now + 5m)
+  // Only a time in the future is refused, or a strip's that's over 30 days old.
+  claim fails
+    == (stated_time is some(time)
+      and (time > (old tx).now + 5m
+        or (reading.source is :test_strip and time < (old tx).now - 720h)))
+
+  // It adds just this reading to the permit's pool.
   claim if succeeds {
     result.0 == permit.pool_id()
       and state.readings.differs_only_at((old state).readings, result)
@@ -57,6 +65,15 @@ pub fn record(
         key.1 <= result.1
       }
     }
+  }
+
+  if reading.source is :test_strip
+      and stated_time is some(time)
+      and time < tx.now - max_upload_age {
+    fail error.bad_request(
+      "taken_at is over 30 days ago, so check the clock",
+      code: "stale_reading",
+    )
   }
 
   pool_id = permit.pool_id()

@@ -101,10 +101,10 @@ fn save(
   new: NewReading,
   source: Source,
 ) -> Response {
-  // What's recorded is the water and the time that were sent.
+  // What's recorded is the water and the time that were sent, and who sent them.
   claim if succeeds { history.record returned _ }
   claim before history.record(_, _, _, recorded, stated_time) {
-    recorded.water == new.water.value and stated_time == new.taken_at
+    recorded.water == new.water.value and recorded.source == source and stated_time == new.taken_at
   }
 
   reading = Reading { water: new.water.value, source }
