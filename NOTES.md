@@ -1,41 +1,16 @@
 # Notes
 
 ## Open questions about the spec
-- **Whose clock says which reading is the latest?** A time up to five minutes ahead is saved as now.
-  So if a strip with a fast clock sends two readings out of order, the plan can be for the older one,
-  by up to five minutes. Trusting its times would let it hide a technician's newer reading for as
-  long, and refusing them would lose its uploads. A clock that's slow by 30 days or less is believed,
-  so that strip's readings may never become the latest, unless it leaves out `taken_at`. And a reading
-  saved while the server's clock was ahead hides backdated ones until its own time has passed.
 - **Should an upload replace a plan that's being followed?** It does. A strip that reads the water
   before a dose has mixed in gets that dose offered again, with no wait. The other choice is to have
   technicians mark each step as done, and to offer no doses until its wait is over.
-- **What is the allowed range?** The spec gives no figures. It's -0.3 to +0.3, for every pool.
-- **What if the water is out of range already?** The reading isn't a state that the plan makes, but
-  the water after the first addition is. So that addition has to bring the index into range, and if
-  none can, no plan is offered. Badly unbalanced pools therefore get no doses. A recovery in several
-  additions would help them, but would break rule 1, so it's for the owner to allow.
-- **May a plan make water too hard?** Only draining undoes that. It does so only if nothing else can
-  bring corrosive water into range, and then by the fewest scoops. That's the least that would do,
-  taken up to a whole scoop, so a strict reading of rule 3 forbids it. The other choice is no plan.
-- **Does the range apply while a dose is going in?** It's applied once each dose has mixed in. Above
-  pH 9, baking soda lowers the index before it raises it, so part of a dose can leave it near -0.35.
-  The other choice is no baking soda for such water, which would often stay caustic.
-- **Should a first dose keep clear of the range's ends?** It may land right at one, if that's all that
-  it can do. Predictions are rounded, which can move the index by 0.02, and test kits are coarser
-  still. The other choice is no plan for those pools.
-- **Which products, limits and waits?** The spec names none. Those in the table below are rules of
-  thumb, and should be checked against the labels of the products in use.
-- **Who may sign up, and how much may they store?** Anyone may, and readings are kept for as long as
-  their pool. One account's strips can add 1.4 million a day, and a full disk refuses everyone's new
-  readings. A manager who has a member's id can also add pools to their list without asking. A public
-  service would need invitations, and an age at which old readings go.
 
 ## Rules that must always hold
 1. Following a plan never leaves my water scaling or corrosive: the index is in range after every
-   addition, and at the end.
+   addition, and at the end. The range is -0.3 to +0.3, for every pool.
 2. I'm never told to add a negative amount, or more at once than the product's limit for my pool.
-3. A dose is rounded down to the product's measuring unit, never up.
+3. A dose is rounded down to the product's measuring unit, never up. Choosing the fewest whole scoops
+   that reach the range isn't rounding up.
 4. The index rises whenever pH, alkalinity or calcium rises and the rest of the reading is the same.
 5. I'm never offered a plan for a reading that's older than my pool's latest.
 6. A plan never balances the index by making the pH harsh to swim in.
@@ -49,6 +24,12 @@
     find out about its clock. People may record readings of any age.
 
 ## Other rules
+- The range applies to the predicted water, as it's sent, once a dose has mixed in. A first dose may
+  land at its very end.
+- Water that's out of range has to be brought in by the first addition. If no single one does that,
+  it gets no doses.
+- Calcium is the last resort. A plan makes water too hard only if nothing else can bring corrosive
+  water into range, and then by the fewest whole scoops.
 - The index counts a third of the cyanuric acid as alkalinity that isn't carbonate. Water with no
   carbonate alkalinity, calcium or solids has no index, and is corrosive unless it contradicts itself.
 - A reading contradicts itself if its solids are 0, or under 40% of its hardness plus 60% of its
@@ -62,6 +43,7 @@
   one is the latest. A time up to five minutes ahead is saved as now, and a later one is refused.
 - If the server's clock is set back, a reading may be saved ahead of it, up to the latest one's
   time. While that's over five minutes ahead, one dated within five minutes of now counts as undated.
+  A reading that was saved while the clock was ahead hides backdated ones until its time has passed.
 - A reading can't be edited or deleted, so a mistake is put right by a newer one. A plan doesn't
   expire, and doesn't track which steps have been done. It follows a corrected volume at once.
 - The targets are pH 7.2 to 7.8, carbonate alkalinity 70 to 120 and hardness 200 to 400. Low
@@ -71,6 +53,8 @@
   Doses stop at an index of ±0.2, except for a first one that can't get into range otherwise.
 - A plan has at most 12 additions. It doesn't drain, aerate or add stabilizer. `still_off_target`
   lists what it leaves outside the targets.
+- Anyone may sign up, and readings are kept for as long as their pool, however many there are.
+- A manager who has a member's id can give them a role without asking.
 - Whoever adds a pool is its only manager, for good. Closing their account deletes their pools,
   one after another, within seconds.
 - A member manages at most 1,000 pools. A pool has at most 100,000,000 liters, 100 people and 20 keys.

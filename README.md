@@ -5,7 +5,7 @@ chemical additions in an order that keeps it between -0.3 and +0.3. Technicians 
 strips send the readings, and technicians and owners open the current plan.
 
 The water after each addition is a prediction, so test again when the plan is done. NOTES.md has the
-open questions, the products and the targets.
+open question, the products and the targets.
 
 ## Running it
 
@@ -66,6 +66,12 @@ closing an account needs `password` if the session is over ten minutes old.
 
 A strip's upload that's dated more than 30 days before the server's time gets 400 `stale_reading`. It
 isn't saved, and doesn't use up the pool's allowance. People may record readings of any age.
+
+Otherwise late delivery can't be told from a wrong clock, which leaves two limits:
+- Readings that are dated up to five minutes ahead rank by arrival. So if a strip with a fast clock
+  sends two out of order, the plan is for the older one.
+- A clock that's slow by 30 days or less is believed, so that strip's readings may never become the
+  latest, unless it leaves out `taken_at`.
 
 ## What's proved
 Of the advice that's worked out for a reading and a volume, in the form that it's sent:
