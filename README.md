@@ -33,8 +33,8 @@ This water needs alkalinity, but baking soda alone would make it scale, so the p
 Each of `plan.steps` has a `product`, an `amount` and its `unit`, the `wait_minutes` after it, and the
 `expected_water` and `expected_index`.
 
-The reading's `balance` is `corrosive`, `balanced` or `scaling`, or `unknown` if its figures contradict
-each other. `no_plan_reason` is null if there's a plan, even one with no steps. Otherwise `plan` is
+The reading's `balance` is `corrosive`, `balanced` or `scaling`, or `unknown` if it contradicts
+itself. `no_plan_reason` is null if there's a plan, even one with no steps. Otherwise `plan` is
 null, and the reason is the first of these that applies:
 
 | `no_plan_reason` | Means |
@@ -80,8 +80,14 @@ Of the advice that's worked out for a reading and a volume, in the form that it'
 - The predicted index is in range once each addition has mixed in, and at the end. No addition takes
   the predicted pH outside 7.0 to 8.2, or further outside than it was. Both hold because each step is
   checked as it's added to a plan, on every call.
-- Water that's in range always gets a plan, though it may have no steps. Planning always ends, and
-  never panics.
+- A reading that's found to contradict itself is `unknown`, and gets no plan. Any other has the
+  `balance` that its index gives. The solids are held to the figures in NOTES.md, but finding too
+  little alkalinity is only tested.
+- Water that's called balanced always gets a plan, though it may have no steps. Planning always ends,
+  and never panics.
+- There's a plan or a `no_plan_reason`, never both, and the reason is the first that applies.
+  `no_safe_addition` is given only for believable water that's out of range, when the planner found
+  nothing. How well it looks is only tested.
 - Every dose is positive, a whole number of measuring units, and within the limit for the volume. Its
   unit and its wait are its product's. All four are held to the figures in NOTES.md. Measuring a dose
   rounds it down, never up, but choosing how much to measure is only tested.
@@ -96,6 +102,8 @@ Of the reading and the volume that a plan is for:
   in the future only to follow a reading that already is.
 - No saved reading is dated after a new one that's undated, or that was sent with the same time as it
   or a later one. That holds even if the server's clock has been set back.
+- A reading's time is refused only if it's over five minutes ahead, or is a strip's and over 30 days
+  old. No route or job lets a strip add one that old, which is also checked on every change.
 
 Of access:
 - A member gets access to a pool exactly when their role there allows the action that's asked for.
@@ -116,9 +124,12 @@ documented. The cache's questions and answers are proved to survive being writte
   thumb and a separate model of the chemistry. Every proof about a plan takes both as given, and
   nothing has been compared with a real pool. In that model, with nothing rounded, following a whole
   plan keeps the index within 0.02 of the range.
+- That the readings found to have too little alkalinity are those that the separate model finds, to
+  within 0.01 mmol of carbon a liter. That a reading has the same `balance` when it's recorded,
+  repeated and listed as in its plan.
 - That plans reach the targets, and that water is made too hard only when nothing less would balance
-  it. That a plan is withheld only when no first addition is safe, apart from baking soda for scaling
-  water above pH 9, which the planner doesn't try.
+  it. That a believable reading's plan is withheld only when no first addition is safe, apart from
+  baking soda for scaling water above pH 9, which the planner doesn't try.
 - That the cache returns the answer to the question that it was asked, even while another reading
   arrives, and that of two readings with the same time, the later to arrive has the later id.
 - That requests and replies have the fields described above, and that a pool's volume is saved as it
