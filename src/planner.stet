@@ -25,6 +25,7 @@ pub fn plan_for(water: Water, volume: Liters) -> Plan? {
 
   var made = try (Plan.empty(water, volume) else rescue(water, volume))
   while made.steps.size < max_steps {
+    // Without this, the prover has to assume that planning returns.
     invariant made.start == water and made.volume == volume and made.steps.size <= 12
 
     dose = next_dose(made.end(), water, volume) else break
