@@ -1,9 +1,7 @@
 # Notes
 
 ## Open questions about the spec
-- **Should an upload replace a plan that's being followed?** It does. A strip that reads the water
-  before a dose has mixed in gets that dose offered again, with no wait. The other choice is to have
-  technicians mark each step as done, and to offer no doses until its wait is over.
+None.
 
 ## Rules that must always hold
 1. Following a plan never leaves my water scaling or corrosive: the index is in range after every
@@ -14,14 +12,18 @@
 4. The index rises whenever pH, alkalinity or calcium rises and the rest of the reading is the same.
 5. I'm never offered a plan for a reading that's older than my pool's latest.
 6. A plan never balances the index by making the pH harsh to swim in.
-7. Only the people and test strips that I've let in can see my pool or add readings to it.
+7. Only the people and test strips that I've let in can see my pool or add readings to it, and only
+   its people can record additions.
 8. The doses are for my pool's own volume, each in its product's unit and followed by its wait.
 9. A reading that contradicts itself is never called balanced, corrosive or scaling, and never gets a
    plan.
 10. Whenever there's no plan for my latest reading, I'm told the true reason. Water that's called
-    balanced always has a plan.
+    balanced lacks a plan only for `test_again`.
 11. A strip's upload that's dated more than 30 days before the server's time is refused, so that I
     find out about its clock. People may record readings of any age.
+12. I'm never offered a dose that ignores a recorded addition. Each one either had mixed in when the
+    reading was taken, or is a step of this plan that's done and isn't offered again.
+13. No reading, restart or change of volume ever hides or shortens a wait that's still running.
 
 ## Other rules
 - The range applies to the predicted water, as it's sent, once a dose has mixed in. A first dose may
@@ -45,7 +47,12 @@
   time. While that's over five minutes ahead, one dated within five minutes of now counts as undated.
   A reading that was saved while the clock was ahead hides backdated ones until its time has passed.
 - A reading can't be edited or deleted, so a mistake is put right by a newer one. A plan doesn't
-  expire, and doesn't track which steps have been done. It follows a corrected volume at once.
+  expire. It follows a corrected volume at once, and additions are then held to the new amounts.
+- An addition can't be edited or deleted either. A mistake is put right by a reading that's taken at
+  or after its `mixed_at`. Additions are ordered by `added_at`, and then by arrival.
+- An undated addition is made now, and never before the latest reading. If the server's clock is set
+  back, a dated one that's still mixing may seem to have mixed in before the latest reading. For rule
+  12, it then counts as undated.
 - The targets are pH 7.2 to 7.8, carbonate alkalinity 70 to 120 and hardness 200 to 400. Low
   alkalinity is raised toward 90 and low hardness toward 275. The pH is adjusted if it's over 0.1 from
   its goal, which is 7.5, or from 7.3 to 7.7 if that offsets cold or hard water.
@@ -53,13 +60,15 @@
   Doses stop at an index of ±0.2, except for a first one that can't get into range otherwise.
 - A plan has at most 12 additions. It doesn't drain, aerate or add stabilizer. `still_off_target`
   lists what it leaves outside the targets.
-- Anyone may sign up, and readings are kept for as long as their pool, however many there are.
+- Anyone may sign up, and readings and additions are kept for as long as their pool, however many
+  there are.
 - A manager who has a member's id can give them a role without asking.
 - Whoever adds a pool is its only manager, for good. Closing their account deletes their pools,
   one after another, within seconds.
 - A member manages at most 1,000 pools. A pool has at most 100,000,000 liters, 100 people and 20 keys.
-- A member may record 10,000 readings at once, and then 10,000 a day. A pool's strips may upload 300
-  between them, and then one a minute. Refusals and repeats don't count, and a restart resets both.
+- A member may record 10,000 readings and additions in all at once, and then 10,000 a day. A pool's
+  strips may upload 300 readings between them, and then one a minute. Refusals and repeats don't
+  count, and a restart resets both.
 
 | Product | Measuring unit | Most at once, per 1,000 liters | Wait afterward |
 |-|-|-|-|
