@@ -1,12 +1,11 @@
 // The routes that record and list a pool's readings.
-import error
 import format
 import json { Json }
 import server/http { Created, Reply, Request, Response, SignedIn }
-import server/rate
 import server/saved_state { Tx }
 import server/verbs { Verbs }
 import ./access
+import ./allowance { uploads, visits, within_limit }
 import ./history
 import ./paging
 import ./state { database, Reading, ReadingKey, Source, State }
@@ -19,11 +18,6 @@ pub fn add_routes(edit router: http.Router<Text>) {
     group.write("POST /strip/readings", upload)
   })
 }
-
-// These are for each member and each pool. A quota on the total would one day refuse every new
-// reading, and leave an old plan on offer.
-const visits = rate.Rate { name: "visits", n: 10_000, per: 24h, burst: 10_000 }
-const uploads = rate.Rate { name: "uploads", n: 1, per: 1m, burst: 300 }
 
 data NewReading is Json { water: format.Flat<Water>, taken_at: Moment? = none }
 
@@ -79,18 +73,6 @@ fn with_current_verdict(take reply: Response) -> Response {
   body = reply.bytes()?.utf8() else panic("a reading's reply is plain JSON")
   view = json.try_decode<ReadingView>(body) else panic("save made this reply")
   Created(ReadingView { ..view, balance: view.water.balance() }).respond().as_repeat()
-}
-
-// A write that saves nothing doesn't count, or one faulty strip could keep all of its pool's out.
-fn within_limit(limit: rate.Rate, key: Str, write: fn() -> Response fails error.Error) -> Response {
-  receipt = rate.try_charge(limit, key, 1) else fail rate.over_limit_error(limit, key)
-  response = write() catch e {
-    if e.had_no_effect() { rate.refund(limit, take receipt) } else { rate.commit(take receipt) }
-    fail e
-  }
-
-  if response.is_repeat { rate.refund(limit, take receipt) } else { rate.commit(take receipt) }
-  response
 }
 
 // The reply has no plan, because a repeat of the request gets the same reply however late it comes.
