@@ -7,20 +7,22 @@ import server/private_rows { Private, Reader }
 import server/saved_state { Tx }
 import ./state { is_by_strip, Pool, Role, State }
 
-pub type Action = view | record | manage
+pub type Action = view | record_addition | record_reading | manage
 
 table may(role: Role, action: Action) -> Bool {
-  :manager              | _       => true
-  :technician or :owner | :view   => true
-  :technician           | :record => true
-  :owner                | :record => false
-  :technician or :owner | :manage => false
+  :manager              | _                         => true
+  :technician or :owner | :view or :record_addition => true
+  :technician           | :record_reading           => true
+  :owner                | :record_reading           => false
+  :technician or :owner | :manage                   => false
 }
 
-// Everyone with a role may look, an owner does nothing else, and only the manager manages.
+// Everyone with a role may look and record an addition, an owner does nothing else, and only the
+// manager manages.
 claim every role: Role {
   may(role, :view)
-    and may(role, :record) == (role is not :owner)
+    and may(role, :record_addition)
+    and may(role, :record_reading) == (role is not :owner)
     and may(role, :manage) == (role is :manager)
 }
 

@@ -1,7 +1,7 @@
 import server/scenarios { anonymous }
 import server/two_worlds
 import ./samples { ideal }
-import ./scenes { add_pool, add_strip, id_of, reading, share, sign_up, with_server }
+import ./scenes { add_pool, add_strip, addition, id_of, reading, share, sign_up, with_server }
 
 type Caller = manager | technician | owner | stranger | strip | nobody
 
@@ -11,6 +11,8 @@ const routes: List<(Text, Text, [Int; 3])> = [
   ("GET", "/plan", [200, 200, 200]),
   ("GET", "/readings", [200, 200, 200]),
   ("POST", "/readings", [201, 201, 403]),
+  ("GET", "/additions", [200, 200, 200]),
+  ("POST", "/additions", [201, 201, 201]),
   ("PATCH", "", [200, 403, 403]),
   ("GET", "/people", [200, 403, 403]),
   ("PUT", "/people/:member_id", [200, 403, 403]),
@@ -24,6 +26,7 @@ const routes: List<(Text, Text, [Int; 3])> = [
 fn body_for(method: Str, route: Str) -> Text {
   match (method, route) {
     ("POST", "/readings") => reading(ideal)
+    ("POST", "/additions") => addition(:soda_ash, 745)
     ("POST", "/keys") => `{"label":"Steps"}`
     ("PATCH", _) => `{"volume_liters":42000}`
     ("PUT", _) => `{"role":"technician"}`
@@ -60,15 +63,16 @@ test "each of a pool's routes lets in just the callers that it should" with scen
 }
 
 test "someone who was removed can't get an earlier reply by repeating its request" with scenarios {
+  route = each("/readings", "/additions")
   with_server(() => {
     (ann, tom) = (sign_up("ann"), sign_up("tom"))
     pool = add_pool(ann)
     tom_id = share(ann, pool, tom, "technician")
     repeating = tom.with_header("idempotency-key", "visit-1")
-    expect repeating.post("{pool}/readings", reading(ideal)).status() == 201
+    expect repeating.post(pool + route, body_for("POST", route)).status() == 201
 
     _ = ann.delete("{pool}/people/{tom_id}")
-    expect repeating.post("{pool}/readings", reading(ideal)).status() == 409
+    expect repeating.post(pool + route, body_for("POST", route)).status() == 409
   })
 }
 
@@ -83,13 +87,19 @@ test "a stranger can't tell that a pool exists" with scenarios {
     )
 
     pool = "/pools/{added.text_at("id")}"
-    worlds.also_get([pool, "{pool}/plan", "{pool}/readings", "/pools?limit=1"])
+    worlds.also_get([pool, "{pool}/plan", "{pool}/readings", "{pool}/additions", "/pools?limit=1"])
   })
 }
 
-test "a stranger can't tell that a pool has a reading, a key or another person" with scenarios {
+test "a stranger can't tell that a pool has a reading, an addition, a key or another person"
+    with scenarios {
   set_time_limit(5m)
-  (method, route) = each(("POST", "/readings"), ("POST", "/keys"), ("PUT", "/people/:member_id"))
+  (method, route) = each(
+    ("POST", "/readings"),
+    ("POST", "/additions"),
+    ("POST", "/keys"),
+    ("PUT", "/people/:member_id"),
+  )
   two_worlds.run(with_server, worlds => {
     (ann, tom, bo) = (sign_up("ann"), sign_up("tom"), sign_up("bo"))
     (lido, spa) = (add_pool(ann), add_pool(bo))

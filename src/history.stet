@@ -6,7 +6,7 @@ import ./access { Permit }
 import ./state { Reading, ReadingKey, State }
 
 // How far ahead of the server's a caller's clock may be.
-const clock_tolerance = 5m
+pub const clock_tolerance = 5m
 
 // A strip that dates an upload further back than these 30 days has probably had its clock reset.
 const max_upload_age = 720h

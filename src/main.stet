@@ -14,6 +14,7 @@ import server/saved_state
 import server/saved_state_disk
 import ./access
 import ./accounts
+import ./additions
 import ./advice
 import ./current_plan
 import ./people
@@ -35,6 +36,7 @@ fn add_routes(edit router: http.Router<Text>) {
   pools.add_routes(edit router)
   people.add_routes(edit router)
   readings.add_routes(edit router)
+  additions.add_routes(edit router)
   strip_keys.add_routes(edit router)
   current_plan.add_routes(edit router)
   removal.add_routes(edit router)

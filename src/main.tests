@@ -3,7 +3,7 @@ import server/access_test { Customer }
 import server/request_search
 import server/scenarios { day, wait }
 import ./samples { ideal }
-import ./scenes { add_pool, add_strip, log_in, reading, share, sign_up, with_server }
+import ./scenes { add_pool, add_strip, addition, log_in, reading, share, sign_up, with_server }
 import ./water { Water }
 
 fn set_up_customer(name: Str) -> Customer {
@@ -16,10 +16,13 @@ fn set_up_customer(name: Str) -> Customer {
   _ = technician.post("{pool}/readings", reading(Water { ..ideal, ph: 8 }))
   strip = add_strip(manager, pool)
   _ = strip.post("/strip/readings", reading(Water { ..ideal, ph: 7.9 }))
+  _ = owner.post("{pool}/additions", addition(:muriatic_acid, 300))
   Customer {
     people: [manager, technician, owner, strip],
     refused: [
-      (owner, "POST PUT PATCH /pools/:id/*"),
+      (owner, "PUT PATCH /pools/:id/*"),
+      (owner, "POST /pools/:id/readings"),
+      (owner, "POST /pools/:id/keys"),
       (technician, "GET POST DELETE /pools/:id/keys/*"),
     ],
     leavers: [

@@ -52,7 +52,7 @@ fn view_of(key: ReadingKey, reading: Reading) -> ReadingView {
 
 fn record_visit(caller: SignedIn<Text>, request: Request, id: Str, new: NewReading) -> Response {
   reply = within_limit(visits, caller.id, () => database.write(request, caller, (state, tx) => {
-    save(edit state, edit tx, access.change_permit(state, tx, id, :record), new, :visit)
+    save(edit state, edit tx, access.change_permit(state, tx, id, :record_reading), new, :visit)
   }))
 
   with_current_verdict(reply)

@@ -1,9 +1,7 @@
 import tasks
-import server/scenarios { TestClient, checkpoint, move_clock, wait }
+import server/scenarios { TestClient, move_clock, wait }
 import ./samples { ideal }
-import ./scenes { add_pool, add_strip, reading, sign_up, with_server }
-
-fn now() -> Moment { Moment.from_ms(checkpoint().at) }
+import ./scenes { add_pool, add_strip, now, reading, sign_up, with_server }
 
 fn listed_ids(client: TestClient, pool: Str) -> List<Text> {
   listed = client.get("{pool}/readings")

@@ -87,7 +87,7 @@ fn remove_pool(edit state: State, edit tx: Tx, pool_id: Str) {
   }
 
   // A new table won't compile until it's listed here.
-  State { pools: _, roles: _, readings: _, deleted_pools: _ } = state
+  State { pools: _, roles: _, readings: _, additions: _, deleted_pools: _ } = state
 
   state.pools.remove(pool_id)
   people = state.roles.all_with_key(it => it.pool, pool_id).keys()

@@ -1,8 +1,9 @@
 // Steps that the tests of the routes share. They run the real server on a simulated network, disk
 // and clock.
 import json
-import server/scenarios { TestClient, anonymous, as_user }
+import server/scenarios { TestClient, anonymous, as_user, checkpoint }
 import ./main
+import ./products { Product }
 import ./water { Water }
 
 pub fn with_server(scene: fn()) { scenarios.run(main.main, scene) }
@@ -27,6 +28,19 @@ pub fn reading(water: Water, taken_at: Moment? = none) -> Text {
   fields = json.encode(water)
   time = taken_at else return fields
   "{fields.trim_suffix("}")},\"taken_at\":\"{time}\"}"
+}
+
+// The body of a request that records this addition.
+pub fn addition(product: Product, amount: Int, added_at: Moment? = none) -> Text {
+  fields = json.object().put("product", product.name).put("amount", amount)
+  time = added_at else return fields.finish()
+  fields.put("added_at", time).finish()
+}
+
+pub fn now() -> Moment { Moment.from_ms(checkpoint().at) }
+
+pub fn time_at(reply: scenarios.Reply, field: Str) -> Moment? {
+  json.decode<Moment?>(reply.json_at(field)) catch _ { panic("it isn't a time") }
 }
 
 pub fn id_of(person: TestClient) -> Text { person.get("/me").text_at("id") }

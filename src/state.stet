@@ -4,7 +4,7 @@ import server/api_keys
 import server/private_rows { Private }
 import server/saved_state { Tx }
 import server/store
-import ./products { Liters }
+import ./products { Liters, Product }
 import ./water { Water }
 
 pub type PoolName = Text where 1 <= it.char_count() <= 200
@@ -16,6 +16,24 @@ pub data Reading { water: Water, source: Source }
 
 pub type Source = visit | test_strip
 pub Source is Json
+
+// What really went in, in the product's unit. It needn't be a dose that a plan could offer.
+pub type Amount = Int where 1 <= it <= 100_000_000
+pub data Addition { product: Product, amount: Amount, added_at: Moment }
+
+// An addition's pool, when it has mixed in, and its id. In this order, the ones that matter to a
+// plan are the pool's last, however many came before.
+pub type AdditionKey = (Text, Moment, Text)
+
+// By pool, when it was added, and id, which is the order that they're listed in.
+pub data AdditionIndexes { added: store.Index<(Text, Moment, Text)> }
+
+pub AdditionIndexes is store.Indexes<AdditionKey, Private<Addition>> {
+  fn add_keys(edit self, key: AdditionKey, stored: Private<Addition>) {
+    (pool_id, _, id) = key
+    @added.add((pool_id, stored.read_for_index(@added).added_at, id))
+  }
+}
 
 // A pool has one manager, who is the member that added it.
 pub type Role = manager | technician | owner
@@ -47,6 +65,10 @@ pub type State {
   // Test strips add to these for as long as a pool lasts, so they're kept on disk.
   pub readings: store.Table<ReadingKey, Private<Reading>, store.OnDisk> = store.Table(),
 
+  // These are kept for as long as their pool too.
+  pub additions: store.Table<AdditionKey, Private<Addition>, store.OnDisk, AdditionIndexes> =
+    store.Table(),
+
   // The pools whose readings are still being cleared away, and when the next batch is due.
   pub deleted_pools: store.Table<Text, Moment, store.InMemory, DeletedIndexes> = store.Table(),
 }
@@ -62,7 +84,7 @@ pub State is saved_state.Stored {
 
   fn rules(before: State, after: State, edit tx: Tx) {
     // A new table won't compile until it's listed here.
-    State { pools, roles, readings, deleted_pools: _ } = after
+    State { pools, roles, readings, additions, deleted_pools: _ } = after
 
     under_own_id =
       pools.all_changes(before.pools, (id, _, pool) => pool is none or pool?.owner == id)
@@ -141,6 +163,32 @@ pub State is saved_state.Stored {
     kept_readings_are_fixed =
       tx.keeps_rule("a reading stays as it is for as long as its pool does", readings_are_fixed)
     proved require kept_readings_are_fixed
+
+    additions_under_own_id = additions.all_changes(
+      before.additions,
+      ((pool_id, _, _), _, added) => { added is none or added?.owner == pool_id },
+    )
+
+    kept_additions_under_own_id =
+      tx.keeps_rule("an addition belongs to the pool that it's under", additions_under_own_id)
+    proved require kept_additions_under_own_id
+
+    added_by_person = additions.all_changes(before.additions, ((pool_id, _, _), _, added) => {
+      added is none or before.role(tx.user_id, pool_id) is not none
+    })
+
+    kept_added_by_person =
+      tx.keeps_rule("only a pool's people record its additions", added_by_person)
+    proved require kept_added_by_person
+
+    // Otherwise a wait could be cut short, or a dose be offered again.
+    additions_are_fixed = additions.all_changes(before.additions, ((pool_id, _, _), was, now) => {
+      was is none or (now is none and not pools.has(pool_id))
+    })
+
+    kept_additions_are_fixed =
+      tx.keeps_rule("an addition stays as it is for as long as its pool does", additions_are_fixed)
+    proved require kept_additions_are_fixed
 
     tx.guard_rule(
       "a member manages at most 1,000 pools",

@@ -14,6 +14,7 @@ fn first_broken_rule(user_id: Str, now: Moment, make_edit: fn(edit State)) -> Te
   before.roles.put(("tom", "lido"), :technician)
   before.roles.put(("olga", "lido"), :owner)
   add_reading(edit before, "lido", "first")
+  add_addition(edit before, "lido", "first")
   var after = copy before, tx = saved_state.fake_tx(user_id, now)
   make_edit(edit after)
   saved_state.run_rules(before, after, edit tx)
@@ -139,5 +140,36 @@ test "a reading stays as it is for as long as its pool does" {
   expect is_allowed("ann", state => {
     remove_lido(edit state)
     state.readings.remove(("lido", Moment.epoch(), "first"))
+  })
+}
+
+fn addition_row(pool_id: Str, amount: Amount = 745) -> Private<Addition> {
+  Private(pool_id, Addition { product: :soda_ash, amount, added_at: Moment.epoch() - 6h })
+}
+
+fn add_addition(edit state: State, pool_id: Str, id: Str, amount: Amount = 745) {
+  state.additions.put((pool_id, Moment.epoch(), id), addition_row(pool_id, amount))
+}
+
+test "an addition belongs to the pool that it's under" {
+  row = addition_row("spa")
+  expect not is_allowed(
+    "ann",
+    state => state.additions.put(("lido", Moment.epoch(), "second"), row),
+  )
+}
+
+test "only a pool's people record its additions" {
+  user_id = each("ann", "tom", "olga", "bo", "key:strip", "")
+  expect is_allowed(user_id, state => add_addition(edit state, "lido", "second"))
+    == (user_id is "ann" | "tom" | "olga")
+}
+
+test "an addition stays as it is for as long as its pool does" {
+  expect not is_allowed("ann", state => add_addition(edit state, "lido", "first", 5))
+  expect not is_allowed("ann", state => state.additions.remove(("lido", Moment.epoch(), "first")))
+  expect is_allowed("ann", state => {
+    remove_lido(edit state)
+    state.additions.remove(("lido", Moment.epoch(), "first"))
   })
 }

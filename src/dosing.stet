@@ -1,0 +1,37 @@
+// What has been added to a pool, in the order that it mixes in.
+import error
+import server/private_rows { Private }
+import server/saved_state { Tx }
+import ./access { Permit }
+import ./history
+import ./products { Product }
+import ./state { Addition, AdditionKey, Amount, State }
+
+pub fn record(
+  edit state: State,
+  edit tx: Tx,
+  permit: Permit,
+  product: Product,
+  amount: Amount,
+  stated_time: Moment?,
+) -> (AdditionKey, Addition) {
+  pool_id = permit.pool_id()
+  added_at = time_added(stated_time, product.wait, tx.now, history.latest_key(state, pool_id)?.1)
+  addition = Addition { product, amount, added_at }
+  key: AdditionKey = (pool_id, added_at + product.wait, tx.new_id())
+  state.additions.insert(key, Private(pool_id, addition))
+  (key, addition)
+}
+
+fn time_added(stated: Moment?, wait: Duration, now: Moment, latest_reading: Moment?) -> Moment {
+  // This is after `now` only if the server's clock has been set back.
+  newest = max(now, latest_reading else now)
+  time = stated else return newest
+  if time > now + history.clock_tolerance {
+    fail error.bad_request("added_at is in the future", code: "future_addition")
+  }
+
+  // No reading can have shown what's still mixing, whatever date a wrong clock gave that reading.
+  added_at = min(time, now)
+  if now < added_at + wait <= newest { newest } else { added_at }
+}
