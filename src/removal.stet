@@ -1,5 +1,5 @@
-// Deleting a pool, and what a member leaves behind. A pool may have more readings than one change
-// should remove, so it's put out of reach at once and they're cleared away in batches.
+// Deleting a pool, and what a member leaves behind. A pool may have more readings and additions
+// than one change should remove, so it's put out of reach at once and they're cleared in batches.
 import server/api_keys
 import server/http { Request, Response, SignedIn }
 import server/jobs
@@ -23,7 +23,7 @@ pub fn add_routes(edit router: http.Router<Text>) {
     jobs.when_due(
       database,
       state => state.deleted_pools.times(it => it.next_batch),
-      (state, tx, pool_id) => clear_readings(edit state, edit tx, pool_id, batch_size),
+      (state, tx, pool_id) => clear_history(edit state, edit tx, pool_id, batch_size),
     )
   })
 }
@@ -37,8 +37,8 @@ fn delete(caller: SignedIn<Text>, request: Request, id: Str) -> Response {
 }
 
 // Removes one of a departed member's pools, or else a batch of their other roles, and returns
-// whether there may be more. The readings that they took at other people's pools stay, and don't
-// name them.
+// whether there may be more. What they recorded at other people's pools stays, and doesn't name
+// them.
 fn clear_member(edit state: State, edit tx: Tx, member_id: Str, limit: Size) -> Bool {
   // In the end they keep no role, and the pools that go are just those that they managed.
   claim result or every id: Text { state.role(member_id, id) is none }
@@ -108,10 +108,11 @@ fn remove_pool(edit state: State, edit tx: Tx, pool_id: Str) {
   state.deleted_pools.insert(pool_id, tx.now)
 }
 
-fn clear_readings(edit state: State, edit tx: Tx, pool_id: Str, limit: Size) {
+fn clear_history(edit state: State, edit tx: Tx, pool_id: Str, limit: Size) {
   if state.pools.has(pool_id) { panic("a deleted pool's id isn't used again") }
-  removed = state.readings.remove_range(:under(pool_id), limit)
-  if removed.size < limit {
+  readings = state.readings.remove_range(:under(pool_id), limit)
+  additions = state.additions.remove_range(:under(pool_id), limit)
+  if readings.size < limit and additions.size < limit {
     state.deleted_pools.remove(pool_id)
     tx.log_after_commit("cleared the readings of deleted pool {pool_id}")
   } else {

@@ -3,8 +3,8 @@ import server/private_rows { Private }
 import server/saved_state
 import server/scenarios { becomes_true, checkpoint, kill, power_loss, start }
 import ./samples { ideal }
-import ./scenes { add_pool, add_strip, reading, share, sign_up, with_server }
-import ./state { Pool, Reading }
+import ./scenes { add_pool, add_strip, addition, reading, share, sign_up, with_server }
+import ./state { Addition, Pool, Reading }
 
 test "deleting a pool ends its plan, its people's roles and its keys" with scenarios {
   with_server(() => {
@@ -13,6 +13,7 @@ test "deleting a pool ends its plan, its people's roles and its keys" with scena
     _ = share(ann, lido, tom, "technician")
     strip = add_strip(ann, lido)
     for pool in [lido, spa] { _ = ann.post("{pool}/readings", reading(ideal)) }
+    for pool in [lido, spa] { _ = ann.post("{pool}/additions", addition(:soda_ash, 745)) }
     expect tom.get("{lido}/plan").status() == 200
 
     since = checkpoint()
@@ -23,6 +24,8 @@ test "deleting a pool ends its plan, its people's roles and its keys" with scena
     expect strip.post("/strip/readings", reading(ideal)).status() == 401
     expect becomes_true(1m, () => since.was_logged("cleared the readings of deleted pool"))
     expect ann.get("{spa}/plan").status() == 200
+    expect ann.get("{lido}/additions").status() == 404
+    expect ann.get("{spa}/additions").int_at("additions.size") == 1
   })
 }
 
@@ -49,12 +52,14 @@ test "a closed account takes its own pools with it, and leaves its visits to oth
     _ = share(ann, anns, tom, "technician")
     _ = share(tom, toms, ann, "owner")
     _ = tom.post("{anns}/readings", reading(ideal))
+    _ = tom.post("{anns}/additions", addition(:soda_ash, 745))
     strip = add_strip(tom, toms)
 
     expect tom.delete("/me").status() == 204
     expect becomes_true(1m, () => ann.get(toms).status() == 404)
     expect strip.post("/strip/readings", reading(ideal)).status() == 401
     expect ann.get("{anns}/plan").status() == 200
+    expect ann.get("{anns}/additions").int_at("additions.size") == 1
   })
 }
 
@@ -110,9 +115,26 @@ test "a deleted pool's readings are cleared in batches, and no other pool's are"
   }
 
   state.deleted_pools.put("lido", now)
-  clear_readings(edit state, edit tx, "lido", 2)
+  clear_history(edit state, edit tx, "lido", 2)
   expect state.readings.count_under("lido") == 1 and state.deleted_pools.get("lido") == now + 1ms
-  clear_readings(edit state, edit tx, "lido", 2)
+  clear_history(edit state, edit tx, "lido", 2)
   expect state.readings.count_under("lido") == 0 and not state.deleted_pools.has("lido")
   expect state.readings.count_under("lido2") == 3
+}
+
+test "a deleted pool's additions are cleared in batches too, though it has no readings" {
+  var state = State {}
+  now = Moment.epoch()
+  var tx = saved_state.fake_tx("", now)
+  for pool_id in ["lido", "lido2"] {
+    row = Private(pool_id, Addition { product: :soda_ash, amount: 745, added_at: now - 6h })
+    for id in ["a", "b", "c"] { state.additions.put((pool_id, now, id), row) }
+  }
+
+  state.deleted_pools.put("lido", now)
+  clear_history(edit state, edit tx, "lido", 2)
+  expect state.additions.count_under("lido") == 1 and state.deleted_pools.has("lido")
+  clear_history(edit state, edit tx, "lido", 2)
+  expect state.additions.count_under("lido") == 0 and not state.deleted_pools.has("lido")
+  expect state.additions.count_under("lido2") == 3
 }

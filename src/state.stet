@@ -69,7 +69,7 @@ pub type State {
   pub additions: store.Table<AdditionKey, Private<Addition>, store.OnDisk, AdditionIndexes> =
     store.Table(),
 
-  // The pools whose readings are still being cleared away, and when the next batch is due.
+  // The pools whose readings or additions are still being cleared, and when the next batch is due.
   pub deleted_pools: store.Table<Text, Moment, store.InMemory, DeletedIndexes> = store.Table(),
 }
 
