@@ -9,9 +9,10 @@ import server/private_rows { Private }
 import server/verbs { Verbs }
 import ./access
 import ./advice { Advice }
+import ./dosing
 import ./history
 import ./products { Liters }
-import ./state { database, Pool, Reading, ReadingKey, Role, State }
+import ./state { Addition, database, Pool, Reading, ReadingKey, Role, State }
 import ./water { Water }
 
 pub fn add_routes(edit router: http.Router<Text>) { router.read("GET /pools/:id/plan", show) }
@@ -19,7 +20,11 @@ pub fn add_routes(edit router: http.Router<Text>) { router.read("GET /pools/:id/
 // What a plan is worked out from.
 data Basis { reading_id: Text, taken_at: Moment, water: Water, volume_liters: Liters }
 
-data CurrentPlan is Json { based_on: Basis, advice: format.Flat<Advice> }
+// All that the reply takes from the store, as it was at one moment.
+data Records { basis: Basis, wait_until: Moment? }
+
+data CurrentPlan { based_on: Basis, advice: format.Flat<Advice>, wait_until: Moment? }
+CurrentPlan is Json { writes_null = true }
 
 fn show(caller: SignedIn<Text>, request: Request, id: Str) -> CurrentPlan {
   // The reply is based on what this request looked up for this pool.
@@ -37,14 +42,16 @@ fn show(caller: SignedIn<Text>, request: Request, id: Str) -> CurrentPlan {
     }
   }
 
-  basis = database.read(request, state => look_up(state, caller, id))
+  now = Clock.now()
+  Records { basis, wait_until } = database.read(request, state => look_up(state, caller, id, now))
   question = advice.Question { pool_id: id, volume: basis.volume_liters, water: basis.water }
   answer = settings.Given<advice.Cache>.get().ask(question)
-  CurrentPlan { based_on: basis, advice: format.Flat(answer) }
+  CurrentPlan { based_on: basis, advice: format.Flat(answer), wait_until }
 }
 
-fn look_up(state: State, caller: SignedIn<Text>, id: Str) -> Basis {
-  basis_for(state, access.permit(state, caller, id, :view))
+fn look_up(state: State, caller: SignedIn<Text>, id: Str, now: Moment) -> Records {
+  permit = access.permit(state, caller, id, :view)
+  Records { basis: basis_for(state, permit), wait_until: dosing.wait_until(state, id, now) }
 }
 
 fn basis_for(state: State, permit: access.Permit) -> Basis {
@@ -86,21 +93,24 @@ fn basis_for(state: State, permit: access.Permit) -> Basis {
   Basis { reading_id, taken_at, water: permit.open(stored).water, volume_liters }
 }
 
-type Outcome = found(Basis) | refused(error.Error)
+type Outcome = found(Records) | refused(error.Error)
 
-fn outcome(state: State, caller: SignedIn<Text>, id: Str) -> Outcome {
-  :found(look_up(state, caller, id) catch refusal { return :refused(refusal) })
+fn outcome(state: State, caller: SignedIn<Text>, id: Str, now: Moment) -> Outcome {
+  :found(look_up(state, caller, id, now) catch refusal { return :refused(refusal) })
 }
 
-// Nothing calls this. It proves that adding or changing a pool, its people or its readings makes no
-// difference to any plan or refusal that's looked up for someone who has no role there.
+// Nothing calls this. It proves that adding or changing a pool, its people, its readings or its
+// additions makes no difference to any plan or refusal that's looked up for someone who has no role
+// there.
 pub fn hides_other_pools(
   edit state: State,
   caller: SignedIn<Text>,
   asked_id: Str,
+  now: Moment,
   key: ReadingKey,
   pool: Pool,
   reading: Reading,
+  addition: Addition,
   member_id: Text,
   role: Role,
 ) -> ProofOnly<Bool> fails nothing {
@@ -111,10 +121,11 @@ pub fn hides_other_pools(
     return proof_only(true)
   }
 
-  before = outcome(state, caller, asked_id)
+  before = outcome(state, caller, asked_id, now)
   state.pools.put(hidden_id, Private(hidden_id, pool))
   state.roles.put((member_id, hidden_id), role)
   state.readings.put(key, Private(hidden_id, reading))
-  after = outcome(state, caller, asked_id)
+  state.additions.put(key, Private(hidden_id, addition))
+  after = outcome(state, caller, asked_id, now)
   proof_only(identical(before, after))
 }

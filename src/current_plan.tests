@@ -1,8 +1,8 @@
 import tasks
-import server/scenarios { TestClient, checkpoint, kill, move_clock, power_loss, start }
+import server/scenarios { TestClient, checkpoint, kill, move_clock, power_loss, start, wait }
 import ./handbook
 import ./samples { ideal }
-import ./scenes { add_pool, add_strip, reading, sign_up, with_server }
+import ./scenes { add_pool, add_strip, addition, now, reading, sign_up, time_at, with_server }
 
 const high_ph = Water { ..ideal, ph: 8.2 }
 const soft = Water { ..ideal, calcium_hardness: 150, temperature_celsius: 30 }
@@ -177,6 +177,31 @@ test "those who reopen the plan while a reading is saved can't bring the old one
   })
 }
 
+test "the wait lasts until the last addition has mixed in, whatever happens meanwhile"
+    with scenarios {
+  with_server(() => {
+    ann = sign_up("ann")
+    (pool, spa, begun) = (add_pool(ann), add_pool(ann), now())
+    for each_pool in [pool, spa] { _ = ann.post("{each_pool}/readings", reading(soft)) }
+    expect time_at(ann.get("{pool}/plan"), "wait_until") is none
+
+    // The acid is added and recorded last, but mixes in first.
+    _ = ann.post("{pool}/additions", addition(:calcium_chloride, 6_000, begun - 1h))
+    _ = ann.post("{pool}/additions", addition(:muriatic_acid, 5))
+    expect time_at(ann.get("{pool}/plan"), "wait_until") == begun + 11h
+    expect time_at(ann.get("{spa}/plan"), "wait_until") is none
+
+    _ = add_strip(ann, pool).post("/strip/readings", reading(Water { ..ideal, ph: 6.2 }))
+    _ = ann.patch(pool, `{"volume_liters":5000}`)
+    power_loss()
+    start([])
+    wait(begun + 11h - 1s - now())
+    expect time_at(ann.get("{pool}/plan"), "wait_until") == begun + 11h
+    wait(1s)
+    expect time_at(ann.get("{pool}/plan"), "wait_until") is none
+  })
+}
+
 type Which = lido | spa
 type Sample = balanced | acidic | alkaline | low_calcium
 type HoursAgo = Int where 0 <= it <= 2
@@ -218,6 +243,7 @@ fn ModelPool.expect_plan(self, shown: scenarios.Reply) {
   expect shown.body == json.encode(CurrentPlan {
     based_on: Basis { ..latest, volume_liters: @volume },
     advice: format.Flat(advice.Adviser {}.answer(question)),
+    wait_until: none,
   })
 }
 

@@ -7,6 +7,12 @@ import ./history
 import ./products { Product }
 import ./state { Addition, AdditionKey, Amount, State }
 
+// When the last of the pool's additions has mixed in, if that's still ahead.
+pub fn wait_until(state: State, pool_id: Str, now: Moment) -> Moment? {
+  (_, mixed_at, _) = try state.additions.all().under(pool_id).reversed().limit(1).keys().first()
+  if mixed_at > now { mixed_at } else { none }
+}
+
 pub fn record(
   edit state: State,
   edit tx: Tx,
