@@ -5,10 +5,10 @@ import server/saved_state { Tx }
 import server/verbs { Verbs }
 import ./access
 import ./allowance { visits, within_limit }
-import ./dosing
+import ./dosing { Recorded }
 import ./paging
 import ./products { Product, Unit }
-import ./state { Addition, AdditionKey, Amount, database, State }
+import ./state { Addition, Amount, database, State }
 
 pub fn add_routes(edit router: http.Router<Text>) {
   router.write("POST /pools/:id/additions", record)
@@ -29,8 +29,8 @@ data AdditionView is Json {
 data AdditionList { additions: List<AdditionView>, next: Text? }
 AdditionList is Json { writes_null = true }
 
-fn view_of(key: AdditionKey, addition: Addition) -> AdditionView {
-  (_, mixed_at, id) = key
+fn view_of(recorded: Recorded) -> AdditionView {
+  Recorded { id, addition, mixed_at } = recorded
   Addition { product, amount, added_at } = addition
   AdditionView { id, product, amount, unit: product.unit, added_at, mixed_at }
 }
@@ -42,9 +42,8 @@ fn record(caller: SignedIn<Text>, request: Request, id: Str, new: NewAddition) -
 }
 
 fn save(edit state: State, edit tx: Tx, permit: access.Permit, new: NewAddition) -> Response {
-  (key, addition) =
-    dosing.record(edit state, edit tx, permit, new.product, new.amount, new.added_at)
-  Created(view_of(key, addition)).respond()
+  recorded = dosing.record(edit state, edit tx, permit, new.product, new.amount, new.added_at)
+  Created(view_of(recorded)).respond()
 }
 
 // The latest comes first.
@@ -52,7 +51,10 @@ fn list(caller: SignedIn<Text>, request: Request, id: Str, wanted: paging.Wanted
   database.read(request, state => {
     permit = access.permit(state, caller, id, :view)
     rows = state.additions.all_by(it => it.added).under(id).reversed()
-    page = rows.page(wanted.from, wanted.limit, (key, stored) => view_of(key, permit.open(stored)))
+    page = rows.page(wanted.from, wanted.limit, (key, stored) => {
+      view_of(Recorded.of_row(key, permit.open(stored)))
+    })
+
     AdditionList { additions: page.items, next: page.next }
   })
 }

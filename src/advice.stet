@@ -19,9 +19,10 @@ pub data Advice {
 
 pub Advice is Json { writes_null = true }
 
-pub type NoPlanReason = check_solids | check_alkalinity | no_safe_addition
+pub type NoPlanReason = check_solids | check_alkalinity | test_again | no_safe_addition
 
-pub data PlanView { steps: List<StepView>, still_off_target: List<Concern> }
+// `steps` are those that are left. The cache has the whole plan, and progress.stet shortens it.
+pub data PlanView { steps: List<StepView>, steps_done: Int, still_off_target: List<Concern> }
 
 // The wait comes after the addition, and the last one is before the pool is tested again.
 pub data StepView {
@@ -97,6 +98,7 @@ fn why_no_plan(water: Water) -> NoPlanReason {
 fn view_of_plan(made: Plan) -> PlanView {
   PlanView {
     steps: made.steps.map(step => view_of_step(step)),
+    steps_done: 0,
     still_off_target: targets.concerns(made.end()),
   }
 }

@@ -9,9 +9,10 @@ import server/private_rows { Private }
 import server/verbs { Verbs }
 import ./access
 import ./advice { Advice }
-import ./dosing
+import ./dosing { Recorded }
 import ./history
 import ./products { Liters }
+import ./progress
 import ./state { Addition, database, Pool, Reading, ReadingKey, Role, State }
 import ./water { Water }
 
@@ -21,7 +22,7 @@ pub fn add_routes(edit router: http.Router<Text>) { router.read("GET /pools/:id/
 data Basis { reading_id: Text, taken_at: Moment, water: Water, volume_liters: Liters }
 
 // All that the reply takes from the store, as it was at one moment.
-data Records { basis: Basis, wait_until: Moment? }
+data Records { basis: Basis, counted: List<Recorded>, wait_until: Moment? }
 
 data CurrentPlan { based_on: Basis, advice: format.Flat<Advice>, wait_until: Moment? }
 CurrentPlan is Json { writes_null = true }
@@ -43,15 +44,19 @@ fn show(caller: SignedIn<Text>, request: Request, id: Str) -> CurrentPlan {
   }
 
   now = Clock.now()
-  Records { basis, wait_until } = database.read(request, state => look_up(state, caller, id, now))
+  Records { basis, counted, wait_until } =
+    database.read(request, state => look_up(state, caller, id, now))
   question = advice.Question { pool_id: id, volume: basis.volume_liters, water: basis.water }
   answer = settings.Given<advice.Cache>.get().ask(question)
-  CurrentPlan { based_on: basis, advice: format.Flat(answer), wait_until }
+  left = progress.advice_after(answer, basis.taken_at, counted)
+  CurrentPlan { based_on: basis, advice: format.Flat(left), wait_until }
 }
 
 fn look_up(state: State, caller: SignedIn<Text>, id: Str, now: Moment) -> Records {
   permit = access.permit(state, caller, id, :view)
-  Records { basis: basis_for(state, permit), wait_until: dosing.wait_until(state, id, now) }
+  basis = basis_for(state, permit)
+  counted = dosing.unmixed_at(state, permit, basis.taken_at)
+  Records { basis, counted, wait_until: dosing.wait_until(state, id, now) }
 }
 
 fn basis_for(state: State, permit: access.Permit) -> Basis {

@@ -8,7 +8,7 @@ import ./targets
 import ./water { Index, Water }
 
 // A prediction this far from the reading isn't worth following, so the pool is tested again.
-const max_steps = 12
+pub const max_steps = 12
 
 // Doses stop here, short of the allowed range's ends, since test kits aren't exact.
 const margin: Index = 0.2

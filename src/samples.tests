@@ -11,6 +11,19 @@ pub const ideal = Water {
   temperature_celsius: 27,
 }
 
+// In 50,000 liters, its plan is 300 ml of acid, 3,025 g of baking soda and 200 ml of acid.
+pub const low_alkalinity = Water { ..ideal, ph: 7.9, total_alkalinity: 60, calcium_hardness: 380 }
+
+// In 50,000 liters, its plan is 745 g of soda ash.
+pub const corrosive = Water {
+  ph: 7.2,
+  total_alkalinity: 90,
+  calcium_hardness: 250,
+  cyanuric_acid: 30,
+  dissolved_solids: 3000,
+  temperature_celsius: 26,
+}
+
 // Generated readings are seldom like a pool's, so tests can draw their own.
 pub fn between(edit rng: random.Rng, low: Int, high: Int) -> Int { low + rng.below(high - low + 1) }
 

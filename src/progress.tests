@@ -1,0 +1,205 @@
+// What a pool's plan says once additions have been recorded.
+import server/scenarios { Reply, TestClient, kill, start, wait }
+import ./products { Product }
+import ./samples { corrosive, ideal, low_alkalinity }
+import ./scenes {
+  add_pool, add_strip, addition, now, reading, share, sign_up, time_at, with_server,
+}
+import ./water { Water }
+
+fn test_water(client: TestClient, pool: Str, water: Water, taken_at: Moment? = none) {
+  expect client.post("{pool}/readings", reading(water, taken_at)).status() == 201
+}
+
+fn pour(client: TestClient, pool: Str, product: Product, amount: Int, at: Moment? = none) {
+  expect client.post("{pool}/additions", addition(product, amount, at)).status() == 201
+}
+
+// How many steps are done and the amounts that are left, or else why there's no plan.
+type Offer = steps(Int, List<Int>) | no_plan(Text)
+
+fn offer(shown: Reply) -> Offer {
+  if shown.json_at("plan") == "null" { return :no_plan(shown.text_at("no_plan_reason")) }
+  expect shown.json_at("no_plan_reason") == "null"
+  left = List.filled_by(shown.int_at("plan.steps.size"), i => shown.int_at("plan.steps.{i}.amount"))
+  :steps(shown.int_at("plan.steps_done"), left)
+}
+
+fn expect_plan(client: TestClient, pool: Str, expected: Offer, wait_until: Moment?) {
+  shown = client.get("{pool}/plan")
+  expect offer(shown) == expected
+  expect time_at(shown, "wait_until") == wait_until
+}
+
+test "each step that's recorded leaves the plan, and one more means testing again" with scenarios {
+  with_server(() => {
+    (ann, tom, olga) = (sign_up("ann"), sign_up("tom"), sign_up("olga"))
+    (pool, begun) = (add_pool(ann), now())
+    _ = share(ann, pool, tom, "technician")
+    _ = share(ann, pool, olga, "owner")
+    test_water(ann, pool, low_alkalinity, begun - 20h)
+    expect_plan(ann, pool, :steps(0, [300, 3_025, 200]), none)
+    whole = ann.get("{pool}/plan")
+
+    first = tom.post("{pool}/additions", addition(:muriatic_acid, 300, begun - 20h))
+    expect first.status() == 201 and first.text_at("unit") == "ml"
+    expect time_at(first, "mixed_at") == begun - 16h
+    expect_plan(ann, pool, :steps(1, [3_025, 200]), none)
+    left = ann.get("{pool}/plan")
+    expect left.json_at("plan.steps.0.expected_water.ph") == "7.65"
+    for i in 0..2 {
+      expect left.json_at("plan.steps.{i}") == whole.json_at("plan.steps.{i + 1}")
+    }
+
+    pour(olga, pool, :baking_soda, 3_025, begun - 16h)
+    expect_plan(ann, pool, :steps(2, [200]), none)
+
+    last = olga.post("{pool}/additions", addition(:muriatic_acid, 200))
+    wait_until = time_at(last, "added_at").map(time => time + 4h)
+    for is_restarted in [false, true] {
+      if is_restarted {
+        kill()
+        start([])
+      }
+
+      expect_plan(ann, pool, :steps(3, []), wait_until)
+      listed = ann.get("{pool}/additions")
+      expect List.filled_by(
+        listed.int_at("additions.size"),
+        i => listed.int_at("additions.{i}.amount"),
+      ) == [200, 3_025, 300]
+    }
+
+    pour(olga, pool, :muriatic_acid, 200)
+    expect offer(ann.get("{pool}/plan")) == :no_plan("test_again")
+  })
+}
+
+test "a step that's early, or of the wrong amount or product, means testing again" with scenarios {
+  (product, amount, ago) = each(
+    (Product.baking_soda, 3_025, 16h + 1s),
+    (Product.baking_soda, 3_000, 16h),
+    (Product.muriatic_acid, 300, 16h),
+    (Product.soda_ash, 3_025, 16h),
+  )
+
+  with_server(() => {
+    ann = sign_up("ann")
+    (pool, begun) = (add_pool(ann), now())
+    test_water(ann, pool, low_alkalinity, begun - 20h)
+    pour(ann, pool, :muriatic_acid, 300, begun - 20h)
+    pour(ann, pool, product, amount, begun - ago)
+    expect_plan(ann, pool, :no_plan("test_again"), none)
+  })
+}
+
+test "steps may be recorded in any order" with scenarios {
+  with_server(() => {
+    ann = sign_up("ann")
+    (pool, begun) = (add_pool(ann), now())
+    test_water(ann, pool, low_alkalinity, begun - 20h)
+    pour(ann, pool, :baking_soda, 3_025, begun - 16h)
+    expect_plan(ann, pool, :no_plan("test_again"), none)
+    pour(ann, pool, :muriatic_acid, 300, begun - 20h)
+    expect_plan(ann, pool, :steps(2, [200]), none)
+  })
+}
+
+test "a strip that reads unmixed water doesn't get the dose offered again" with scenarios {
+  with_server(() => {
+    ann = sign_up("ann")
+    (pool, begun) = (add_pool(ann), now())
+    strip = add_strip(ann, pool)
+    test_water(ann, pool, corrosive, begun - 1h)
+    pour(ann, pool, :soda_ash, 745, begun - 30m)
+    expect_plan(ann, pool, :steps(1, []), begun + 5h + 30m)
+
+    uploaded = strip.post("/strip/readings", reading(corrosive))
+    expect uploaded.status() == 201
+    shown = ann.get("{pool}/plan")
+    expect shown.text_at("based_on.reading_id") == uploaded.text_at("id")
+    expect shown.text_at("balance") == "corrosive"
+    expect_plan(ann, pool, :no_plan("test_again"), begun + 5h + 30m)
+
+    test_water(strip, "/strip", Water { ..corrosive, dissolved_solids: 3 })
+    expect_plan(ann, pool, :no_plan("check_solids"), begun + 5h + 30m)
+    test_water(strip, "/strip", Water { ..ideal, total_alkalinity: 20, cyanuric_acid: 90 })
+    expect_plan(ann, pool, :no_plan("check_alkalinity"), begun + 5h + 30m)
+  })
+}
+
+test "there's no plan until a reading is taken after everything has mixed in" with scenarios {
+  with_server(() => {
+    ann = sign_up("ann")
+    (pool, begun) = (add_pool(ann), now())
+    pour(ann, pool, :calcium_chloride, 1_000, begun - 13h)
+    pour(ann, pool, :muriatic_acid, 100, begun - 12h)
+    unread = ann.get("{pool}/plan")
+    expect unread.status() == 404 and unread.text_at("error") == "no_readings"
+
+    test_water(ann, pool, ideal, begun - 2h)
+    expect ann.get("{pool}/plan").text_at("balance") == "balanced"
+    expect_plan(ann, pool, :no_plan("test_again"), none)
+    test_water(ann, pool, corrosive, begun - 1h - 1us)
+    expect_plan(ann, pool, :no_plan("test_again"), none)
+    test_water(ann, pool, corrosive, begun - 1h)
+    expect_plan(ann, pool, :steps(0, [745]), none)
+  })
+}
+
+test "an addition from before the reading counts only if it was still mixing" with scenarios {
+  with_server(() => {
+    ann = sign_up("ann")
+    (pool, begun) = (add_pool(ann), now())
+    test_water(ann, pool, corrosive, begun - 1h)
+    before = ann.get("{pool}/plan").body
+    pour(ann, pool, :muriatic_acid, 100, begun - 5h)
+    expect ann.get("{pool}/plan").body == before
+
+    pour(ann, pool, :soda_ash, 745, begun - 2h)
+    expect_plan(ann, pool, :no_plan("test_again"), begun + 4h)
+    wait(5h)
+    expect_plan(ann, pool, :no_plan("test_again"), none)
+  })
+}
+
+test "a repeat is one step, which is held to the plan for the present volume" with scenarios {
+  with_server(() => {
+    ann = sign_up("ann")
+    (pool, repeating) = (add_pool(ann), ann.with_header("idempotency-key", "acid"))
+    test_water(ann, pool, low_alkalinity)
+    for _ in 0..2 { pour(repeating, pool, :muriatic_acid, 300) }
+    listed = ann.get("{pool}/additions")
+    expect listed.int_at("additions.size") == 1
+    mixed_at = time_at(listed, "additions.0.mixed_at")
+    expect_plan(ann, pool, :steps(1, [3_025, 200]), mixed_at)
+
+    _ = ann.patch(pool, `{"volume_liters":60000}`)
+    expect_plan(ann, pool, :no_plan("test_again"), mixed_at)
+    _ = ann.patch(pool, `{"volume_liters":50000}`)
+    expect_plan(ann, pool, :steps(1, [3_025, 200]), mixed_at)
+  })
+}
+
+test "an addition to water that had no plan means testing again, in that pool alone"
+    with scenarios {
+  scaling = Water {
+    ..ideal,
+    ph: 8.2,
+    total_alkalinity: 180,
+    calcium_hardness: 500,
+    dissolved_solids: 1_500,
+    temperature_celsius: 28,
+  }
+
+  with_server(() => {
+    ann = sign_up("ann")
+    (lido, spa) = (add_pool(ann), add_pool(ann))
+    for pool in [lido, spa] { test_water(ann, pool, scaling) }
+    expect_plan(ann, lido, :no_plan("no_safe_addition"), none)
+    pour(ann, lido, :muriatic_acid, 2_001)
+    shown = ann.get("{lido}/plan")
+    expect offer(shown) == :no_plan("test_again") and shown.text_at("balance") == "scaling"
+    expect_plan(ann, spa, :no_plan("no_safe_addition"), none)
+  })
+}
