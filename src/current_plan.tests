@@ -1,7 +1,8 @@
 import tasks
 import server/scenarios { TestClient, checkpoint, kill, move_clock, power_loss, start, wait }
 import ./handbook
-import ./samples { ideal }
+import ./products { Product }
+import ./samples { ideal, low_alkalinity }
 import ./scenes { add_pool, add_strip, addition, now, reading, sign_up, time_at, with_server }
 
 const high_ph = Water { ..ideal, ph: 8.2 }
@@ -203,26 +204,45 @@ test "the wait lasts until the last addition has mixed in, whatever happens mean
 }
 
 type Which = lido | spa
-type Sample = balanced | acidic | alkaline | low_calcium
+type Sample = balanced | acidic | alkaline | low_calcium | three_steps | impossible
 type HoursAgo = Int where 0 <= it <= 2
 
-// A reading with no time is undated.
+type MixingHours = Int where 0 <= it <= 14
+type Timing = too_early | on_time | undated
+
+// A reading or an addition with no time is undated.
 type Event =
   | visit(Which, Sample, HoursAgo?)
   | upload(Which, Sample, HoursAgo?)
   | resize(Which, Bool)
+  | pour(Which, Product, MixingHours?)
+  | next_steps(Which, Timing, Timing?)
+  | wait_hours(MixingHours)
   | set_clock_back
   | power_cut
 
-type Events = List<Event> where it.size <= 12
+type Events = List<Event> where it.size <= 18
 
-data ModelPool { volume: Liters = 50_000, latest: Basis? = none }
+data Poured { product: Product, amount: Int, added_at: Moment }
+
+// `poured` is in the order of arrival.
+data ModelPool { volume: Liters = 50_000, latest: Basis? = none, poured: List<Poured> = [] }
+
+fn Poured.mixed_at(self) -> Moment {
+  @added_at + match @product {
+    :baking_soda | :soda_ash => 6h
+    :muriatic_acid => 4h
+    :calcium_chloride => 12h
+  }
+}
 
 table water_of(sample: Sample) -> Water {
   :balanced    => ideal
   :acidic      => Water { ..ideal, ph: 6.2 }
   :alkaline    => high_ph
   :low_calcium => soft
+  :three_steps => low_alkalinity
+  :impossible  => Water { ..ideal, dissolved_solids: 0 }
 }
 
 // A reading that ties with the latest replaces it.
@@ -233,21 +253,74 @@ fn ModelPool.note(edit self, saved: scenarios.Reply, water: Water, stated: Momen
   @latest = Basis { reading_id: saved.text_at("id"), taken_at, water, volume_liters: @volume }
 }
 
+fn ModelPool.pour(
+  edit self,
+  client: TestClient,
+  pool: Str,
+  product: Product,
+  amount: Int,
+  stated: Moment?,
+) {
+  saved = client.post("{pool}/additions", addition(product, amount, stated))
+  added_at = time_at(saved, "added_at") else panic("it has a time")
+  if stated is some(time) { expect added_at == time }
+  if stated is none and @latest is some(latest) { expect added_at >= latest.taken_at }
+  @poured.push(Poured { product, amount, added_at })
+}
+
+// Adds the step that's next, if there is one. One that can't be backdated is left undated.
+fn ModelPool.follow(edit self, client: TestClient, pool: Str, timing: Timing) {
+  latest = @latest else return
+  step = @expected_advice(latest).plan?.steps.first() else return
+  ready_at = @counting(latest).last()?.mixed_at() else latest.taken_at
+  stated = match timing {
+    :too_early if ready_at < now() - 12h => some(ready_at - 1ms)
+    :on_time if ready_at < now() - 12h => some(ready_at)
+    else => none
+  }
+
+  @pour(client, pool, step.product, step.amount, stated)
+}
+
+fn ModelPool.counting(self, latest: Basis) -> List<Poured> {
+  @poured.filter(poured => poured.mixed_at() > latest.taken_at).sorted_by(poured => poured.added_at)
+}
+
+// This takes the additions one at a time, by when they were added, and crosses off a step for each.
+fn ModelPool.expected_advice(self, latest: Basis) -> Advice {
+  question = advice.Question { pool_id: "", volume: @volume, water: latest.water }
+  var expected = advice.Adviser {}.answer(question), ready_at = latest.taken_at
+  if expected.balance is :unknown { return expected }
+  for poured in @counting(latest) {
+    if edit expected.plan is some(left)
+        and left.steps.first() is some(next)
+        and (next.product, next.amount) == (poured.product, poured.amount)
+        and poured.added_at >= ready_at {
+      _ = left.steps.remove(0)
+      left.steps_done += 1
+      ready_at = poured.mixed_at()
+    } else {
+      return Advice { ..expected, plan: none, no_plan_reason: :test_again }
+    }
+  }
+
+  expected
+}
+
 fn ModelPool.expect_plan(self, shown: scenarios.Reply) {
   latest = @latest else {
     expect shown.status() == 404
     return
   }
 
-  question = advice.Question { pool_id: "", volume: @volume, water: latest.water }
   expect shown.body == json.encode(CurrentPlan {
     based_on: Basis { ..latest, volume_liters: @volume },
-    advice: format.Flat(advice.Adviser {}.answer(question)),
-    wait_until: none,
+    advice: format.Flat(@expected_advice(latest)),
+    wait_until: @poured.map(poured => poured.mixed_at()).filter(time => time > now()).max(),
   })
 }
 
-test "whatever has happened, each pool's plan is the uncached one for its latest reading" (
+test "whatever has happened, each pool's plan is what's left of its latest reading's uncached one" (
   events: Events,
 ) with scenarios {
   set_time_limit(120s)
@@ -274,6 +347,15 @@ test "whatever has happened, each pool's plan is the uncached one for its latest
           _ = ann.patch(pools[Int(which)], json.object().put("volume_liters", volume).finish())
           model[Int(which)].volume = volume
         }
+        :pour(which, product, hours) => {
+          stated = hours.map(n => first_day - 1h * n)
+          model[Int(which)].pour(ann, pools[Int(which)], product, 300, stated)
+        }
+        :next_steps(which, first, second) => {
+          model[Int(which)].follow(ann, pools[Int(which)], first)
+          if second is some(timing) { model[Int(which)].follow(ann, pools[Int(which)], timing) }
+        }
+        :wait_hours(hours) => wait(1h * hours)
         :set_clock_back => move_clock(-10m)
         :power_cut => {
           power_loss()

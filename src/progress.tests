@@ -1,4 +1,5 @@
 // What a pool's plan says once additions have been recorded.
+import tasks
 import server/scenarios { Reply, TestClient, kill, start, wait }
 import ./products { Product }
 import ./samples { corrosive, ideal, low_alkalinity }
@@ -201,5 +202,59 @@ test "an addition to water that had no plan means testing again, in that pool al
     shown = ann.get("{lido}/plan")
     expect offer(shown) == :no_plan("test_again") and shown.text_at("balance") == "scaling"
     expect_plan(ann, spa, :no_plan("no_safe_addition"), none)
+  })
+}
+
+test "the longest plan can be followed to its end, and no further" with scenarios {
+  neglected = Water {
+    ..ideal,
+    ph: 8.8,
+    total_alkalinity: 60,
+    calcium_hardness: 10,
+    cyanuric_acid: 150,
+  }
+
+  with_server(() => {
+    ann = sign_up("ann")
+    pool = add_pool(ann)
+    var time = now() - 240h
+    test_water(ann, pool, neglected, time)
+    whole = ann.get("{pool}/plan")
+    expect whole.int_at("plan.steps.size") == 12
+    for i in 0..12 {
+      shown = ann.get("{pool}/plan")
+      expect shown.json_at("plan.steps.0") == whole.json_at("plan.steps.{i}")
+      expect shown.json_at("plan.still_off_target") == whole.json_at("plan.still_off_target")
+      product =
+        Product.from_name(shown.text_at("plan.steps.0.product")) else panic("it's a product")
+      pour(ann, pool, product, shown.int_at("plan.steps.0.amount"), time)
+      time += 1m * shown.int_at("plan.steps.0.wait_minutes")
+    }
+
+    expect_plan(ann, pool, :steps(12, []), none)
+    pour(ann, pool, :muriatic_acid, 5, time)
+    expect_plan(ann, pool, :no_plan("test_again"), none)
+  })
+}
+
+test "whoever else is pouring or uploading, a dose that I've recorded isn't offered again"
+    with scenarios {
+  with_server(() => {
+    (ann, olga) = (sign_up("ann"), sign_up("olga"))
+    pool = add_pool(ann)
+    _ = share(ann, pool, olga, "owner")
+    strip = add_strip(ann, pool)
+    test_water(ann, pool, corrosive)
+    _ = simulate(only: [], () => tasks.map_index(3, i => {
+      if i == 2 { return test_water(strip, "/strip", corrosive) }
+      person = if i == 0 { ann } else { olga }
+      pour(person, pool, :soda_ash, 745)
+      shown = person.get("{pool}/plan")
+      expect offer(shown) == :steps(1, []) or offer(shown) == :no_plan("test_again")
+      expect time_at(shown, "wait_until") is not none
+    }))
+
+    mixed_at = time_at(ann.get("{pool}/additions"), "additions.0.mixed_at")
+    expect_plan(ann, pool, :no_plan("test_again"), mixed_at)
   })
 }
