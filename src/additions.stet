@@ -42,6 +42,12 @@ fn record(caller: SignedIn<Text>, request: Request, id: Str, new: NewAddition) -
 }
 
 fn save(edit state: State, edit tx: Tx, permit: access.Permit, new: NewAddition) -> Response {
+  // What's recorded is what was sent.
+  claim if succeeds { dosing.record returned _ }
+  claim before dosing.record(_, _, _, product, amount, stated_time) {
+    product == new.product and amount == new.amount and stated_time == new.added_at
+  }
+
   recorded = dosing.record(edit state, edit tx, permit, new.product, new.amount, new.added_at)
   Created(view_of(recorded)).respond()
 }

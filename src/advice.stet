@@ -119,7 +119,10 @@ fn view_of_step(step: Step) -> StepView {
 pub spec fn is_sound(advice: Advice, water: Water, volume: Liters) -> Bool {
   contradiction = water.contradiction()
   describes(advice, water) and match (advice.plan, advice.no_plan_reason) {
-    (some(offered), none) => contradiction is none and is_safe_to_follow(offered, water, volume)
+    (some(offered), none) => contradiction is none
+      and offered.steps_done == 0
+      and offered.steps.size <= 12
+      and is_safe_to_follow(offered, water, volume)
     (none, some(:check_solids)) => contradiction is some(:too_few_solids)
     (none, some(:check_alkalinity)) => contradiction is some(:too_little_alkalinity)
     (none, some(:no_safe_addition)) => contradiction is none and not is_in_range(water.index())
@@ -133,7 +136,7 @@ spec fn describes(advice: Advice, water: Water) -> Bool {
     and advice.off_target == targets.concerns(water)
 }
 
-spec fn is_safe_to_follow(offered: PlanView, start: Water, volume: Liters) -> Bool {
+pub spec fn is_safe_to_follow(offered: PlanView, start: Water, volume: Liters) -> Bool {
   steps = offered.steps
   end = steps.last()?.expected_water else start
   is_in_range(end.index())

@@ -33,13 +33,27 @@ fn show(caller: SignedIn<Text>, request: Request, id: Str) -> CurrentPlan {
     any basis_for(_, permit) returned basis { permit.pool_id() == id and result.based_on == basis }
   }
 
-  // Its advice is the answer for that water and that volume.
+  // Its advice is the answer for that water and that volume, after the additions that the reading
+  // doesn't show.
   claim if succeeds {
     any cached.Cache<advice.Adviser>.ask(_, question) returned answer {
       question.pool_id == id
         and question.water == result.based_on.water
         and question.volume == result.based_on.volume_liters
-        and answer == result.advice.value
+        and any dosing.unmixed_at(_, permit, time) returned counted {
+          permit.pool_id() == id
+            and time == result.based_on.taken_at
+            and result.advice.value == progress.advice_after(answer, time, counted)
+        }
+    }
+  }
+
+  // Its wait is the pool's, by the server's clock.
+  claim if succeeds {
+    any dosing.wait_until(_, pool_id, time) returned until {
+      pool_id == id
+        and result.wait_until == until
+        and any Clock.now() returned clock { clock == time }
     }
   }
 
@@ -98,15 +112,16 @@ fn basis_for(state: State, permit: access.Permit) -> Basis {
   Basis { reading_id, taken_at, water: permit.open(stored).water, volume_liters }
 }
 
-type Outcome = found(Records) | refused(error.Error)
+type Outcome = found(Basis) | refused(error.Error)
 
 fn outcome(state: State, caller: SignedIn<Text>, id: Str, now: Moment) -> Outcome {
-  :found(look_up(state, caller, id, now) catch refusal { return :refused(refusal) })
+  records = look_up(state, caller, id, now) catch refusal { return :refused(refusal) }
+  :found(records.basis)
 }
 
 // Nothing calls this. It proves that adding or changing a pool, its people, its readings or its
-// additions makes no difference to any plan or refusal that's looked up for someone who has no role
-// there.
+// additions makes no difference to any basis or refusal that's looked up for someone who has no
+// role there. dosing.stet proves the same of the additions and the wait.
 pub fn hides_other_pools(
   edit state: State,
   caller: SignedIn<Text>,

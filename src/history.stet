@@ -91,7 +91,7 @@ spec fn follows(stated: Moment?, saved: Moment, now: Moment) -> Bool {
   time >= saved or (time >= now - 5m and saved > now + 5m)
 }
 
-spec fn has_reading_from(state: State, pool_id: Str, time: Moment) -> Bool {
+pub spec fn has_reading_from(state: State, pool_id: Str, time: Moment) -> Bool {
   any key: ReadingKey {
     key.0 == pool_id and state.readings.row(key) is not none and key.1 >= time
   }

@@ -1,10 +1,31 @@
 // What's left of a reading's plan, given the additions that the reading doesn't show.
 import ./advice { Advice, PlanView, StepView }
 import ./dosing { Recorded }
+import ./mixing
+import ./products { Dose, Liters }
+import ./water { Water }
 
 // `whole` is the advice for a reading that was taken at `taken_at`. `counted` has the additions
 // that hadn't mixed in by then, in the order that they do.
-pub fn advice_after(take whole: Advice, taken_at: Moment, counted: [Recorded]) -> Advice {
+pub fn advice_after(whole: Advice, taken_at: Moment, counted: [Recorded]) -> Advice {
+  // Only the plan and the reason change, and only if something counts.
+  claim result == Advice { ..whole, plan: result.plan, no_plan_reason: result.no_plan_reason }
+  claim if counted.is_empty() { result == whole }
+
+  claim if not counted.is_empty() {
+    if whole.no_plan_reason is some(:check_solids | :check_alkalinity) {
+      result == whole
+    } else if whole.plan is some(made) and are_first_steps(counted, made.steps, taken_at) {
+      result.no_plan_reason == whole.no_plan_reason
+        and result.plan is some(left)
+        and left.steps == made.steps[counted.size..]
+        and left.steps_done == counted.size
+        and left.still_off_target == made.still_off_target
+    } else {
+      result.plan is none and result.no_plan_reason is some(:test_again)
+    }
+  }
+
   if counted.is_empty() or whole.no_plan_reason is some(:check_solids | :check_alkalinity) {
     return whole
   }
@@ -20,6 +41,8 @@ pub fn advice_after(take whole: Advice, taken_at: Moment, counted: [Recorded]) -
 // Additions that keep their waits mix in in the order that they were added, so there's no need to
 // sort them again.
 fn follows(counted: [Recorded], steps: [StepView], taken_at: Moment) -> Bool {
+  claim result == are_first_steps(counted, steps, taken_at)
+
   if counted.size > steps.size { return false }
   for i, done in counted {
     ready_at = if i == 0 { taken_at } else { counted[i - 1].mixed_at }
@@ -28,4 +51,41 @@ fn follows(counted: [Recorded], steps: [StepView], taken_at: Moment) -> Bool {
   }
 
   true
+}
+
+// None came before the reading, each is exactly the next step, and each waited for the one before.
+spec fn are_first_steps(counted: [Recorded], steps: [StepView], taken_at: Moment) -> Bool {
+  counted.size <= steps.size
+    and (counted.first()?.addition.added_at else taken_at) >= taken_at
+    and every i, done in counted {
+      done.addition.product == steps[i].product and done.addition.amount == steps[i].amount
+    }
+    and every i in 1..counted.size { counted[i].addition.added_at >= counted[i - 1].mixed_at }
+}
+
+// The harm that must never happen is a dose for other water than the pool now has. So whatever was
+// added, if a plan is offered, it's safe to follow from the water that those additions have left.
+pub proof fn suits_dosed_water(
+  whole: Advice,
+  water: Water,
+  volume: Liters,
+  taken_at: Moment,
+  counted: [Recorded],
+) {
+  require advice.is_sound(whole, water, volume)
+
+  claim if advice_after(whole, taken_at, counted).plan is some(left) {
+    counted.size <= 12
+      and left.steps_done == counted.size
+      and water_after(water, volume, counted) is some(dosed)
+      and advice.is_safe_to_follow(left, dosed, volume)
+  }
+}
+
+// This is none if an addition isn't a dose whose effect can be predicted.
+spec fn water_after(start: Water, volume: Liters, added: [Recorded]) -> Water? {
+  last = added.last()?.addition else return start
+  dose = Dose.measure(last.product, last.amount, volume)
+  if dose.amount != last.amount { return none }
+  mixing.mix(try water_after(start, volume, added[..added.size - 1]), dose)
 }
