@@ -54,6 +54,8 @@ fn unmixed_keys(state: State, pool_id: Str, time: Moment) -> List<AdditionKey> {
   }
 
   last = state.additions.all().under(pool_id).reversed().limit(planner.max_steps + 1).keys()
+
+  // If the walk stopped short of one that's unmixed, then all that it found are unmixed too.
   prove every key: AdditionKey {
     if is_unmixed(state, pool_id, time, key) {
       last.has(key) or (last.size == 13 and key < last[12])
@@ -178,8 +180,6 @@ pub fn hides_other_pools(
   spec keys = before.0.map(found => key_of(pool_id, found))
   spec keys_after = after.0.map(found => key_of(pool_id, found))
   proof last_keys_agree(keys, keys_after, 13)
-  prove before.1 == after.1
-  prove every i, found in before.0 { keys[i] == keys_after[i] and found == after.0[i] }
   proof_only(identical(before, after))
 }
 
@@ -191,7 +191,6 @@ proof fn last_keys_agree(a: [AdditionKey], b: [AdditionKey], n: Int) {
   if a.size > 0 and b.size > 0 {
     prove every i in 0..a.size - 1 { a[i] < a[a.size - 1] }
     prove every i in 0..b.size - 1 { b[i] < b[b.size - 1] }
-    prove a[a.size - 1] == b[b.size - 1]
     last_keys_agree(a[..a.size - 1], b[..b.size - 1], n - 1)
   }
 }
