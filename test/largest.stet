@@ -12,9 +12,13 @@ data Step is Json { product: Text, amount: Int }
 data Steps is Json { steps: List<Step> }
 data Basis is Json { reading_id: Text }
 data CurrentPlan is Json { based_on: Basis, plan: Steps }
+data Added is Json { id: Text, mixed_at: Moment }
+data Additions is Json { additions: List<Added> }
+data NoPlan is Json { no_plan_reason: Text, wait_until: Moment }
 
 const most_pools = 1_000
 const reading_count = 3_000
+const addition_count = 3_000
 
 // This takes nine additions or more to put right.
 const neglected = """
@@ -29,6 +33,14 @@ fn start() -> exec.Child {
   :started(server) = exec.start(program, options) else panic("the server didn't start")
   if Exec.stream(server, :output)?.next() is none { panic("the server didn't start") }
   server
+}
+
+fn largest_addition(added_at: Moment) -> Text {
+  json.object()
+    .put("product", "calcium_chloride")
+    .put("amount", 100_000_000)
+    .put("added_at", added_at)
+    .finish()
 }
 
 fn main() {
@@ -46,6 +58,14 @@ fn main() {
     max_tasks: 16,
   )
 
+  // One a day for eight years, which have all mixed in.
+  today = Clock.now()
+  _ = tasks.map_index(
+    addition_count,
+    i => api.post_json<Added>("/pools/{id}/additions", largest_addition(today - 24h * (i + 1))),
+    max_tasks: 16,
+  )
+
   key = api.post_json<NewKey>("/pools/{id}/keys", `{"label": "Deep end"}`).key
   strip = web.Client { site: web.site(url), auth: web.bearer_from_secret(copy key, url) }
   latest = strip.post_json<Saved>("/strip/readings", neglected)
@@ -56,6 +76,15 @@ fn main() {
   _ = exec.stop(server, :kill, 0s)
   server = start()
   if api.get_json<CurrentPlan>("/pools/{id}/plan") != offered { panic("a crash changed the plan") }
+
+  last = api.post_json<Added>("/pools/{id}/additions", largest_addition(today))
+  withheld = api.get_json<NoPlan>("/pools/{id}/plan")
+  if withheld != (NoPlan { no_plan_reason: "test_again", wait_until: last.mixed_at }) {
+    panic("the plan ignores an addition")
+  }
+
+  page = api.get_json<Additions>("/pools/{id}/additions?limit=200").additions
+  if page.size != 200 or page[0] != last { panic("the list doesn't start from the latest") }
 
   _ = api.request("/pools/{id}", web.Request { method: "DELETE" })
   if exec.stop(server, :term, 10s) is not :exited(0) { panic("the server didn't stop cleanly") }
