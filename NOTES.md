@@ -1,7 +1,10 @@
 # Notes
 
 ## Open questions about the spec
-None.
+- **Should a reading that was dated by a fast server clock be trusted about what had mixed in?** It
+  is, since an addition counts by the saved times. If the clock was hours ahead, an addition that was
+  recorded before that reading, or only after it had mixed in, may not count. The other choice is
+  `test_again` for as long as the latest reading is dated in the future.
 
 ## Rules that must always hold
 1. Following a plan never leaves my water scaling or corrosive: the index is in range after every

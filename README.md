@@ -2,7 +2,7 @@
 
 An HTTP service that computes the Langelier saturation index from a pool's readings, and plans
 chemical additions in an order that keeps it between -0.3 and +0.3. Technicians and automated test
-strips send the readings, and technicians and owners open the current plan.
+strips send the readings, and technicians and owners open the current plan and record what they add.
 
 The water after each addition is a prediction, so test again when the plan is done. NOTES.md has the
 open question, the products and the targets.
@@ -31,7 +31,13 @@ It listens on 127.0.0.1:8080 and saves its data in data/. `HOST`, `PORT` and `DA
 
 This water needs alkalinity, but baking soda alone would make it scale, so the plan begins with acid.
 Each of `plan.steps` has a `product`, an `amount` and its `unit`, the `wait_minutes` after it, and the
-`expected_water` and `expected_index`.
+`expected_water` and `expected_index`. Record each step as it goes in:
+
+    as_ann $api/pools/$pool/additions --json '{"product": "muriatic_acid", "amount": 300}'
+    as_ann $api/pools/$pool/plan
+
+Now `plan.steps` has the two that are left, `plan.steps_done` is 1, and `wait_until` is four hours
+ahead. **Only recorded additions are known,** so a dose that nobody records is offered again.
 
 The reading's `balance` is `corrosive`, `balanced` or `scaling`, or `unknown` if it contradicts
 itself. `no_plan_reason` is null if there's a plan, even one with no steps. Otherwise `plan` is
@@ -41,7 +47,25 @@ null, and the reason is the first of these that applies:
 |-|-|
 | `check_solids` | The solids are 0, or too few for the hardness and alkalinity. Are they in ppm? |
 | `check_alkalinity` | The cyanuric acid and pH account for more alkalinity than was measured |
+| `test_again` | Something that the reading doesn't show was added, and it didn't follow the plan |
 | `no_safe_addition` | The reading can be believed, but no safe first addition was found |
+
+## Additions
+An addition has a `product` and a whole `amount` in its unit, from 1 to 100,000,000. It's what really
+went in, whatever the plan said. `added_at` is optional and may be of any age. Up to five minutes ahead
+is saved as now, and later gets 400 `future_addition`. The reply also has `id`, `unit` and `mixed_at`,
+which is `added_at` plus the product's wait.
+
+An addition *counts* if its `mixed_at` is after the latest reading's `taken_at`. Those that count
+follow the plan if none was added before the reading, each has exactly the next step's product and
+amount, and each was added at or after the previous one's `mixed_at`. Those steps are then done, and
+the rest are unchanged. Otherwise the reason is `test_again`, until there's a reading taken at or
+after every `mixed_at`. Waiting alone doesn't bring the plan back. `balance`, `saturation_index` and
+`off_target` always describe the reading.
+
+`wait_until` is the pool's latest `mixed_at` if that's still ahead, with or without a plan, and
+otherwise null. Until then, don't add anything or test. A pool with no readings gets 404
+`no_readings` for its plan, so its wait shows only in its list of additions.
 
 ## Routes
 
@@ -52,6 +76,7 @@ null, and the reason is the first of these that applies:
 | `POST /pools`, `GET /pools` | a member | Adds a pool, which they then manage, or lists theirs |
 | `GET /pools/:id`, `…/readings`, `…/plan` | its people | The pool, its readings from the latest, its plan |
 | `POST /pools/:id/readings` | manager, technician | Records a reading |
+| `POST`, `GET /pools/:id/additions` | its people | Records an addition, or lists them from the latest |
 | `POST /strip/readings` | a pool's key | Records a reading for that pool |
 | `PATCH`, `DELETE /pools/:id` | manager | Changes `name` or `volume_liters`, or deletes it all |
 | `GET /pools/:id/people` | manager | Lists its people |
@@ -60,9 +85,9 @@ null, and the reason is the first of these that applies:
 | `POST`, `GET /pools/:id/keys`, `DELETE …/keys/:key_id` | manager | Makes, lists or revokes strips' keys |
 
 A reading is in ppm, with alkalinity and hardness as calcium carbonate, and may have `taken_at` in
-RFC 3339. Lists of pools and readings take `limit`, and the last page's `next` as `from`. A write
-that's repeated within a day with the same `idempotency-key` header is saved once. Making a key or
-closing an account needs `password` if the session is over ten minutes old.
+RFC 3339. Lists of pools, readings and additions take `limit`, and the last page's `next` as `from`.
+A write that's repeated within a day with the same `idempotency-key` header is saved once. Making a
+key or closing an account needs `password` if the session is over ten minutes old.
 
 A strip's upload that's dated more than 30 days before the server's time gets 400 `stale_reading`. It
 isn't saved, and doesn't use up the pool's allowance. People may record readings of any age.
@@ -74,7 +99,8 @@ Otherwise late delivery can't be told from a wrong clock, which leaves two limit
   latest, unless it leaves out `taken_at`.
 
 ## What's proved
-Of the advice that's worked out for a reading and a volume, in the form that it's sent:
+Of the advice that's worked out for a reading and a volume, which is sent as it is if no addition
+counts:
 - Each amount, added to the water that the step before it left, gives that step's expected water. The
   steps are all of the planner's, and there are at most 12.
 - The predicted index is in range once each addition has mixed in, and at the end. No addition takes
@@ -94,9 +120,25 @@ Of the advice that's worked out for a reading and a volume, in the form that it'
 - `saturation_index` is the reading's, and each `expected_index` is its step's expected water's.
 - If a reading has an index, raising its pH, alkalinity or calcium gives a higher one.
 
+Of additions:
+- If any count, there's a plan exactly when they're its first steps, each after its wait. It then has
+  just the other steps, and `steps_done` is their number. Otherwise the reason is `test_again`, unless
+  it's `check_solids` or `check_alkalinity`. Nothing else in the advice changes.
+- The steps that are left are safe to follow from the water that's predicted after those additions.
+- The plan's route finds every addition that counts, as it was saved, and no other. It stops at 13,
+  which is more than any plan has steps. It takes them in the order that they mix in, and that this
+  gives the same answer as the order that they were added is only tested.
+- `wait_until` is the pool's latest `mixed_at` if that's ahead of the server's clock, and otherwise
+  null, whatever the readings and the volume are.
+- An addition is saved with the product and amount that were sent, to mix in after the product's wait.
+  Its time is refused only if it's over five minutes ahead. It's made at the time that was sent or now,
+  whichever is earlier, unless a reading is dated in the future. An undated one is never before a saved
+  reading, and no saved reading keeps a new one that's still mixing from counting.
+
 Of the reading and the volume that a plan is for:
 - The plan's route asks for advice on the pool's own saved volume and its latest reading, and sends
-  the answer that it gets. When that reading was looked up, none had been taken after it.
+  what the additions leave of the answer. When that reading was looked up, none had been taken after
+  it.
 - A reading is saved with the water that was sent. It keeps the time that was sent too, unless that's
   slightly ahead, or it was just taken and an earlier reading is dated far in the future. It's dated
   in the future only to follow a reading that already is.
@@ -107,14 +149,18 @@ Of the reading and the volume that a plan is for:
 
 Of access:
 - A member gets access to a pool exactly when their role there allows the action that's asked for.
-  Every role may look, an owner may do nothing else, and only the manager may manage.
-- Adding or changing a pool, its people or its readings makes no difference to the reading, volume or
-  refusal that the plan's route looks up for someone who has no role there.
+  Every role may look and record an addition, an owner may do nothing else, and only the manager may
+  manage.
+- Adding or changing a pool, its people, its readings or its additions makes no difference to the
+  reading, volume or refusal that the plan's route looks up for someone who has no role there. Nor do
+  its additions change the additions or the wait that are looked up for another pool.
 - No route or job lets anyone but its manager change a pool or give out its roles, or anyone but its
   manager, technicians and strips add a reading. None gives a pool another manager, leaves a role in
   a deleted pool, deletes two pools in one change, or changes or removes a reading while its pool
   lasts. These rules are also checked at run time, on every change. For a strip, the rule holds
   because its key is checked on every upload.
+- No route or job lets anyone but a pool's people record an addition, or changes or removes one while
+  its pool lasts. That's also checked on every change.
 
 The proofs stop at the libraries: they trust the store, sign-in, the keys and the cache to work as
 documented. The cache's questions and answers are proved to survive being written as JSON.
@@ -136,6 +182,8 @@ documented. The cache's questions and answers are proved to survive being writte
   was sent.
 - That each route asks for the right action, that a key can only upload, and that the other routes
   tell a stranger nothing. How long a reply takes isn't compared.
-- That saved readings survive a crash, and the limits on keys, uploads and a member's readings.
+- That additions are listed in order, saved once when they're repeated, and cleared with their pool.
+- That saved readings and additions survive a crash, and the limits on keys, uploads and a member's
+  readings and additions.
 
 The limits of 1,000 pools and 100 people are checked at run time, on every change, and tested.
