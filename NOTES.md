@@ -1,10 +1,12 @@
 # Notes
 
 ## Open questions about the spec
-- **Should a reading that was dated by a fast server clock be trusted about what had mixed in?** It
-  is, since an addition counts by the saved times. If the clock was hours ahead, an addition that was
-  recorded before that reading, or only after it had mixed in, may not count. The other choice is
-  `test_again` for as long as the latest reading is dated in the future.
+- **Is `test_again` right when additions are within 10%, but the rest of the plan is no longer safe?**
+  A dose may land near the end of the range, so 10% can be enough to take a later step, or the end,
+  outside it, or to a harsh pH. Rules 1 and 6 then outrank the 10%, and there's no plan. The other
+  choice is to work out new amounts, but the steps that are left have to keep theirs.
+- **Should a plan go on if a step that's done left the water out of range, and the next brings it
+  in?** It does, as it would from a reading that's out of range. The other choice is `test_again`.
 
 ## Rules that must always hold
 1. Following a plan never leaves my water scaling or corrosive: the index is in range after every
@@ -27,6 +29,9 @@
 12. I'm never offered a dose that ignores a recorded addition. Each one either had mixed in when the
     reading was taken, or is a step of this plan that's done and isn't offered again.
 13. No reading, restart or change of volume ever hides or shortens a wait that's still running.
+14. An addition that's more than 10% from its step, or of another product, never counts as that step.
+15. A step that's done is never offered again, and nor is a top-up for it.
+16. The water that a plan tells me to expect follows from what really went in.
 
 ## Other rules
 - The range applies to the predicted water, as it's sent, once a dose has mixed in. A first dose may
@@ -55,7 +60,11 @@
   or after its `mixed_at`. Additions are ordered by `added_at`, and then by arrival.
 - An undated addition is made now, and never before the latest reading. If the server's clock is set
   back, a dated one that's still mixing may seem to have mixed in before the latest reading. For rule
-  12, it then counts as undated.
+  12, it then counts as undated. Otherwise additions are judged by the saved times, even those of a
+  server's clock that ran fast.
+- An addition within 10% of its step's amount, either way, is that step. The margin isn't rounded up,
+  and differences don't carry over. If the water that those amounts leave is past what a reading may
+  have, or contradicts itself with more still to add, it can't be predicted, and gets `test_again`.
 - The targets are pH 7.2 to 7.8, carbonate alkalinity 70 to 120 and hardness 200 to 400. Low
   alkalinity is raised toward 90 and low hardness toward 275. The pH is adjusted if it's over 0.1 from
   its goal, which is 7.5, or from 7.3 to 7.7 if that offsets cold or hard water.
