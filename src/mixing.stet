@@ -4,7 +4,7 @@
 // water's carbonate and cyanurate account for its new alkalinity, supposing that no carbon dioxide
 // escapes and no scale forms meanwhile. Amounts here are in millimoles per liter.
 import ./buffers { Buffers, ppm_per_alkalinity }
-import ./products { Dose, Product }
+import ./products { Dose, Liters, Product }
 import ./water { Alkalinity, Hardness, Solids, Tenths, Water }
 
 // What a gram or a milliliter of a product brings, in millimoles, apart from its solids in mg.
@@ -20,14 +20,20 @@ table contents_of(product: Product) -> Contents {
 
 const ppm_per_calcium = 100.087
 
-// Returns none if the water would be outside the ranges of a reading, or if the reading contradicts
-// itself.
 pub fn mix(water: Water, dose: Dose) -> Water? {
   claim if water.contradiction() is not none { result is none }
 
+  mix_amount(water, dose.product, dose.amount, dose.volume)
+}
+
+// The amount needn't be whole scoops, or within the limit. Returns none if the water would be
+// outside the ranges of a reading, or if the reading contradicts itself.
+pub fn mix_amount(water: Water, product: Product, amount: Int, volume: Liters) -> Water? {
+  claim if water.contradiction() is not none { result is none }
+
   if water.has_too_few_solids() { return none }
-  contents = contents_of(dose.product)
-  strength = F64(dose.amount) / F64(dose.volume)
+  contents = contents_of(product)
+  strength = F64(amount) / F64(volume)
   buffers = Buffers.of(water)
   old_carbon = buffers.carbon_in(water)
   if old_carbon <= 0.0 { return none }

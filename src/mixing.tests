@@ -30,6 +30,11 @@ test "1.2 lb of calcium chloride adds 10 ppm of hardness, and leaves the pH" {
   expect mixed == Water { ..ideal, calcium_hardness: 309.9, dissolved_solids: 1011 }
 }
 
+test "an amount is mixed in as it is, and isn't cut to whole scoops or to the limit" {
+  expect mix_amount(ideal, :baking_soda, 24, 1_000)?.total_alkalinity == 114.3
+  expect mix_amount(ideal, :calcium_chloride, 132, 1_000)?.calcium_hardness == 389.9
+}
+
 test "acid moves the pH further where there's less to buffer it" {
   usual = after(ideal, :muriatic_acid, 300).ph
   expect after(Water { ..ideal, total_alkalinity: 50 }, :muriatic_acid, 300).ph < usual
