@@ -43,7 +43,8 @@ fn show(caller: SignedIn<Text>, request: Request, id: Str) -> CurrentPlan {
         and any dosing.unmixed_at(_, permit, time) returned counted {
           permit.pool_id() == id
             and time == result.based_on.taken_at
-            and result.advice.value == progress.advice_after(answer, time, counted)
+            and result.advice.value
+              == progress.advice_after(answer, question.water, question.volume, time, counted)
         }
     }
   }
@@ -62,7 +63,7 @@ fn show(caller: SignedIn<Text>, request: Request, id: Str) -> CurrentPlan {
     database.read(request, state => look_up(state, caller, id, now))
   question = advice.Question { pool_id: id, volume: basis.volume_liters, water: basis.water }
   answer = settings.Given<advice.Cache>.get().ask(question)
-  left = progress.advice_after(answer, basis.taken_at, counted)
+  left = progress.advice_after(answer, basis.water, basis.volume_liters, basis.taken_at, counted)
   CurrentPlan { based_on: basis, advice: format.Flat(left), wait_until }
 }
 

@@ -1,9 +1,11 @@
 import tasks
 import server/scenarios { TestClient, checkpoint, kill, move_clock, power_loss, start, wait }
 import ./handbook
+import ./mixing
 import ./products { Product }
 import ./samples { ideal, low_alkalinity }
 import ./scenes { add_pool, add_strip, addition, now, reading, sign_up, time_at, with_server }
+import ./targets
 
 const high_ph = Water { ..ideal, ph: 8.2 }
 const soft = Water { ..ideal, calcium_hardness: 150, temperature_celsius: 30 }
@@ -209,6 +211,7 @@ type HoursAgo = Int where 0 <= it <= 2
 
 type MixingHours = Int where 0 <= it <= 14
 type Timing = too_early | on_time | undated
+type Measure = exact | least | most | too_little | too_much
 
 // A reading or an addition with no time is undated.
 type Event =
@@ -216,7 +219,7 @@ type Event =
   | upload(Which, Sample, HoursAgo?)
   | resize(Which, Bool)
   | pour(Which, Product, MixingHours?)
-  | next_steps(Which, Timing, Timing?)
+  | next_steps(Which, (Timing, Measure), (Timing, Measure)?)
   | wait_hours(MixingHours)
   | set_clock_back
   | power_cut
@@ -269,7 +272,7 @@ fn ModelPool.pour(
 }
 
 // Adds the step that's next, if there is one. One that can't be backdated is left undated.
-fn ModelPool.follow(edit self, client: TestClient, pool: Str, timing: Timing) {
+fn ModelPool.follow(edit self, client: TestClient, pool: Str, timing: Timing, measure: Measure) {
   latest = @latest else return
   step = @expected_advice(latest).plan?.steps.first() else return
   ready_at = @counting(latest).last()?.mixed_at() else latest.taken_at
@@ -279,7 +282,15 @@ fn ModelPool.follow(edit self, client: TestClient, pool: Str, timing: Timing) {
     else => none
   }
 
-  @pour(client, pool, step.product, step.amount, stated)
+  amount = step.amount + match measure {
+    :exact => 0
+    :least => -step.amount / 10
+    :most => step.amount / 10
+    :too_little => -step.amount / 10 - 1
+    :too_much => step.amount / 10 + 1
+  }
+
+  @pour(client, pool, step.product, amount, stated)
 }
 
 fn ModelPool.counting(self, latest: Basis) -> List<Poured> {
@@ -287,24 +298,39 @@ fn ModelPool.counting(self, latest: Basis) -> List<Poured> {
 }
 
 // This takes the additions one at a time, by when they were added, and crosses off a step for each.
+// Then it follows the rest from the water that they left.
 fn ModelPool.expected_advice(self, latest: Basis) -> Advice {
   question = advice.Question { pool_id: "", volume: @volume, water: latest.water }
-  var expected = advice.Adviser {}.answer(question), ready_at = latest.taken_at
-  if expected.balance is :unknown { return expected }
+  whole = advice.Adviser {}.answer(question)
+  if whole.balance is :unknown or @counting(latest).is_empty() { return whole }
+
+  test_again = Advice { ..whole, plan: none, no_plan_reason: :test_again }
+  var left = whole.plan else return test_again
+  var water = latest.water, ready_at = latest.taken_at
   for poured in @counting(latest) {
-    if edit expected.plan is some(left)
-        and left.steps.first() is some(next)
-        and (next.product, next.amount) == (poured.product, poured.amount)
-        and poured.added_at >= ready_at {
-      _ = left.steps.remove(0)
-      left.steps_done += 1
-      ready_at = poured.mixed_at()
-    } else {
-      return Advice { ..expected, plan: none, no_plan_reason: :test_again }
+    if left.steps.is_empty() or poured.added_at < ready_at { return test_again }
+    next = left.steps.remove(0)
+    if next.product != poured.product or 10 * (poured.amount - next.amount).abs() > next.amount {
+      return test_again
     }
+
+    water = mixing.mix_amount(water, poured.product, poured.amount, @volume) else return test_again
+    left.steps_done += 1
+    ready_at = poured.mixed_at()
   }
 
-  expected
+  for edit step in left.steps {
+    after = mixing.mix_amount(water, step.product, step.amount, @volume) else return test_again
+    step.expected_water = after
+    step.expected_index = after.index() else return test_again
+    is_harsher = after.ph < min(water.ph, 7.0) or after.ph > max(water.ph, 8.2)
+    if step.expected_index.abs() > 0.3 or is_harsher { return test_again }
+    water = after
+  }
+
+  if (water.index() else return test_again).abs() > 0.3 { return test_again }
+  left.still_off_target = targets.concerns(water)
+  Advice { ..whole, plan: left }
 }
 
 fn ModelPool.expect_plan(self, shown: scenarios.Reply) {
@@ -352,8 +378,10 @@ test "whatever has happened, each pool's plan is what's left of its latest readi
           model[Int(which)].pour(ann, pools[Int(which)], product, 300, stated)
         }
         :next_steps(which, first, second) => {
-          model[Int(which)].follow(ann, pools[Int(which)], first)
-          if second is some(timing) { model[Int(which)].follow(ann, pools[Int(which)], timing) }
+          for step in [some(first), second] {
+            (timing, measure) = step else break
+            model[Int(which)].follow(ann, pools[Int(which)], timing, measure)
+          }
         }
         :wait_hours(hours) => wait(1h * hours)
         :set_clock_back => move_clock(-10m)

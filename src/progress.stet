@@ -2,12 +2,21 @@
 import ./advice { Advice, PlanView, StepView }
 import ./dosing { Recorded }
 import ./mixing
+import ./plan
 import ./products { Dose, Liters }
+import ./state { Addition }
+import ./targets
 import ./water { Water }
 
-// `whole` is the advice for a reading that was taken at `taken_at`. `counted` has the additions
-// that hadn't mixed in by then, in the order that they do.
-pub fn advice_after(whole: Advice, taken_at: Moment, counted: [Recorded]) -> Advice {
+// `whole` is the advice for a reading of `water` that was taken at `taken_at`. `counted` has the
+// additions that hadn't mixed in by then, in the order that they do.
+pub fn advice_after(
+  whole: Advice,
+  water: Water,
+  volume: Liters,
+  taken_at: Moment,
+  counted: [Recorded],
+) -> Advice {
   // Only the plan and the reason change, and only if something counts.
   claim result == Advice { ..whole, plan: result.plan, no_plan_reason: result.no_plan_reason }
   claim if counted.is_empty() { result == whole }
@@ -15,12 +24,11 @@ pub fn advice_after(whole: Advice, taken_at: Moment, counted: [Recorded]) -> Adv
   claim if not counted.is_empty() {
     if whole.no_plan_reason is some(:check_solids | :check_alkalinity) {
       result == whole
-    } else if whole.plan is some(made) and are_first_steps(counted, made.steps, taken_at) {
-      result.no_plan_reason == whole.no_plan_reason
-        and result.plan is some(left)
-        and left.steps == made.steps[counted.size..]
-        and left.steps_done == counted.size
-        and left.still_off_target == made.still_off_target
+    } else if whole.plan is some(made)
+        and are_first_steps(counted, made.steps, taken_at)
+        and water_after(water, volume, counted) is some(dosed)
+        and rest_of(made, counted.size, dosed, volume) is some(left) {
+      result.no_plan_reason == whole.no_plan_reason and result.plan == left
     } else {
       result.plan is none and result.no_plan_reason is some(:test_again)
     }
@@ -30,8 +38,10 @@ pub fn advice_after(whole: Advice, taken_at: Moment, counted: [Recorded]) -> Adv
     return whole
   }
 
-  if whole.plan is some(made) and follows(counted, made.steps, taken_at) {
-    left = PlanView { ..made, steps: made.steps[counted.size..], steps_done: counted.size }
+  if whole.plan is some(made)
+      and follows(counted, made.steps, taken_at)
+      and mix_in(counted, water, volume) is some(dosed)
+      and rest_of(made, counted.size, dosed, volume) is some(left) {
     return Advice { ..whole, plan: left }
   }
 
@@ -46,19 +56,52 @@ fn follows(counted: [Recorded], steps: [StepView], taken_at: Moment) -> Bool {
   if counted.size > steps.size { return false }
   for i, done in counted {
     ready_at = if i == 0 { taken_at } else { counted[i - 1].mixed_at }
-    is_step = done.addition.product == steps[i].product and done.addition.amount == steps[i].amount
-    if not is_step or done.addition.added_at < ready_at { return false }
+    if not matches(done.addition, steps[i]) or done.addition.added_at < ready_at { return false }
   }
 
   true
 }
 
-// None came before the reading, each is exactly the next step, and each waited for the one before.
+fn matches(addition: Addition, step: StepView) -> Bool {
+  addition.product == step.product and (addition.amount - step.amount).abs() <= step.amount / 10
+}
+
+fn mix_in(added: [Recorded], start: Water, volume: Liters) -> Water? {
+  claim result == water_after(start, volume, added)
+
+  var water = start
+  for done in added {
+    water = try mixing.mix_amount(water, done.addition.product, done.addition.amount, volume)
+  }
+
+  water
+}
+
+// The steps after the first `steps_done`, predicted from the water that those really left. They
+// were chosen for exact amounts, so this is none if they aren't safe to follow from there.
+fn rest_of(made: PlanView, steps_done: Size, dosed: Water, volume: Liters) -> PlanView? {
+  require steps_done <= made.steps.size
+
+  var water = dosed, steps = List<StepView>()
+  for step in made.steps[steps_done..] {
+    water = (try plan.safe_step(water, Dose.measure(step.product, step.amount, volume))).after
+    expected_index = water.index() else panic("a step leaves the index in range")
+    steps.push(StepView { ..step, expected_water: water, expected_index })
+  }
+
+  // With no steps left, nothing has checked where the plan ends.
+  if not water.is_in_range() { return none }
+  PlanView { steps, steps_done, still_off_target: targets.concerns(water) }
+}
+
+// None came before the reading, each is within 10% of the next step, and each waited for the one
+// before.
 spec fn are_first_steps(counted: [Recorded], steps: [StepView], taken_at: Moment) -> Bool {
   counted.size <= steps.size
     and (counted.first()?.addition.added_at else taken_at) >= taken_at
     and every i, done in counted {
-      done.addition.product == steps[i].product and done.addition.amount == steps[i].amount
+      done.addition.product == steps[i].product
+        and 90 * steps[i].amount <= 100 * done.addition.amount <= 110 * steps[i].amount
     }
     and every i in 1..counted.size { counted[i].addition.added_at >= counted[i - 1].mixed_at }
 }
@@ -74,7 +117,7 @@ pub proof fn suits_dosed_water(
 ) {
   require advice.is_sound(whole, water, volume)
 
-  claim if advice_after(whole, taken_at, counted).plan is some(left) {
+  claim if advice_after(whole, water, volume, taken_at, counted).plan is some(left) {
     counted.size <= 12
       and left.steps_done == counted.size
       and water_after(water, volume, counted) is some(dosed)
@@ -82,10 +125,9 @@ pub proof fn suits_dosed_water(
   }
 }
 
-// This is none if an addition isn't a dose whose effect can be predicted.
+// This is none if an addition's effect can't be predicted.
 spec fn water_after(start: Water, volume: Liters, added: [Recorded]) -> Water? {
   last = added.last()?.addition else return start
-  dose = Dose.measure(last.product, last.amount, volume)
-  if dose.amount != last.amount { return none }
-  mixing.mix(try water_after(start, volume, added[..added.size - 1]), dose)
+  before = try water_after(start, volume, added[..added.size - 1])
+  mixing.mix_amount(before, last.product, last.amount, volume)
 }

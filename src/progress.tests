@@ -79,7 +79,8 @@ test "each step that's recorded leaves the plan, and one more means testing agai
 test "a step that's early, or of the wrong amount or product, means testing again" with scenarios {
   (product, amount, ago) = each(
     (Product.baking_soda, 3_025, 16h + 1s),
-    (Product.baking_soda, 3_000, 16h),
+    (Product.baking_soda, 2_722, 16h),
+    (Product.baking_soda, 3_328, 16h),
     (Product.muriatic_acid, 300, 16h),
     (Product.soda_ash, 3_025, 16h),
   )
@@ -256,5 +257,216 @@ test "whoever else is pouring or uploading, a dose that I've recorded isn't offe
 
     mixed_at = time_at(ann.get("{pool}/additions"), "additions.0.mixed_at")
     expect_plan(ann, pool, :no_plan("test_again"), mixed_at)
+  })
+}
+
+// A new pool whose reading was taken 40 hours ago. The first addition is made then, and each of the
+// others as soon as the one before has mixed in.
+fn dosed_pool(client: TestClient, water: Water, added: [(Product, Int)]) -> Text {
+  pool = add_pool(client)
+  var time = now() - 40h
+  test_water(client, pool, water, time)
+  for (product, amount) in added {
+    pour(client, pool, product, amount, time)
+    time += product.wait
+  }
+
+  pool
+}
+
+fn plan_after(client: TestClient, water: Water, added: [(Product, Int)]) -> Reply {
+  client.get("{dosed_pool(client, water, added)}/plan")
+}
+
+fn plan_across_restart(client: TestClient, pool: Str) -> Reply {
+  shown = client.get("{pool}/plan")
+  kill()
+  start([])
+  expect client.get("{pool}/plan").body == shown.body
+  shown
+}
+
+fn last_mixed_at(client: TestClient, pool: Str) -> Moment {
+  time_at(client.get("{pool}/additions"), "additions.0.mixed_at") else panic("it has a time")
+}
+
+// A figure of the water that's expected after the next step.
+fn expected(shown: Reply, field: Str) -> Text {
+  shown.json_at("plan.steps.0.expected_water.{field}")
+}
+
+fn acid(ml: Int) -> (Product, Int) { (:muriatic_acid, ml) }
+fn baking_soda(grams: Int) -> (Product, Int) { (:baking_soda, grams) }
+fn soda_ash(grams: Int) -> (Product, Int) { (:soda_ash, grams) }
+
+test "amounts that are near their steps' finish the plan, and are listed as they were sent"
+    with scenarios {
+  with_server(() => {
+    ann = sign_up("ann")
+    pool = dosed_pool(ann, low_alkalinity, [acid(296), baking_soda(3_000)])
+    left = plan_across_restart(ann, pool)
+    expect offer(left) == :steps(2, [200]) and expected(left, "total_alkalinity") == "90.7"
+
+    pour(ann, pool, :muriatic_acid, 207, last_mixed_at(ann, pool))
+    finished = plan_across_restart(ann, pool)
+    expect offer(finished) == :steps(3, []) and finished.json_at("plan.still_off_target") == "[]"
+
+    listed = ann.get("{pool}/additions")
+    expect listed.int_at("additions.size") == 3
+    expect List.filled_by(3, i => listed.int_at("additions.{i}.amount")) == [207, 3_000, 296]
+  })
+}
+
+test "exactly 10% more or less is still the step, and changes the water to expect" with scenarios {
+  with_server(() => {
+    ann = sign_up("ann")
+    for (ml, ph, alkalinity) in [(270, "7.68", "93.3"), (330, "7.62", "92.7")] {
+      shown = plan_after(ann, low_alkalinity, [acid(ml)])
+      expect offer(shown) == :steps(1, [3_025, 200])
+      expect expected(shown, "ph") == ph and expected(shown, "total_alkalinity") == alkalinity
+    }
+
+    for (grams, alkalinity) in [(2_723, "87.4"), (3_327, "94.6")] {
+      shown = plan_after(ann, low_alkalinity, [acid(300), baking_soda(grams)])
+      expect offer(shown) == :steps(2, [200]) and expected(shown, "total_alkalinity") == alkalinity
+    }
+
+    for ml in [269, 331] {
+      expect offer(plan_after(ann, low_alkalinity, [acid(ml)])) == :no_plan("test_again")
+    }
+  })
+}
+
+test "each addition is held to its own step, and to its product and its wait" with scenarios {
+  with_server(() => {
+    ann = sign_up("ann")
+    all_short = plan_after(ann, low_alkalinity, [acid(270), baking_soda(2_723), acid(180)])
+    expect offer(all_short) == :steps(3, [])
+    expect offer(plan_after(ann, low_alkalinity, [acid(150), acid(150)])) == :no_plan("test_again")
+    expect offer(plan_after(ann, low_alkalinity, [acid(280), acid(20)])) == :no_plan("test_again")
+    expect offer(plan_after(ann, low_alkalinity, [soda_ash(300)])) == :no_plan("test_again")
+
+    pool = dosed_pool(ann, low_alkalinity, [acid(296)])
+    pour(ann, pool, :baking_soda, 3_000, last_mixed_at(ann, pool) - 1s)
+    expect_plan(ann, pool, :no_plan("test_again"), none)
+  })
+}
+
+test "what's still off target follows from the amount that went in" with scenarios {
+  water = Water {
+    ..ideal,
+    ph: 7.1,
+    total_alkalinity: 110,
+    calcium_hardness: 260,
+    dissolved_solids: 2_500,
+    temperature_celsius: 25,
+  }
+
+  with_server(() => {
+    ann = sign_up("ann")
+    whole = plan_after(ann, water, [])
+    expect offer(whole) == :steps(0, [1_085])
+    expect whole.json_at("plan.still_off_target") == `["alkalinity_high"]`
+
+    shown = plan_after(ann, water, [soda_ash(1_000)])
+    expect offer(shown) == :steps(1, []) and shown.json_at("plan.still_off_target") == "[]"
+    expect shown.text_at("balance") == "corrosive"
+  })
+}
+
+test "an amount that's over the limit can be the step, and all of it is predicted" with scenarios {
+  soft = Water { ..ideal, ph: 7.6, calcium_hardness: 150, temperature_celsius: 28 }
+  with_server(() => {
+    ann = sign_up("ann")
+    whole = plan_after(ann, soft, [])
+    expect offer(whole) == :steps(0, [6_000, 3_175])
+    expect whole.json_at("plan.steps.1.expected_water.calcium_hardness") == "274.9"
+
+    shown = plan_after(ann, soft, [(:calcium_chloride, 6_500)])
+    expect offer(shown) == :steps(1, [3_175]) and expected(shown, "calcium_hardness") == "281.7"
+  })
+}
+
+test "after a change of volume, an addition has to be within 10% of the new amount" with scenarios {
+  with_server(() => {
+    ann = sign_up("ann")
+    pool = add_pool(ann)
+    test_water(ann, pool, low_alkalinity)
+    pour(ann, pool, :muriatic_acid, 300)
+    mixed_at = last_mixed_at(ann, pool)
+    expect_plan(ann, pool, :steps(1, [3_025, 200]), mixed_at)
+
+    _ = ann.patch(pool, `{"volume_liters":55000}`)
+    expect_plan(ann, pool, :steps(1, [3_325, 220]), mixed_at)
+    expect expected(ann.get("{pool}/plan"), "total_alkalinity") == "93.3"
+    _ = ann.patch(pool, `{"volume_liters":56000}`)
+    expect_plan(ann, pool, :no_plan("test_again"), mixed_at)
+  })
+}
+
+test "the rest is withheld if what went in would make one of its steps scale the water"
+    with scenarios {
+  water = Water { ..ideal, ph: 6.8, total_alkalinity: 40, calcium_hardness: 400 }
+  with_server(() => {
+    ann = sign_up("ann")
+    expect offer(plan_after(ann, water, [soda_ash(1_175)])) == :steps(1, [2_700, 180])
+
+    // The index would be 0.32 after the baking soda, though the acid would bring it back.
+    expect offer(plan_after(ann, water, [soda_ash(1_292)])) == :no_plan("test_again")
+  })
+}
+
+test "the rest is withheld if what went in would make one of its steps harsh" with scenarios {
+  cold = Water {
+    ph: 7.99,
+    total_alkalinity: 30,
+    calcium_hardness: 230,
+    cyanuric_acid: 68,
+    dissolved_solids: 1_811,
+    temperature_celsius: 5,
+  }
+
+  with_server(() => {
+    ann = sign_up("ann")
+    expect offer(plan_after(ann, cold, [baking_soda(4_000)])) == :steps(1, [2_325, 205])
+
+    // The next step would take the pH to 8.21, with the index in range.
+    expect offer(plan_after(ann, cold, [baking_soda(4_400)])) == :no_plan("test_again")
+  })
+}
+
+test "there's no plan if what went in leaves water that can't be predicted" with scenarios {
+  brine = Water {
+    ..ideal,
+    ph: 7.6,
+    calcium_hardness: 190,
+    dissolved_solids: 49_905,
+    temperature_celsius: 35,
+  }
+
+  with_server(() => {
+    ann = sign_up("ann")
+    expect offer(plan_after(ann, brine, [(:calcium_chloride, 6_000)])) is :steps(1, _)
+    expect offer(plan_after(ann, brine, [(:calcium_chloride, 6_600)])) == :no_plan("test_again")
+  })
+}
+
+test "a plan isn't called finished if what went in leaves the water out of range" with scenarios {
+  water = Water { ..ideal, ph: 8.0, total_alkalinity: 160, calcium_hardness: 600 }
+  with_server(() => {
+    ann = sign_up("ann")
+    expect offer(plan_after(ann, water, [acid(1_250)])) == :steps(1, [])
+    expect offer(plan_after(ann, water, [acid(1_125)])) == :no_plan("test_again")
+  })
+}
+
+test "water that a short dose left out of range keeps a next step that brings it in"
+    with scenarios {
+  water = Water { ..ideal, ph: 6.9, total_alkalinity: 80, calcium_hardness: 250 }
+  with_server(() => {
+    ann = sign_up("ann")
+    shown = plan_after(ann, water, [soda_ash(1_080)])  // This leaves an index of -0.33.
+    expect offer(shown) == :steps(1, [390])
+    expect shown.json_at("plan.steps.0.expected_index") == "-0.119372"
   })
 }
