@@ -27,7 +27,7 @@ pub data PlanView { steps: List<StepView>, steps_done: Int, still_off_target: Li
 // The wait comes after the addition, and the last one is before the pool is tested again.
 pub data StepView {
   product: Product,
-  amount: Int,
+  amount: Size,
   unit: Unit,
   wait_minutes: Int,
   expected_water: Water,
@@ -147,7 +147,7 @@ pub spec fn is_safe_to_follow(offered: PlanView, start: Water, volume: Liters) -
 }
 
 // Adding just this amount to `before` gives the expected water, which is in range and no harsher.
-spec fn is_safe_after(before: Water, step: StepView, volume: Liters) -> Bool {
+pub spec fn is_safe_after(before: Water, step: StepView, volume: Liters) -> Bool {
   after = step.expected_water
   follows_label(step, volume)
     and mixing.mix(before, Dose.measure(step.product, step.amount, volume)) == after
@@ -157,7 +157,7 @@ spec fn is_safe_after(before: Water, step: StepView, volume: Liters) -> Bool {
 }
 
 // These are the figures in NOTES.md. They repeat Product's on purpose, so that a slip there shows.
-spec fn follows_label(step: StepView, volume: Liters) -> Bool {
+pub spec fn follows_label(step: StepView, volume: Liters) -> Bool {
   (unit, scoop, most_per_1000_liters, wait_hours) = match step.product {
     :baking_soda => (Unit.g, 25, 80, 6)
     :soda_ash => (Unit.g, 5, 24, 6)

@@ -82,8 +82,35 @@ fn mix_in(added: [Recorded], start: Water, volume: Liters) -> Water? {
 fn rest_of(made: PlanView, steps_done: Size, dosed: Water, volume: Liters) -> PlanView? {
   require steps_done <= made.steps.size
 
+  claim if result is some(left) { is_rest(left, made, steps_done) }
+  claim if result is some(left)
+      and every step in made.steps { advice.follows_label(step, volume) } {
+    advice.is_safe_to_follow(left, dosed, volume)
+  }
+
+  // They're never withheld if they're safe.
+  claim every left: PlanView {
+    if is_rest(left, made, steps_done) and advice.is_safe_to_follow(left, dosed, volume) {
+      result == left
+    }
+  }
+
   var water = dosed, steps = List<StepView>()
-  for step in made.steps[steps_done..] {
+  for at, step in made.steps[steps_done..] {
+    invariant steps.size == at and water == (steps.last()?.expected_water else dosed)
+    invariant every i, kept in steps { is_same_dose(kept, made.steps[steps_done + i]) }
+    invariant every i, kept in steps {
+      if advice.follows_label(made.steps[steps_done + i], volume) {
+        advice.is_safe_after(if i == 0 { dosed } else { steps[i - 1].expected_water }, kept, volume)
+      }
+    }
+
+    invariant every left: PlanView {
+      if is_rest(left, made, steps_done) and advice.is_safe_to_follow(left, dosed, volume) {
+        steps == left.steps[..at]
+      }
+    }
+
     water = (try plan.safe_step(water, Dose.measure(step.product, step.amount, volume))).after
     expected_index = water.index() else panic("a step leaves the index in range")
     steps.push(StepView { ..step, expected_water: water, expected_index })
@@ -92,6 +119,21 @@ fn rest_of(made: PlanView, steps_done: Size, dosed: Water, volume: Liters) -> Pl
   // With no steps left, nothing has checked where the plan ends.
   if not water.is_in_range() { return none }
   PlanView { steps, steps_done, still_off_target: targets.concerns(water) }
+}
+
+// It has just the steps after those that are done, so none is repeated and nothing is topped up.
+spec fn is_rest(left: PlanView, made: PlanView, steps_done: Int) -> Bool {
+  left.steps_done == steps_done
+    and 0 <= steps_done
+    and steps_done + left.steps.size == made.steps.size
+    and every i, step in left.steps { is_same_dose(step, made.steps[steps_done + i]) }
+}
+
+spec fn is_same_dose(a: StepView, b: StepView) -> Bool {
+  a.product == b.product
+    and a.amount == b.amount
+    and a.unit == b.unit
+    and a.wait_minutes == b.wait_minutes
 }
 
 // None came before the reading, each is within 10% of the next step, and each waited for the one
@@ -122,6 +164,47 @@ pub proof fn suits_dosed_water(
       and left.steps_done == counted.size
       and water_after(water, volume, counted) is some(dosed)
       and advice.is_safe_to_follow(left, dosed, volume)
+  }
+}
+
+// Additions of just the planned amounts leave the rest of the plan as it was.
+pub proof fn exact_amounts_change_nothing(
+  whole: Advice,
+  made: PlanView,
+  water: Water,
+  volume: Liters,
+  taken_at: Moment,
+  counted: [Recorded],
+) {
+  require advice.is_sound(whole, water, volume), whole.plan == made
+  require are_first_steps(counted, made.steps, taken_at)
+  require every i, done in counted { done.addition.amount == made.steps[i].amount }
+
+  spec rest = PlanView { ..made, steps: made.steps[counted.size..], steps_done: counted.size }
+  claim advice_after(whole, water, volume, taken_at, counted) == Advice { ..whole, plan: rest }
+
+  exact_amounts_mix_as_planned(made, water, volume, counted)
+  dosed = if counted.size == 0 { water } else { made.steps[counted.size - 1].expected_water }
+  prove is_rest(rest, made, counted.size)
+  prove advice.is_safe_to_follow(rest, dosed, volume)
+}
+
+proof fn exact_amounts_mix_as_planned(
+  made: PlanView,
+  water: Water,
+  volume: Liters,
+  added: [Recorded],
+) {
+  require advice.is_safe_to_follow(made, water, volume), added.size <= made.steps.size
+  require every i, done in added {
+    done.addition.product == made.steps[i].product and done.addition.amount == made.steps[i].amount
+  }
+
+  claim water_after(water, volume, added)
+    == if added.size == 0 { water } else { made.steps[added.size - 1].expected_water }
+
+  if added.size > 0 {
+    exact_amounts_mix_as_planned(made, water, volume, added[..added.size - 1])
   }
 }
 
