@@ -1,8 +1,10 @@
 // What a pool's plan says once additions have been recorded.
+import random
 import tasks
 import server/scenarios { Reply, TestClient, kill, start, wait }
+import ./handbook
 import ./products { Product }
-import ./samples { corrosive, ideal, low_alkalinity }
+import ./samples { between, corrosive, ideal, low_alkalinity, neglected_water }
 import ./scenes {
   add_pool, add_strip, addition, now, reading, share, sign_up, time_at, with_server,
 }
@@ -469,4 +471,35 @@ test "water that a short dose left out of range keeps a next step that brings it
     expect offer(shown) == :steps(1, [390])
     expect shown.json_at("plan.steps.0.expected_index") == "-0.119372"
   })
+}
+
+// The claims take `mix_amount` as given, so this follows the pool by the handbook, with nothing
+// rounded. Each step's rounding may cost 0.05 ppm, and a whole plan's 0.02 of the index.
+test "however roughly I pour, the steps that I'm offered suit the real pool" (seed: u32) {
+  var rng = random.new(seed)
+  (water, volume) = (neglected_water(edit rng), between(edit rng, 500, 200_000))
+  whole = advice.Adviser {}.answer(advice.Question { pool_id: "", volume, water })
+  made = whole.plan else return
+  var poured = handbook.makeup_of(water), counted = List<Recorded>()
+  for step in made.steps {
+    amount = step.amount + between(edit rng, -1, 1) * (step.amount / 10)
+    added_at = counted.last()?.mixed_at else Moment.epoch()
+    counted.push(Recorded {
+      id: "",
+      addition: Addition { product: step.product, amount, added_at },
+      mixed_at: added_at + step.product.wait,
+    })
+
+    poured = handbook.dosed(poured, step.product, amount, volume)
+    left = advice_after(whole, water, volume, Moment.epoch(), counted).plan else continue
+    var makeup = poured
+    for next in left.steps {
+      makeup = handbook.dosed(makeup, next.product, next.amount, volume)
+      expect (F64(next.expected_water.total_alkalinity) - makeup.alkalinity * 50.04).abs() < 0.65
+      expect (F64(next.expected_water.calcium_hardness) - makeup.calcium * 100.09).abs() < 0.65
+      expect handbook.settled_index(water, makeup).abs() <= 0.32
+    }
+
+    expect handbook.settled_index(water, makeup).abs() <= 0.32
+  }
 }

@@ -8,7 +8,7 @@ import web
 data Joined is Json { token: Text }
 data Saved is Json { id: Text }
 data NewKey is Json { key: Text }
-data Step is Json { product: Text, amount: Int }
+data Step is Json { product: Text, amount: Int, wait_minutes: Int }
 data Steps is Json { steps: List<Step> }
 data Basis is Json { reading_id: Text }
 data CurrentPlan is Json { based_on: Basis, plan: Steps }
@@ -35,12 +35,27 @@ fn start() -> exec.Child {
   server
 }
 
+fn addition(product: Str, amount: Int, added_at: Moment) -> Text {
+  json.object().put("product", product).put("amount", amount).put("added_at", added_at).finish()
+}
+
 fn largest_addition(added_at: Moment) -> Text {
-  json.object()
-    .put("product", "calcium_chloride")
-    .put("amount", 100_000_000)
-    .put("added_at", added_at)
-    .finish()
+  addition("calcium_chloride", 100_000_000, added_at)
+}
+
+// Records each step 1% short, in a pool whose reading is old enough for all of their waits.
+fn follow_plan(api: web.Client, id: Str) {
+  var time = Clock.now() - 240h
+  dated: Text = "{neglected.trim_suffix("}")}, \"taken_at\": \"{time}\"}"
+  _ = api.post_json<Saved>("/pools/{id}/readings", dated)
+  whole = api.get_json<CurrentPlan>("/pools/{id}/plan").plan.steps
+  for i, step in whole {
+    short = addition(step.product, step.amount - step.amount / 100, time)
+    _ = api.post_json<Added>("/pools/{id}/additions", short)
+    time += 1m * step.wait_minutes
+    left = api.get_json<CurrentPlan>("/pools/{id}/plan").plan.steps
+    if left != whole[i + 1..] { panic("a step that's 1% short isn't done") }
+  }
 }
 
 fn main() {
@@ -86,6 +101,7 @@ fn main() {
   page = api.get_json<Additions>("/pools/{id}/additions?limit=200").additions
   if page.size != 200 or page[0] != last { panic("the list doesn't start from the latest") }
 
+  follow_plan(api, pools[1].id)
   _ = api.request("/pools/{id}", web.Request { method: "DELETE" })
   if exec.stop(server, :term, 10s) is not :exited(0) { panic("the server didn't stop cleanly") }
 }
