@@ -7,6 +7,7 @@
   choice is to work out new amounts, but the steps that are left have to keep theirs.
 - **Should a plan go on if a step that's done left the water out of range, and the next brings it
   in?** It does, as it would from a reading that's out of range. The other choice is `test_again`.
+  Likewise, a step that's done may have left the pH harsh, which doesn't end the plan.
 
 ## Rules that must always hold
 1. Following a plan never leaves my water scaling or corrosive: the index is in range after every

@@ -5,7 +5,7 @@ chemical additions in an order that keeps it between -0.3 and +0.3. Technicians 
 strips send the readings, and technicians and owners open the current plan and record what they add.
 
 The water after each addition is a prediction, so test again when the plan is done. NOTES.md has the
-open question, the products and the targets.
+open questions, the products and the targets.
 
 ## Running it
 
@@ -47,7 +47,7 @@ null, and the reason is the first of these that applies:
 |-|-|
 | `check_solids` | The solids are 0, or too few for the hardness and alkalinity. Are they in ppm? |
 | `check_alkalinity` | The cyanuric acid and pH account for more alkalinity than was measured |
-| `test_again` | Something that the reading doesn't show was added, and it didn't follow the plan |
+| `test_again` | Something that the reading doesn't show was added, and it didn't follow the plan, or left the rest of it unsafe |
 | `no_safe_addition` | The reading can be believed, but no safe first addition was found |
 
 ## Additions
@@ -57,11 +57,21 @@ is saved as now, and later gets 400 `future_addition`. The reply also has `id`, 
 which is `added_at` plus the product's wait.
 
 An addition *counts* if its `mixed_at` is after the latest reading's `taken_at`. Those that count
-follow the plan if none was added before the reading, each has exactly the next step's product and
-amount, and each was added at or after the previous one's `mixed_at`. Those steps are then done, and
-the rest are unchanged. Otherwise the reason is `test_again`, until there's a reading taken at or
-after every `mixed_at`. Waiting alone doesn't bring the plan back. `balance`, `saturation_index` and
-`off_target` always describe the reading.
+follow the plan if none was added before the reading, each matches the next step, and each was added
+at or after the previous one's `mixed_at`. An addition *matches* if it has the step's product and is
+within 10% of its amount, either way. For 3,025 g, that's 2,723 to 3,327. Those steps are then done.
+The rest keep their products, amounts and waits, and their `expected_water` and `expected_index`, and
+`still_off_target`, are predicted from the amounts that really went in.
+
+Otherwise the reason is `test_again`, until there's a reading taken at or after every `mixed_at`.
+Waiting alone doesn't bring the plan back. **Amounts that match can give `test_again` too,** if the
+rest of the plan is no longer safe: a step that's left would leave the index out of range or make the
+pH harsh, the plan would end out of range, or the water can't be predicted. `balance`,
+`saturation_index` and `off_target` always describe the reading.
+
+Additions are judged by the saved times, so **a server's clock that ran fast can hide an addition.**
+If it was hours ahead when a reading was saved, an addition that was recorded before that reading, or
+only after it had mixed in, may not count, and its dose may be offered again.
 
 `wait_until` is the pool's latest `mixed_at` if that's still ahead, with or without a plan, and
 otherwise null. Until then, don't add anything or test. A pool with no readings gets 404
@@ -121,10 +131,16 @@ counts:
 - If a reading has an index, raising its pH, alkalinity or calcium gives a higher one.
 
 Of additions:
-- If any count, there's a plan exactly when they're its first steps, each after its wait. It then has
-  just the other steps, and `steps_done` is their number. Otherwise the reason is `test_again`, unless
-  it's `check_solids` or `check_alkalinity`. Nothing else in the advice changes.
-- The steps that are left are safe to follow from the water that's predicted after those additions.
+- If any count, there's a plan exactly when they match its first steps, each after its wait, and the
+  other steps are safe to follow from the water that they leave. It then has just those other steps,
+  with the same products, amounts and waits, and `steps_done` is the number of additions. Otherwise the
+  reason is `test_again`, unless it's `check_solids` or `check_alkalinity`. Nothing else in the advice
+  changes.
+- The water to expect after each step that's left, its index and `still_off_target` are predicted from
+  the recorded amounts. The index is in range after each of those steps and at the end, and none of
+  them makes the pH harsh. Both hold because they're checked on every call. A step that's already done
+  may have left the water outside those bounds.
+- Additions of exactly the planned amounts, each after its wait, leave the rest of the plan as it was.
 - The plan's route finds every addition that counts, as it was saved, and no other. It stops at 13,
   which is more than any plan has steps. It takes them in the order that they mix in, and that this
   gives the same answer as the order that they were added is only tested.
@@ -169,7 +185,8 @@ documented. The cache's questions and answers are proved to survive being writte
 - That the index matches the handbook formula, and that the predictions match the trade's rules of
   thumb and a separate model of the chemistry. Every proof about a plan takes both as given, and
   nothing has been compared with a real pool. In that model, with nothing rounded, following a whole
-  plan keeps the index within 0.02 of the range.
+  plan keeps the index within 0.02 of the range, and so do the steps that are offered after amounts
+  that were 10% off.
 - That the readings found to have too little alkalinity are those that the separate model finds, to
   within 0.01 mmol of carbon a liter. That a reading has the same `balance` when it's recorded,
   repeated and listed as in its plan.
