@@ -63,11 +63,11 @@ within 10% of its amount, either way. For 3,025 g, that's 2,723 to 3,327. Those 
 The rest keep their products, amounts and waits, and their `expected_water` and `expected_index`, and
 `still_off_target`, are predicted from the amounts that really went in.
 
-Otherwise the reason is `test_again`, until there's a reading taken at or after every `mixed_at`.
-Waiting alone doesn't bring the plan back. **Amounts that match can give `test_again` too,** if the
-rest of the plan is no longer safe: a step that's left would leave the index out of range or make the
-pH harsh, the plan would end out of range, or the water can't be predicted. `balance`,
-`saturation_index` and `off_target` always describe the reading.
+If they don't follow the plan, the reason is `test_again`, until there's a reading taken at or after
+every `mixed_at`. Waiting alone doesn't bring the plan back. **Amounts that match can give
+`test_again` too,** if the rest of the plan is no longer safe: a step that's left would leave the index
+out of range or make the pH harsh, the plan would end out of range, or the water can't be predicted.
+`balance`, `saturation_index` and `off_target` always describe the reading.
 
 Additions are judged by the saved times, so **a server's clock that ran fast can hide an addition.**
 If it was hours ahead when a reading was saved, an addition that was recorded before that reading, or
