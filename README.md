@@ -109,57 +109,59 @@ Otherwise late delivery can't be told from a wrong clock, which leaves two limit
   latest, unless it leaves out `taken_at`.
 
 ## What's proved
-Of the advice that's worked out for a reading and a volume, which is sent as it is if no addition
-counts:
-- Each amount, added to the water that the step before it left, gives that step's expected water. The
-  steps are all of the planner's, and there are at most 12.
+These rules are about the water that the program predicts, and the times that it saved. The chemistry
+is only tested, and so is which figures are called off target. A wrong clock can still hide a reading
+or an addition, as described above.
+
+Of a reading's plan, before any addition counts:
+- Each amount, added to the water that the step before it left, gives that step's expected water. No
+  step is left out of the reply, and there are at most 12.
 - The predicted index is in range once each addition has mixed in, and at the end. No addition takes
   the predicted pH outside 7.0 to 8.2, or further outside than it was. Both hold because each step is
   checked as it's added to a plan, on every call.
 - A reading that's found to contradict itself is `unknown`, and gets no plan. Any other has the
-  `balance` that its index gives. The solids are held to the figures in NOTES.md, but finding too
+  `balance` that its index gives. Too few solids are always found, by the rule in NOTES.md. Finding too
   little alkalinity is only tested.
 - Water that's called balanced always gets a plan, though it may have no steps. Planning always ends,
   and never panics.
 - There's a plan or a `no_plan_reason`, never both, and the reason is the first that applies.
   `no_safe_addition` is given only for believable water that's out of range, when the planner found
-  nothing. How well it looks is only tested.
+  nothing. That it doesn't miss a safe addition is only tested.
 - Every dose is positive, a whole number of measuring units, and within the limit for the volume. Its
-  unit and its wait are its product's. All four are held to the figures in NOTES.md. Measuring a dose
-  rounds it down, never up, but choosing how much to measure is only tested.
+  unit and its wait are its product's, as in the table in NOTES.md. Measuring a dose rounds it down,
+  never up. Choosing how much to measure is only tested, so a dose may be more than the water needs.
 - `saturation_index` is the reading's, and each `expected_index` is its step's expected water's.
 - If a reading has an index, raising its pH, alkalinity or calcium gives a higher one.
 
 Of additions:
-- If any count, there's a plan exactly when they match its first steps, each after its wait, and the
-  other steps are safe to follow from the water that they leave. It then has just those other steps,
-  with the same products, amounts and waits, and `steps_done` is the number of additions. Otherwise the
-  reason is `test_again`, unless it's `check_solids` or `check_alkalinity`. Nothing else in the advice
-  changes.
+- If any count, there's a plan exactly when they follow it, as described under Additions, and the rest
+  of it is still safe. Otherwise the reason is `test_again`, unless the reading contradicts itself.
+- The plan then has just the steps that are left, with the same products, amounts and waits, and
+  `steps_done` is the number of additions. What's said of the reading itself doesn't change.
 - The water to expect after each step that's left, its index and `still_off_target` are predicted from
   the recorded amounts. The index is in range after each of those steps and at the end, and none of
   them makes the pH harsh. Both hold because they're checked on every call. A step that's already done
   may have left the water outside those bounds.
 - Additions of exactly the planned amounts, each after its wait, leave the rest of the plan as it was.
-- The plan's route finds every addition that counts, as it was saved, and no other. It stops at 13,
-  which is more than any plan has steps. It takes them in the order that they mix in, and that this
-  gives the same answer as the order that they were added is only tested.
-- `wait_until` is the pool's latest `mixed_at` if that's ahead of the server's clock, and otherwise
-  null, whatever the readings and the volume are.
+- The plan takes account of every addition that counts, and no other. It looks at no more than 13,
+  which is already too many to follow a plan. They're taken in the order that they mix in. That the
+  order in which they were added gives the same answer is only tested.
+- Once a pool has a reading, `wait_until` is its latest `mixed_at` if that's ahead of the server's
+  clock, and otherwise null. No new reading or volume changes it.
 - An addition is saved with the product and amount that were sent, to mix in after the product's wait.
-  Its time is refused only if it's over five minutes ahead. It's made at the time that was sent or now,
-  whichever is earlier, unless a reading is dated in the future. An undated one is never before a saved
-  reading, and no saved reading keeps a new one that's still mixing from counting.
+  Its time is refused only if it's over five minutes ahead. It's dated at the time that was sent or now,
+  whichever is earlier, unless a reading is dated in the future.
+- An undated addition is never dated before a saved reading. An addition that's recorded while it's
+  still mixing is never hidden by a reading that's already saved.
 
 Of the reading and the volume that a plan is for:
-- The plan's route asks for advice on the pool's own saved volume and its latest reading, and sends
-  what the additions leave of the answer. When that reading was looked up, none had been taken after
-  it.
+- The plan is for the pool's own saved volume, and for the reading with the latest saved time when
+  the plan is opened.
 - A reading is saved with the water that was sent. It keeps the time that was sent too, unless that's
   slightly ahead, or it was just taken and an earlier reading is dated far in the future. It's dated
-  in the future only to follow a reading that already is.
-- No saved reading is dated after a new one that's undated, or that was sent with the same time as it
-  or a later one. That holds even if the server's clock has been set back.
+  in the future only to follow a reading that already is. That an undated one is dated now isn't proved.
+- An undated reading is never dated before one that's already saved. Nor is a reading that's sent with
+  a time at or after the saved one's. That holds even if the server's clock has been set back.
 - A reading's time is refused only if it's over five minutes ahead, or is a strip's and over 30 days
   old. No route or job lets a strip add one that old, which is also checked on every change.
 
@@ -167,16 +169,16 @@ Of access:
 - A member gets access to a pool exactly when their role there allows the action that's asked for.
   Every role may look and record an addition, an owner may do nothing else, and only the manager may
   manage.
-- Adding or changing a pool, its people, its readings or its additions makes no difference to the
-  reading, volume or refusal that the plan's route looks up for someone who has no role there. Nor do
-  its additions change the additions or the wait that are looked up for another pool.
-- No route or job lets anyone but its manager change a pool or give out its roles, or anyone but its
-  manager, technicians and strips add a reading. None gives a pool another manager, leaves a role in
-  a deleted pool, deletes two pools in one change, or changes or removes a reading while its pool
-  lasts. These rules are also checked at run time, on every change. For a strip, the rule holds
-  because its key is checked on every upload.
-- No route or job lets anyone but a pool's people record an addition, or changes or removes one while
-  its pool lasts. That's also checked on every change.
+- If someone has no role in a pool, nothing that's added to it or changed in it alters what the plan's
+  route looks up for them, or how it refuses them. That the other routes tell them nothing is only
+  tested.
+- Only a pool's manager can change it or give out its roles. Only its manager, technicians and strips
+  can add a reading, and only its people can record an addition. A strip's key is checked on every
+  upload, but that only the manager can make or revoke a key is only tested.
+- A pool never gets another manager, and its readings and additions are never changed or removed while
+  it lasts. Pools are deleted one at a time, and their roles go with them.
+
+Those last two hold for every route and job, and are also checked at run time, on every change.
 
 The proofs stop at the libraries: they trust the store, sign-in, the keys and the cache to work as
 documented. The cache's questions and answers are proved to survive being written as JSON.
@@ -197,8 +199,8 @@ documented. The cache's questions and answers are proved to survive being writte
   arrives, and that of two readings with the same time, the later to arrive has the later id.
 - That requests and replies have the fields described above, and that a pool's volume is saved as it
   was sent.
-- That each route asks for the right action, that a key can only upload, and that the other routes
-  tell a stranger nothing. How long a reply takes isn't compared.
+- That each route asks for the right action, and that a key can only upload. Whether a stranger could
+  learn something from how long a reply takes isn't tested.
 - That additions are listed in order, saved once when they're repeated, and cleared with their pool.
 - That saved readings and additions survive a crash, and the limits on keys, uploads and a member's
   readings and additions.
