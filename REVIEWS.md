@@ -66,3 +66,71 @@ unless a case says otherwise. Reading A is 7.9 / 60 / 380 / 30 / 1000 / 27.
   just after closing an account that had 900 pools. Two servers on one folder.
 - A journal that's cut short. The server refuses to start after a clean stop. After a kill, it goes on
   without the missing writes, and logs that it removed a torn line.
+
+## 2027-01-07, second review, at 4fe8847
+Two more bugs, both in the choice of doses. Neither takes the predicted index outside ±0.3. The case
+that could do most harm is the first one for the owner to decide. The code hasn't changed since the
+review above, so its bugs are still open. Figures and reading A are as there.
+
+### Bugs
+1. **A spa that has enough calcium is told to add more, where one scoop of soda ash would do.**
+   - Input: 1,200 liters, and 7.5 / 70 / 320 / 0 / 3500 / 18, whose index is -0.324.
+   - Right answer: no calcium. NOTES.md says "Calcium is the last resort", and only fresh water takes
+     it out. The program itself predicts -0.040 for 5 g of soda ash, with nothing off target.
+   - What it did: 125 g of calcium chloride, which takes the hardness from 320 to 391 and the index
+     only to -0.238, with twice the wait.
+   - Also: 500 liters of 7.3 / 90 / 200 / 80 / 2500 / 38 gets 50 g of calcium chloride and is left with
+     `alkalinity_low`, where 5 g of soda ash gives -0.079 and mends that too. It happened for 588 of
+     40,000 corrosive readings in 500 to 2,500 liters, all at 1,500 or less.
+   - The test "a spa isn't made too hard when less would balance it" expects such a dose. For its
+     water, 5 g of soda ash gives -0.064, with nothing off target.
+2. **A full-size pool is told to add too much soda ash, and then acid to undo it.**
+   - Input: 50,000 liters, and 7.1 / 80 / 200 / 30 / 1000 / 28, whose index is -0.681.
+   - Right answer: one step, of about 930 g of soda ash. The program itself predicts pH 7.57 and -0.115
+     for that, with nothing off target. No written rule forbids the second step, but it does nothing
+     except take back part of the first.
+   - What it did: 1,070 g of soda ash, to pH 7.68, and six hours later 140 ml of acid, to pH 7.57 and
+     -0.109. That's a second visit and four more hours of waiting, for the same water.
+   - Also: 7.2 / 100 / 210 / 80 / 500 / 27 gets 1,125 g and then 235 ml, where 880 g alone gives pH 7.51
+     and -0.132. Acid came straight after soda ash for 98 of 40,000 ordinary readings in 50,000 liters.
+
+### For the owner to decide
+README.md or NOTES.md allows each of these. Pools are of 50,000 liters.
+- **After the server's clock is put right, last week's dose can count toward today's plan, which then
+  scales the water.** With the clock 20 days fast, a strip uploads A. Put the clock right, and record
+  300 ml of acid. A week later, record A. Both are sent with their true times, but both are saved at
+  the upload's. The plan has `steps_done` 1 and begins with 3,025 g of baking soda, to an expected
+  +0.200. For the water that was just tested, that gives +0.545. README.md warns only that a fast
+  clock can hide an addition. This and the next case were seen on the simulated clock.
+- **That same upload can leave a pool with no plan for all 20 days.** After it, record A, its acid, and
+  five hours later its baking soda. The reason is `test_again`, and `wait_until` is 20 days ahead.
+  Neither a restart nor a new reading clears them before then.
+- **Water with nothing wrong can be dosed off target.** 7.3 / 130 / 270 / 50 / 3500 / 30 is balanced and
+  has an empty `off_target`. It gets 505 g of soda ash, and ends with `alkalinity_high`, which no plan
+  mends. Of 14,350 such readings, 628 ended off target.
+- **Nothing limits how far a plan raises alkalinity that's already high.** 6.6 / 220 / 390 / 50 / 1000 /
+  28 gets five doses of soda ash, to an alkalinity of 326, and the pH is still only 7.05.
+- **A plan can stop short where a safe one exists.** 8.2 / 50 / 220 / 50 / 1200 / 10 gets one small dose,
+  and keeps `ph_high` and `alkalinity_low`. At pH 8.19, it gets six steps that mend both.
+- **A strip's backlog keeps its newest readings out.** Of 480 hourly readings sent oldest first, 300
+  were saved, and the plan was for one that was a week old. A reading taken just now then got 429.
+- **One faulty upload takes away a technician's plan.** After A, an upload with solids of 0 gives
+  `check_solids`, so a strip that keeps sending those ends every plan.
+- **A manager who closes their account deletes other people's records.** The pool's owner gets 404 for
+  its readings, with no warning, and a pool can't be handed over first.
+
+### Tried, and found right
+- About 300,000 readings through the built server, looking at whole plans and not just first doses.
+  Recording each plan's last water as a new reading never led to endless dosing. For 101,000 plans, a
+  copy of the chemistry with nothing rounded stayed within 0.006 of the range.
+- Upgrading the data of 27c341e after a kill, with its keys and its stored replies. That release then
+  refuses to start, and doesn't drop the additions.
+- One pool with 288,000 readings and additions from 32 technicians at once, with many tied times. After
+  a kill, each was listed once and in order, and the plan took 2 ms. Deleting the pool, with a kill
+  partway, took 3 s, and left another pool as it was.
+- Table files that are cut short, missing or damaged, and a data folder that's replaced while in use.
+  The server refused to start, or gave 500 or 503, and never a short list. A folder behind a link works.
+  A full simulated disk gives 507, keeps the plan readable, and uses up no allowance.
+- One idempotency key across pools, routes, bodies and people, and repeats after a role or a pool has
+  gone. Removing people as an owner and a stranger, revoking another pool's key, and taking a closed
+  account's name. Odd names, labels and patches, leap seconds and dates from the year 0.
