@@ -1,7 +1,7 @@
 // What a pool's plan says once additions have been recorded.
 import random
 import tasks
-import server/scenarios { Reply, TestClient, kill, start, wait }
+import server/scenarios { Reply, TestClient, day, kill, move_clock, start, wait }
 import ./handbook
 import ./products { Product }
 import ./samples { between, corrosive, ideal, low_alkalinity, neglected_water }
@@ -259,6 +259,54 @@ test "whoever else is pouring or uploading, a dose that I've recorded isn't offe
 
     mixed_at = time_at(ann.get("{pool}/additions"), "additions.0.mixed_at")
     expect_plan(ann, pool, :no_plan("test_again"), mixed_at)
+  })
+}
+
+test "last week's acid isn't a step of today's plan, after an upload while the clock was fast"
+    with scenarios {
+  with_server(() => {
+    ann = sign_up("ann")
+    pool = add_pool(ann)
+    strip = add_strip(ann, pool)
+    move_clock(day * 20)
+    test_water(strip, "/strip", low_alkalinity)
+    move_clock(-day * 20)
+    pour(ann, pool, :muriatic_acid, 300, now())
+    mixed_at = last_mixed_at(ann, pool)
+    expect_plan(ann, pool, :steps(1, [3_025, 200]), mixed_at)
+
+    wait(day * 7)
+    test_water(ann, pool, low_alkalinity, now())
+    expect_plan(ann, pool, :no_plan("test_again"), mixed_at)
+    expect offer(plan_across_restart(ann, pool)) == :no_plan("test_again")
+    wait(mixed_at + 1s - now())
+    expect_plan(ann, pool, :no_plan("test_again"), none)
+
+    test_water(ann, pool, low_alkalinity, now())
+    expect_plan(ann, pool, :steps(0, [300, 3_025, 200]), none)
+  })
+}
+
+test "last week's acid isn't a step of today's plan, if the clock was fast when it was recorded"
+    with scenarios {
+  with_server(() => {
+    ann = sign_up("ann")
+    (pool, other) = (add_pool(ann), add_pool(ann))
+    strip = add_strip(ann, pool)
+    test_water(ann, pool, low_alkalinity)
+    move_clock(day * 20)
+    pour(ann, pool, :muriatic_acid, 300)
+    move_clock(-day * 20)
+    wait(day * 7)
+    test_water(strip, "/strip", low_alkalinity)
+    expect offer(ann.get("{pool}/plan")) == :no_plan("test_again")
+    test_water(strip, "/strip", Water { ..low_alkalinity, dissolved_solids: 0 })
+    expect offer(ann.get("{pool}/plan")) == :no_plan("check_solids")
+
+    // A reading that's only recorded late is still followed by its steps.
+    pour(ann, other, :muriatic_acid, 300, now() - 1h)
+    test_water(ann, other, low_alkalinity, now() - 2h)
+    expect offer(ann.get("{other}/plan")) == :steps(1, [3_025, 200])
   })
 }
 
