@@ -310,6 +310,56 @@ test "last week's acid isn't a step of today's plan, if the clock was fast when 
   })
 }
 
+type Dating = undated | true_time
+type Days = Int where 1 <= it <= 20
+type Hours = Int where 1 <= it <= 16
+
+type Deed = visit(Dating) | upload(Dating) | acid(Dating)
+
+// Each deed is followed by some hours in which nothing happens.
+type Diary = List<(Deed, Hours)> where it.size <= 6
+
+// This goes by the order in which things really happened, and not by any time that was saved.
+test "after a fast clock, only what went in since I tested can be a step that's done" (
+  while_fast: Diary,
+  fast_by: Days,
+  afterward: Diary,
+) with scenarios {
+  with_server(() => {
+    ann = sign_up("ann")
+    pool = add_pool(ann)
+    strip = add_strip(ann, pool)
+    test_water(ann, pool, low_alkalinity)
+    var poured_since = 0
+
+    // The half hour keeps the clocks from agreeing to within the five minutes that are tolerated.
+    for (error, diary) in [(day * fast_by + 30m, while_fast), (0h, afterward)] {
+      move_clock(error)
+      for (deed, hours) in diary {
+        match deed {
+          :visit(dating) | :upload(dating) => {
+            // To a clock that's still fast, a reading with its true time is just a late one.
+            stated = if dating is :true_time and error == 0h { some(now()) } else { none }
+            (sender, path) = if deed is :visit(_) { (ann, copy pool) } else { (strip, "/strip") }
+            test_water(sender, path, low_alkalinity, stated)
+            poured_since = 0
+          }
+          :acid(dating) => {
+            stated = if dating is :true_time { some(now() - error) } else { none }
+            pour(ann, pool, :muriatic_acid, 300, stated)
+            poured_since += 1
+          }
+        }
+
+        if offer(ann.get("{pool}/plan")) is :steps(done, _) { expect done <= poured_since }
+        wait(1h * hours)
+      }
+
+      move_clock(-error)
+    }
+  })
+}
+
 // A new pool whose reading was taken 40 hours ago. The first addition is made then, and each of the
 // others as soon as the one before has mixed in.
 fn dosed_pool(client: TestClient, water: Water, added: [(Product, Int)]) -> Text {
