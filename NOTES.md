@@ -33,6 +33,8 @@
 14. An addition that's more than 10% from its step, or of another product, never counts as that step.
 15. A step that's done is never offered again, and nor is a top-up for it.
 16. The water that a plan tells me to expect follows from what really went in.
+17. A reading never gets a plan if it arrived while one of my pool's additions was dated over five
+    minutes ahead of the server's clock.
 
 ## Other rules
 - The range applies to the predicted water, as it's sent, once a dose has mixed in. A first dose may
@@ -61,8 +63,9 @@
   or after its `mixed_at`. Additions are ordered by `added_at`, and then by arrival.
 - An undated addition is made now, and never before the latest reading. If the server's clock is set
   back, a dated one that's still mixing may seem to have mixed in before the latest reading. For rule
-  12, it then counts as undated. Otherwise additions are judged by the saved times, even those of a
-  server's clock that ran fast.
+  12, it then counts as undated. Apart from that and rule 17, additions are judged by the saved
+  times, even those of a server's clock that ran fast. Rule 17 isn't applied to readings that an
+  earlier release saved.
 - An addition within 10% of its step's amount, either way, is that step. The margin isn't rounded up,
   and differences don't carry over. If the water that those amounts leave is past what a reading may
   have, or contradicts itself with more still to add, it can't be predicted, and gets `test_again`.

@@ -47,7 +47,7 @@ null, and the reason is the first of these that applies:
 |-|-|
 | `check_solids` | The solids are 0, or too few for the hardness and alkalinity. Are they in ppm? |
 | `check_alkalinity` | The cyanuric acid and pH account for more alkalinity than was measured |
-| `test_again` | Something that the reading doesn't show was added, and it didn't follow the plan, or left the rest of it unsafe |
+| `test_again` | Something that the reading doesn't show was added, and it didn't follow the plan, or left the rest of it unsafe. Or the reading arrived while an addition was dated in the future |
 | `no_safe_addition` | The reading can be believed, but no safe first addition was found |
 
 ## Additions
@@ -72,6 +72,11 @@ out of range or make the pH harsh, the plan would end out of range, or the water
 Additions are judged by the saved times, so **a server's clock that ran fast can hide an addition.**
 If it was hours ahead when a reading was saved, an addition that was recorded before that reading, or
 only after it had mixed in, may not count, and its dose may be offered again.
+
+If a reading arrives while one of its pool's additions has an `added_at` over five minutes ahead of the
+server's clock, nothing says which came first, so that reading never gets a plan. The reason is
+`test_again`, unless it contradicts itself. So **a fast clock can leave a pool without a plan** until
+the date that it showed, and any wait after that, has passed. It then takes a new reading.
 
 `wait_until` is the pool's latest `mixed_at` if that's still ahead, with or without a plan, and
 otherwise null. Until then, don't add anything or test. A pool with no readings gets 404
@@ -113,7 +118,7 @@ These rules are about the water that the program predicts, and the times that it
 is only tested, and so is which figures are called off target. A wrong clock can still hide a reading
 or an addition, as described above.
 
-Of a reading's plan, before any addition counts:
+Of a reading's plan, before any addition counts or is dated in the future:
 - Each amount, added to the water that the step before it left, gives that step's expected water. No
   step is left out of the reply, and there are at most 12.
 - The predicted index is in range once each addition has mixed in, and at the end. No addition takes
@@ -134,8 +139,12 @@ Of a reading's plan, before any addition counts:
 - If a reading has an index, raising its pH, alkalinity or calcium gives a higher one.
 
 Of additions:
-- If any count, there's a plan exactly when they follow it, as described under Additions, and the rest
-  of it is still safe. Otherwise the reason is `test_again`, unless the reading contradicts itself.
+- A reading that was found to have arrived while an addition was dated over five minutes ahead never
+  gets a plan, and the reason is `test_again` unless it contradicts itself. That's never found of a
+  pool that had no such addition. That one is always found is only tested.
+- For any other reading, if any additions count, there's a plan exactly when they follow it, as
+  described under Additions, and the rest of it is still safe. Otherwise the reason is `test_again`,
+  unless the reading contradicts itself.
 - The plan then has just the steps that are left, with the same products, amounts and waits, and
   `steps_done` is the number of additions. What's said of the reading itself doesn't change.
 - The water to expect after each step that's left, its index and `still_off_target` are predicted from

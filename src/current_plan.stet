@@ -19,7 +19,15 @@ import ./water { Water }
 pub fn add_routes(edit router: http.Router<Text>) { router.read("GET /pools/:id/plan", show) }
 
 // What a plan is worked out from.
-data Basis { reading_id: Text, taken_at: Moment, water: Water, volume_liters: Liters }
+data Basis {
+  reading_id: Text,
+  taken_at: Moment,
+  water: Water,
+  volume_liters: Liters,
+  is_mistimed: Bool = false,
+}
+
+Basis is Json { skip is_mistimed }
 
 // All that the reply takes from the store, as it was at one moment.
 data Records { basis: Basis, counted: List<Recorded>, wait_until: Moment? }
@@ -34,7 +42,7 @@ fn show(caller: SignedIn<Text>, request: Request, id: Str) -> CurrentPlan {
   }
 
   // Its advice is the answer for that water and that volume, after the additions that the reading
-  // doesn't show.
+  // doesn't show. A mistimed reading's has no plan.
   claim if succeeds {
     any cached.Cache<advice.Adviser>.ask(_, question) returned answer {
       question.pool_id == id
@@ -44,7 +52,11 @@ fn show(caller: SignedIn<Text>, request: Request, id: Str) -> CurrentPlan {
           permit.pool_id() == id
             and time == result.based_on.taken_at
             and result.advice.value
-              == progress.advice_after(answer, question.water, question.volume, time, counted)
+              == if result.based_on.is_mistimed {
+                progress.without_plan(answer)
+              } else {
+                progress.advice_after(answer, question.water, question.volume, time, counted)
+              }
         }
     }
   }
@@ -63,7 +75,12 @@ fn show(caller: SignedIn<Text>, request: Request, id: Str) -> CurrentPlan {
     database.read(request, state => look_up(state, caller, id, now))
   question = advice.Question { pool_id: id, volume: basis.volume_liters, water: basis.water }
   answer = settings.Given<advice.Cache>.get().ask(question)
-  left = progress.advice_after(answer, basis.water, basis.volume_liters, basis.taken_at, counted)
+  left = if basis.is_mistimed {
+    progress.without_plan(answer)
+  } else {
+    progress.advice_after(answer, basis.water, basis.volume_liters, basis.taken_at, counted)
+  }
+
   CurrentPlan { based_on: basis, advice: format.Flat(left), wait_until }
 }
 
@@ -93,10 +110,11 @@ fn basis_for(state: State, permit: access.Permit) -> Basis {
     }
   }
 
-  // The water is that reading's.
+  // The water is that reading's, and so is whether it's mistimed.
   claim if succeeds {
     state.readings.row((permit.pool_id(), result.taken_at, result.reading_id)) is some(stored)
       and permit.open(stored).water == result.water
+      and permit.open(stored).is_mistimed == result.is_mistimed
   }
 
   // The volume is the pool's own, as it's saved now.
@@ -107,10 +125,16 @@ fn basis_for(state: State, permit: access.Permit) -> Basis {
 
   key = history.latest_key(state, permit.pool_id())
     else fail error.new(404, "the pool has no readings yet", code: "no_readings")
-  stored = state.readings.get(key) else panic("the key was just found")
+  reading = permit.open(state.readings.get(key) else panic("the key was just found"))
   (_, taken_at, reading_id) = key
   volume_liters = permit.pool(state).volume
-  Basis { reading_id, taken_at, water: permit.open(stored).water, volume_liters }
+  Basis {
+    reading_id,
+    taken_at,
+    water: reading.water,
+    volume_liters,
+    is_mistimed: reading.is_mistimed,
+  }
 }
 
 type Outcome = found(Basis) | refused(error.Error)

@@ -253,7 +253,9 @@ fn ModelPool.note(edit self, saved: scenarios.Reply, water: Water, stated: Momen
   taken_at = json.parse(saved.body).at("taken_at").decode<Moment>()
   if stated is some(time) { expect taken_at == time }
   if stated is some(time) and @latest is some(latest) and time < latest.taken_at { return }
-  @latest = Basis { reading_id: saved.text_at("id"), taken_at, water, volume_liters: @volume }
+  is_mistimed = @poured.any(poured => poured.added_at > now() + 5m)
+  reading_id = saved.text_at("id")
+  @latest = Basis { reading_id, taken_at, water, volume_liters: @volume, is_mistimed }
 }
 
 fn ModelPool.pour(
@@ -302,9 +304,11 @@ fn ModelPool.counting(self, latest: Basis) -> List<Poured> {
 fn ModelPool.expected_advice(self, latest: Basis) -> Advice {
   question = advice.Question { pool_id: "", volume: @volume, water: latest.water }
   whole = advice.Adviser {}.answer(question)
-  if whole.balance is :unknown or @counting(latest).is_empty() { return whole }
+  if whole.balance is :unknown { return whole }
 
   test_again = Advice { ..whole, plan: none, no_plan_reason: :test_again }
+  if latest.is_mistimed { return test_again }
+  if @counting(latest).is_empty() { return whole }
   var left = whole.plan else return test_again
   var water = latest.water, ready_at = latest.taken_at
   for poured in @counting(latest) {

@@ -3,7 +3,8 @@ import error
 import server/private_rows { Private }
 import server/saved_state { Tx }
 import ./access { Permit }
-import ./state { Reading, ReadingKey, State }
+import ./state { AdditionKey, Reading, ReadingKey, Source, State }
+import ./water { Water }
 
 // How far ahead of the server's a caller's clock may be.
 pub const clock_tolerance = 5m
@@ -27,21 +28,27 @@ pub fn record(
   edit state: State,
   edit tx: Tx,
   permit: Permit,
-  reading: Reading,
+  water: Water,
+  source: Source,
   stated_time: Moment?,
 ) -> ReadingKey {
   // Only a time in the future is refused, or a strip's that's over 30 days old.
   claim fails
     == (stated_time is some(time)
-      and (time > (old tx).now + 5m
-        or (reading.source is :test_strip and time < (old tx).now - 720h)))
+      and (time > (old tx).now + 5m or (source is :test_strip and time < (old tx).now - 720h)))
 
   // It adds just this reading to the permit's pool.
   claim if succeeds {
     result.0 == permit.pool_id()
       and state.readings.differs_only_at((old state).readings, result)
       and state.readings.row(result) is some(stored)
-      and permit.open(stored) == reading
+      and permit.open(stored).water == water
+      and permit.open(stored).source == source
+  }
+
+  // It's mistimed only if one of the pool's additions is dated over five minutes ahead.
+  claim if succeeds and state.readings.row(result) is some(stored) {
+    not permit.open(stored).is_mistimed or has_addition_after(state, permit, tx.now + 5m)
   }
 
   // A late reading keeps its own time, so it can't pass for a newer one.
@@ -67,9 +74,7 @@ pub fn record(
     }
   }
 
-  if reading.source is :test_strip
-      and stated_time is some(time)
-      and time < tx.now - max_upload_age {
+  if source is :test_strip and stated_time is some(time) and time < tx.now - max_upload_age {
     fail error.bad_request(
       "taken_at is over 30 days ago, so check the clock",
       code: "stale_reading",
@@ -79,8 +84,25 @@ pub fn record(
   pool_id = permit.pool_id()
   taken_at = time_taken(stated_time, tx.now, latest_key(state, pool_id)?.1)
   key: ReadingKey = (pool_id, taken_at, tx.new_id())
-  state.readings.insert(key, Private(pool_id, reading))
+  is_mistimed = last_added_at(state, permit) is some(time) and time > tx.now + clock_tolerance
+  state.readings.insert(key, Private(pool_id, Reading { water, source, is_mistimed }))
   key
+}
+
+// This takes the index, since the addition that mixes in last needn't be the last that was added.
+fn last_added_at(state: State, permit: Permit) -> Moment? {
+  rows = state.additions.all_by(it => it.added).under(permit.pool_id()).reversed()
+  key = try rows.limit(1).keys().first()
+  if key.0 != permit.pool_id() { panic("an addition is indexed under its own pool") }
+  permit.open(state.additions.get(key) else panic("the key was just found")).added_at
+}
+
+spec fn has_addition_after(state: State, permit: Permit, time: Moment) -> Bool {
+  any key: AdditionKey {
+    key.0 == permit.pool_id()
+      and state.additions.row(key) is some(stored)
+      and permit.open(stored).added_at > time
+  }
 }
 
 // Whether a reading that arrives `now` is known to be no older than one that was saved for the time

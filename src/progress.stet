@@ -34,10 +34,7 @@ pub fn advice_after(
     }
   }
 
-  if counted.is_empty() or whole.no_plan_reason is some(:check_solids | :check_alkalinity) {
-    return whole
-  }
-
+  if counted.is_empty() or has_contradiction(whole) { return whole }
   if whole.plan is some(made)
       and follows(counted, made.steps, taken_at)
       and mix_in(counted, water, volume) is some(dosed)
@@ -45,7 +42,24 @@ pub fn advice_after(
     return Advice { ..whole, plan: left }
   }
 
-  Advice { ..whole, plan: none, no_plan_reason: :test_again }
+  without_plan(whole)
+}
+
+// The advice for a reading that may not show the water as it is now.
+pub fn without_plan(whole: Advice) -> Advice {
+  claim result == Advice { ..whole, plan: none, no_plan_reason: result.no_plan_reason }
+  claim if whole.no_plan_reason is some(:check_solids | :check_alkalinity) {
+    result.no_plan_reason == whole.no_plan_reason
+  } else {
+    result.no_plan_reason is some(:test_again)
+  }
+
+  reason = if has_contradiction(whole) { whole.no_plan_reason } else { :test_again }
+  Advice { ..whole, plan: none, no_plan_reason: reason }
+}
+
+fn has_contradiction(whole: Advice) -> Bool {
+  whole.no_plan_reason is some(:check_solids | :check_alkalinity)
 }
 
 // Additions that keep their waits mix in in the order that they were added, so there's no need to

@@ -310,6 +310,39 @@ test "last week's acid isn't a step of today's plan, if the clock was fast when 
   })
 }
 
+test "a reading is refused a plan just when an addition is over five minutes ahead" with scenarios {
+  (ahead, expected) =
+    each((5m - 1s, Offer.steps(1, [3_025, 200])), (5m + 1s, Offer.no_plan("test_again")))
+  with_server(() => {
+    ann = sign_up("ann")
+    (pool, other) = (add_pool(ann), add_pool(ann))
+    move_clock(ahead)
+    pour(ann, pool, :muriatic_acid, 300)
+    move_clock(-ahead)
+    for each_pool in [pool, other] { test_water(ann, each_pool, low_alkalinity) }
+    expect offer(ann.get("{pool}/plan")) == expected
+    expect offer(ann.get("{other}/plan")) == :steps(0, [300, 3_025, 200])
+  })
+}
+
+test "an addition that's ahead is found, though it doesn't count and isn't the last to mix in"
+    with scenarios {
+  with_server(() => {
+    ann = sign_up("ann")
+    pool = add_pool(ann)
+    pour(ann, pool, :calcium_chloride, 1_000)
+    move_clock(1h)
+    pour(ann, pool, :muriatic_acid, 300)
+    move_clock(day)
+    test_water(ann, pool, corrosive)
+    expect offer(ann.get("{pool}/plan")) == :steps(0, [745])
+
+    move_clock(-day - 1h)
+    test_water(ann, pool, corrosive)
+    expect offer(ann.get("{pool}/plan")) == :no_plan("test_again")
+  })
+}
+
 type Dating = undated | true_time
 type Days = Int where 1 <= it <= 20
 type Hours = Int where 1 <= it <= 16

@@ -85,13 +85,12 @@ fn save(
 ) -> Response {
   // What's recorded is the water and the time that were sent, and who sent them.
   claim if succeeds { history.record returned _ }
-  claim before history.record(_, _, _, recorded, stated_time) {
-    recorded.water == new.water.value and recorded.source == source and stated_time == new.taken_at
+  claim before history.record(_, _, _, water, sender, stated_time) {
+    water == new.water.value and sender == source and stated_time == new.taken_at
   }
 
-  reading = Reading { water: new.water.value, source }
-  key = history.record(edit state, edit tx, permit, reading, new.taken_at)
-  Created(view_of(key, reading)).respond()
+  key = history.record(edit state, edit tx, permit, new.water.value, source, new.taken_at)
+  Created(view_of(key, Reading { water: new.water.value, source })).respond()
 }
 
 // The latest comes first.

@@ -12,7 +12,10 @@ pub data Pool { name: PoolName, volume: Liters }
 
 // A reading's pool, when it was taken, and its id. Ids are in the order that they were made.
 pub type ReadingKey = (Text, Moment, Text)
-pub data Reading { water: Water, source: Source }
+
+// A reading is mistimed if it arrived while one of its pool's additions was dated in the future.
+// The saved times then can't say which of them came first, so it never gets a plan.
+pub data Reading { water: Water, source: Source, is_mistimed: Bool = false }
 
 pub type Source = visit | test_strip
 pub Source is Json
