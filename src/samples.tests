@@ -1,6 +1,26 @@
 // Water for the tests to start from.
 import random
-import ./water { Hundredths, Tenths, Water }
+import ./water {
+  Alkalinity, Celsius, CyanuricAcid, Hardness, Hundredths, Ph, Solids, Tenths, Water,
+}
+
+pub fn figures(
+  ph: Ph,
+  total_alkalinity: Alkalinity,
+  calcium_hardness: Hardness,
+  cyanuric_acid: CyanuricAcid,
+  dissolved_solids: Solids,
+  temperature_celsius: Celsius,
+) -> Water {
+  Water {
+    ph,
+    total_alkalinity,
+    calcium_hardness,
+    cyanuric_acid,
+    dissolved_solids,
+    temperature_celsius,
+  }
+}
 
 pub const ideal = Water {
   ph: 7.5,

@@ -3,46 +3,26 @@ import random
 import server/scenarios
 import ./advice
 import ./handbook
-import ./samples { between }
+import ./samples { between, figures }
 import ./scenes { add_pool, add_strip, reading, sign_up, with_server }
-import ./water {
-  Alkalinity, Celsius, CyanuricAcid, Hardness, Hundredths, Ph, Solids, Tenths, Water,
-}
-
-fn water(
-  ph: Ph,
-  total_alkalinity: Alkalinity,
-  calcium_hardness: Hardness,
-  cyanuric_acid: CyanuricAcid,
-  dissolved_solids: Solids,
-  temperature_celsius: Celsius,
-) -> Water {
-  Water {
-    ph,
-    total_alkalinity,
-    calcium_hardness,
-    cyanuric_acid,
-    dissolved_solids,
-    temperature_celsius,
-  }
-}
+import ./water { Hundredths, Tenths, Water }
 
 type Offer = steps(Int) | no_plan(Text)
 
 // Each has its index to three places, its balance, and how long its plan is or why there's none.
 const examples: List<(Water, Text?, Text, Offer)> = [
-  (water(7.2, 90, 250, 30, 3, 26), "-0.212", "unknown", :no_plan("check_solids")),
-  (water(7.2, 90, 250, 30, 3_000, 26), "-0.512", "corrosive", :steps(1)),
-  (water(8.2, 180, 500, 30, 0, 28), none, "unknown", :no_plan("check_solids")),
-  (water(8.2, 180, 500, 30, 1_500, 28), "1.184", "scaling", :no_plan("no_safe_addition")),
-  (water(7.5, 100, 300, 30, 179, 27), "0.060", "unknown", :no_plan("check_solids")),
-  (water(7.5, 100, 300, 30, 180, 27), "0.059", "balanced", :steps(0)),
-  (water(8.2, 108, 400, 300, 2_000, 27), "-0.271", "unknown", :no_plan("check_alkalinity")),
-  (water(8.2, 108, 400, 300, 3, 27), "0.011", "unknown", :no_plan("check_solids")),
-  (water(7.5, 20, 300, 90, 1_000, 27), none, "unknown", :no_plan("check_alkalinity")),
-  (water(6.5, 20, 300, 90, 1_000, 27), none, "corrosive", :no_plan("no_safe_addition")),
-  (water(6.5, 0, 0, 0, 0, 27), none, "unknown", :no_plan("check_solids")),
-  (water(6.5, 0, 0, 0, 1, 27), none, "corrosive", :no_plan("no_safe_addition")),
+  (figures(7.2, 90, 250, 30, 3, 26), "-0.212", "unknown", :no_plan("check_solids")),
+  (figures(7.2, 90, 250, 30, 3_000, 26), "-0.512", "corrosive", :steps(1)),
+  (figures(8.2, 180, 500, 30, 0, 28), none, "unknown", :no_plan("check_solids")),
+  (figures(8.2, 180, 500, 30, 1_500, 28), "1.184", "scaling", :no_plan("no_safe_addition")),
+  (figures(7.5, 100, 300, 30, 179, 27), "0.060", "unknown", :no_plan("check_solids")),
+  (figures(7.5, 100, 300, 30, 180, 27), "0.059", "balanced", :steps(0)),
+  (figures(8.2, 108, 400, 300, 2_000, 27), "-0.271", "unknown", :no_plan("check_alkalinity")),
+  (figures(8.2, 108, 400, 300, 3, 27), "0.011", "unknown", :no_plan("check_solids")),
+  (figures(7.5, 20, 300, 90, 1_000, 27), none, "unknown", :no_plan("check_alkalinity")),
+  (figures(6.5, 20, 300, 90, 1_000, 27), none, "corrosive", :no_plan("no_safe_addition")),
+  (figures(6.5, 0, 0, 0, 0, 27), none, "unknown", :no_plan("check_solids")),
+  (figures(6.5, 0, 0, 0, 1, 27), none, "corrosive", :no_plan("no_safe_addition")),
 ]
 
 test "a reading that can't be true replaces the plan, but gets no verdict or plan" with scenarios {
@@ -84,8 +64,8 @@ fn plan_of(sample: Water) -> scenarios.Reply {
 
 test "a reading that can't be true still says what's off target" with scenarios {
   (sample, off_target) = each(
-    (water(7.2, 90, 250, 30, 3, 26), "[]"),
-    (water(8.2, 180, 500, 30, 0, 28), `["ph_high","alkalinity_high","calcium_high"]`),
+    (figures(7.2, 90, 250, 30, 3, 26), "[]"),
+    (figures(8.2, 180, 500, 30, 0, 28), `["ph_high","alkalinity_high","calcium_high"]`),
   )
 
   with_server(() => { expect plan_of(sample).json_at("off_target") == off_target })
@@ -93,7 +73,7 @@ test "a reading that can't be true still says what's off target" with scenarios 
 
 test "with its solids put right, the water that seemed balanced gets soda ash" with scenarios {
   with_server(() => {
-    shown = plan_of(water(7.2, 90, 250, 30, 3_000, 26))
+    shown = plan_of(figures(7.2, 90, 250, 30, 3_000, 26))
     expect shown.text_at("plan.steps.0.product") == "soda_ash"
     expect shown.int_at("plan.steps.0.amount") == 745 and shown.text_at("plan.steps.0.unit") == "g"
   })
