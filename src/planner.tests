@@ -1,6 +1,6 @@
 import random
 import ./handbook
-import ./samples { between, ideal, neglected_water }
+import ./samples { between, figures, ideal, neglected_water }
 import ./water { Hundredths, Tenths }
 
 fn additions(water: Water, volume: Liters = 50_000) -> List<(Product, Int)>? {
@@ -167,4 +167,19 @@ test "a summer pool's plan leaves nothing off target that chemicals can mend" (s
 
   made = plan_for(water, between(edit rng, 20_000, 2_000_000)) else panic("there's a plan")
   expect targets.concerns(made.end()).all(concern => concern is :alkalinity_high)
+}
+
+fn plan_of(water: Water, volume: Liters) -> Plan {
+  plan_for(water, volume) else panic("there's a plan")
+}
+
+test "soda ash doesn't give water with nothing wrong too much alkalinity" {
+  (water, volume, most) = each<(Water, Liters, Tenths)>(
+    (figures(7.3, 130, 270, 50, 3_500, 30), 50_000, 136.7),
+    (figures(7.2, 140, 300, 70, 800, 28), 20_000, 143.3),
+  )
+
+  expect water.balance() == :balanced and targets.concerns(water) == []
+  end = plan_of(water, volume).end()
+  expect targets.concerns(end) == [] and end.total_alkalinity <= most
 }
