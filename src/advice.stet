@@ -69,6 +69,13 @@ fn advise(water: Water, volume: Liters) -> Advice {
   claim if result.balance is :balanced { result.plan is not none }
   claim if result.balance is :unknown { result.plan is none }
 
+  // If nothing is wrong with the water, nothing is off target after any step, or at the end.
+  claim if result.balance is :balanced and result.off_target.is_empty() {
+    result.plan is some(offered)
+      and offered.still_off_target.is_empty()
+      and every step in offered.steps { targets.concerns(step.expected_water).is_empty() }
+  }
+
   // No step is left out, even where the rest would be safe without it.
   claim result.plan?.steps.size == planner.plan_for(water, volume)?.steps.size
   claim (result.plan?.steps.size else 0) <= 12

@@ -2,6 +2,7 @@
 // claims hold however the doses were chosen.
 import ./mixing
 import ./products { Dose, Liters }
+import ./targets
 import ./water { Water }
 
 pub data Step { before: Water, dose: Dose, after: Water }
@@ -28,6 +29,11 @@ pub type Plan {
   // No addition takes the pH outside 7.0 to 8.2, or further outside than it was.
   claim every step in @steps { step.after.ph >= 7.0 or step.after.ph >= step.before.ph }
   claim every step in @steps { step.after.ph <= 8.2 or step.after.ph <= step.before.ph }
+
+  // Water that's balanced and on target stays on target, after every addition.
+  claim if is_in_range(@start) and targets.concerns(@start).is_empty() {
+    every step in @steps { targets.concerns(step.after).is_empty() }
+  }
 
 spec fn is_in_range(water: Water) -> Bool { water.index() is some(index) and -0.3 <= index <= 0.3 }
 
