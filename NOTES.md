@@ -35,6 +35,8 @@
 16. The water that a plan tells me to expect follows from what really went in.
 17. A reading never gets a plan if it arrived while one of my pool's additions was dated over five
     minutes ahead of the server's clock.
+18. A plan never puts water off target that was balanced and on target when I tested it. That holds
+    after every step, if it's followed exactly. Such water gets a smaller dose, or none.
 
 ## Other rules
 - The range applies to the predicted water, as it's sent, once a dose has mixed in. A first dose may

@@ -124,6 +124,9 @@ Of a reading's plan, before any addition counts or is dated in the future:
 - The predicted index is in range once each addition has mixed in, and at the end. No addition takes
   the predicted pH outside 7.0 to 8.2, or further outside than it was. Both hold because each step is
   checked as it's added to a plan, on every call.
+- If the reading is balanced and has nothing off target, nothing is off target after any step, or at
+  the end. That too is checked as each step is added. It's for exact amounts, and a dose may land at
+  the very end of a target.
 - A reading that's found to contradict itself is `unknown`, and gets no plan. Any other has the
   `balance` that its index gives. Too few solids are always found, by the rule in NOTES.md. Finding too
   little alkalinity is only tested.

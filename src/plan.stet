@@ -47,23 +47,23 @@ pub fn Plan.empty(start: Water, volume: Liters) -> Plan? {
   if start.balance() is :balanced { Plan { volume, start, steps: [] } } else { none }
 }
 
-// The plan that adds one dose, if that's safe. The water needn't be balanced before it.
+// The plan that adds one dose, if that's allowed. The water needn't be balanced before it.
 pub fn Plan.starting_with(start: Water, dose: Dose) -> Plan? {
   claim if result is some(plan) { plan.start == start and plan.volume == dose.volume }
   claim if result is some(plan) { plan.steps.size == 1 }
 
-  Plan { volume: dose.volume, start, steps: [try safe_step(start, dose)] }
+  Plan { volume: dose.volume, start, steps: [try allowed_step(start, start, dose)] }
 }
 
-// This plan followed by one more dose, if that's safe.
+// This plan followed by one more dose, if that's allowed.
 pub fn Plan.followed_by(take self, dose: Dose) -> Plan? {
   require dose.volume == @volume
 
   claim if result is some(plan) { plan.start == @start and plan.volume == @volume }
   claim if result is some(plan) { plan.steps.size == @steps.size + 1 }
-  claim (result is not none) == (safe_step(@end(), dose) is not none)
+  claim (result is not none) == (allowed_step(@start, @end(), dose) is not none)
 
-  step = try safe_step(@end(), dose)
+  step = try allowed_step(@start, @end(), dose)
   Plan { ..self, steps: @steps + [step] }
 }
 
@@ -72,6 +72,18 @@ pub fn Plan.end(self) -> Water {
   claim is_in_range(result)
 
   @steps.last()?.after else @start
+}
+
+// A step that a plan for `start` may have. The targets aren't part of being safe, since amounts
+// that were poured roughly may miss them.
+pub fn allowed_step(start: Water, before: Water, dose: Dose) -> Step? {
+  step = try safe_step(before, dose)
+  if spoils(start, step.after) { none } else { step }
+}
+
+// Whether water that had nothing wrong with it is now off target.
+pub fn spoils(start: Water, after: Water) -> Bool {
+  targets.are_met(start) and start.is_in_range() and not targets.are_met(after)
 }
 
 pub fn safe_step(before: Water, dose: Dose) -> Step? {

@@ -13,7 +13,7 @@ pub const max_steps = 12
 // Doses stop here, short of the allowed range's ends, since test kits aren't exact.
 const margin: Index = 0.2
 
-// A dose that the index cuts short has to move it this much to be worth a step and its wait.
+// A dose that's cut short has to move the index this much to be worth a step and its wait.
 const least_progress: Index = 0.03
 
 // Returns none if the reading contradicts itself, or if the water is out of range and no single
@@ -29,7 +29,7 @@ pub fn plan_for(water: Water, volume: Liters) -> Plan? {
     invariant made.start == water and made.volume == volume and made.steps.size <= 12
 
     dose = next_dose(made.end(), water, volume) else break
-    made = made.followed_by(dose) else panic("next_dose offers only safe doses")
+    made = made.followed_by(dose) else panic("next_dose offers only allowed doses")
   }
 
   made
@@ -69,25 +69,33 @@ fn is_overhardened(before: Water, after: Water) -> Bool {
 // has no room for its whole dose and has room for a larger share of another's.
 fn next_dose(water: Water, start: Water, volume: Liters) -> Dose? {
   claim if result is some(dose) {
-    dose.volume == volume and plan.safe_step(water, dose) is not none
+    dose.volume == volume and plan.allowed_step(start, water, dose) is not none
   }
 
   goal = targets.goal_for(water, start)
-  options = Product.all.filter_map(product => option_for(product, water, goal, volume))
+  options = Product.all.filter_map(product => option_for(product, water, start, goal, volume))
   options.min_by(option => -option.percent_of_need)?.dose
 }
 
 data Option { dose: Dose, percent_of_need: Int }
 
-// As much of the needed dose as the index has room for, or none if that isn't safe or worthwhile.
-fn option_for(product: Product, water: Water, goal: Water, volume: Liters) -> Option? {
+// As much of the needed dose as there's room for, or none if that isn't allowed or worthwhile.
+fn option_for(
+  product: Product,
+  water: Water,
+  start: Water,
+  goal: Water,
+  volume: Liters,
+) -> Option? {
   if not is_needed(product, water, goal) { return none }
   needed = largest_dose(product, water, volume, after => stops_by(goal, product, after))
   dose = largest_dose(product, water, volume, after => {
-    stops_by(goal, product, after) and is_within(margin, product, water, after)
+    stops_by(goal, product, after)
+      and is_within(margin, product, water, after)
+      and not plan.spoils(start, after)
   })
 
-  step = try plan.safe_step(water, dose)
+  step = try plan.allowed_step(start, water, dose)
   if dose.amount >= needed.amount { return Option { dose, percent_of_need: 100 } }
   if water.is_in_range() {
     progress = (try step.after.index()) - (try water.index())

@@ -183,3 +183,9 @@ test "soda ash doesn't give water with nothing wrong too much alkalinity" {
   end = plan_of(water, volume).end()
   expect targets.concerns(end) == [] and end.total_alkalinity <= most
 }
+
+test "acid doesn't leave water with nothing wrong short of alkalinity, even for a step" {
+  water = figures(7.8, 82, 300, 30, 1_000, 27)
+  made = plan_of(water, 50_000)
+  expect order(water) == [:muriatic_acid] and made.end().total_alkalinity == 80
+}

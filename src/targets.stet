@@ -21,6 +21,8 @@ pub fn concerns(water: Water) -> List<Concern> {
   Concern.all.filter(concern => applies(concern, water))
 }
 
+pub fn are_met(water: Water) -> Bool { concerns(water).is_empty() }
+
 fn with_cyanurate(carbonate: Alkalinity, water: Water) -> Tenths {
   carbonate + water.cyanuric_acid.div(3, :half_even)
 }
