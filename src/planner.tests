@@ -141,17 +141,16 @@ test "corrosive water gets no more calcium than it takes" {
   expect takes_hardness(water, 50_000, 401.2)
 }
 
-test "a spa isn't made too hard when less would balance it" {
-  water = Water {
-    ph: 7.42,
-    total_alkalinity: 79,
-    calcium_hardness: 376,
-    cyanuric_acid: 22,
-    dissolved_solids: 2_204,
-    temperature_celsius: 18,
-  }
+test "a spa that has enough calcium gets none, if another product would balance it" {
+  (water, volume) = each<(Water, Liters)>(
+    (figures(7.5, 70, 320, 0, 3_500, 18), 1_200),
+    (figures(7.3, 90, 200, 80, 2_500, 38), 500),
+    (figures(7.42, 79, 376, 22, 2_204, 18), 930),
+  )
 
-  expect plan_for(water, 930)?.end().calcium_hardness == 394.3
+  made = plan_of(water, volume)
+  expect made.steps.all(step => step.dose.product is not :calcium_chloride)
+  expect targets.concerns(made.end()) == []
 }
 
 test "a summer pool's plan leaves nothing off target that chemicals can mend" (seed: u32) {
