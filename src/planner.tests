@@ -1,6 +1,6 @@
 import random
 import ./handbook
-import ./samples { between, figures, ideal, neglected_water }
+import ./samples { between, figures, ideal, neglected_water, water_with_index }
 import ./water { Hundredths, Tenths }
 
 fn additions(water: Water, volume: Liters = 50_000) -> List<(Product, Int)>? {
@@ -151,6 +151,31 @@ test "a spa that has enough calcium gets none, if another product would balance 
   made = plan_of(water, volume)
   expect made.steps.all(step => step.dose.product is not :calcium_chloride)
   expect targets.concerns(made.end()) == []
+}
+
+// Every dose of this product that's safe to add to the water, from the smallest.
+fn safe_steps(water: Water, product: Product, volume: Liters) -> List<plan.Step> {
+  scoops = product.limit_for(volume) / product.scoop
+  doses = List.filled_by(scoops, i => Dose.measure(product, (i + 1) * product.scoop, volume))
+  doses.filter_map(dose => plan.safe_step(water, dose))
+}
+
+// The choice is hardest in a spa, where one scoop goes a long way.
+test "water that has enough calcium gets more only if nothing else would balance it" (seed: u32) {
+  var rng = random.new(seed)
+  for _ in 0..10 {
+    index = between(edit rng, -45, -25)
+    for water in [water_with_index(edit rng, index), neglected_water(edit rng)] {
+      volume = between(edit rng, 200, 2_000)
+      made = plan_for(water, volume) else continue
+      if water.calcium_hardness < 200 { continue }
+      if made.steps.all(step => step.dose.product is not :calcium_chloride) { continue }
+      expect water.balance() == :corrosive
+      for product in Product.all.filter(other => other is not :calcium_chloride) {
+        expect safe_steps(water, product, volume).is_empty()
+      }
+    }
+  }
 }
 
 test "a summer pool's plan leaves nothing off target that chemicals can mend" (seed: u32) {

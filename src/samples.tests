@@ -47,6 +47,21 @@ pub const corrosive = Water {
 // Generated readings are seldom like a pool's, so tests can draw their own.
 pub fn between(edit rng: random.Rng, low: Int, high: Int) -> Int { low + rng.below(high - low + 1) }
 
+// Water that's well kept apart from its pH, which puts the index at about this many hundredths.
+pub fn water_with_index(edit rng: random.Rng, hundredths: Int) -> Water {
+  kept = Water {
+    ph: 7.5,
+    total_alkalinity: Tenths(between(edit rng, 60, 130)),
+    calcium_hardness: Tenths(between(edit rng, 180, 420)),
+    cyanuric_acid: Tenths(between(edit rng, 0, 80)),
+    dissolved_solids: between(edit rng, 500, 3_500),
+    temperature_celsius: Tenths(between(edit rng, 15, 40)),
+  }
+
+  index = kept.index() else panic("it has calcium, carbonate and solids")
+  Water { ..kept, ph: Hundredths.units(750 + hundredths - index.units / 10_000) }
+}
+
 pub fn neglected_water(edit rng: random.Rng) -> Water {
   Water {
     ph: Hundredths.units(between(edit rng, 660, 860)),
