@@ -43,7 +43,9 @@
   land at its very end.
 - Water that's out of range has to be brought in by the first addition. If no single one does that,
   it gets no doses.
-- Calcium is the last resort. A plan makes water too hard only if nothing else can bring corrosive
+- Calcium is the last resort. A reading whose hardness is 200 or more gets it only if it's corrosive,
+  and no single safe addition of another product brings it into range. That holds even if the other
+  product leaves more off target. A plan makes water too hard only if nothing else can bring corrosive
   water into range, and then by the fewest whole scoops.
 - The index counts a third of the cyanuric acid as alkalinity that isn't carbonate. Water with no
   carbonate alkalinity, calcium or solids has no index, and is corrosive unless it contradicts itself.

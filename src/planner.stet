@@ -42,10 +42,29 @@ fn rescue(water: Water, volume: Liters) -> Plan? {
 
   if next_dose(water, water, volume) is some(dose) { return Plan.starting_with(water, dose) }
 
-  // Aim just inside the range, and further in if whole scoops fall short of that. The pH comes
-  // first, because it's the easiest to put back.
+  // The pH comes first, because it's the easiest to put back. Only fresh water takes calcium out,
+  // so water that has enough gets more only if nothing else will do.
+  others: List<Product> = [:muriatic_acid, :soda_ash, :baking_soda]
+  calcium = Product.calcium_chloride
+  if not targets.applies(:calcium_low, water)
+      and rescue_by(others, water, volume) is some(started) {
+    return started
+  }
+
+  if rescue_by(others + [calcium], water, volume) is some(started) { return started }
+
+  // An excess of calcium is the last resort, by the fewest scoops.
+  too_little = largest_dose(calcium, water, volume, after => after.is_under_range())
+  Plan.starting_with(water, Dose.measure(calcium, too_little.amount + calcium.scoop, volume))
+}
+
+// Aims just inside the range, and further in if whole scoops of each product fall short of that.
+fn rescue_by(products: [Product], water: Water, volume: Liters) -> Plan? {
+  claim if result is some(made) { made.start == water and made.volume == volume }
+  claim if result is some(made) { made.steps.size == 1 }
+
   for bound in [-margin, 0, 0.3] {
-    for product in [Product.muriatic_acid, :soda_ash, :baking_soda, :calcium_chloride] {
+    for product in products {
       dose = largest_dose(product, water, volume, after => {
         is_within(bound, product, water, after) and not is_overhardened(water, after)
       })
@@ -54,11 +73,7 @@ fn rescue(water: Water, volume: Liters) -> Plan? {
     }
   }
 
-  // Only fresh water takes calcium out, so an excess of it is the last resort, by the fewest
-  // scoops.
-  calcium = Product.calcium_chloride
-  too_little = largest_dose(calcium, water, volume, after => after.is_under_range())
-  Plan.starting_with(water, Dose.measure(calcium, too_little.amount + calcium.scoop, volume))
+  none
 }
 
 fn is_overhardened(before: Water, after: Water) -> Bool {
