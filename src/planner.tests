@@ -213,3 +213,18 @@ test "acid doesn't leave water with nothing wrong short of alkalinity, even for 
   made = plan_of(water, 50_000)
   expect order(water) == [:muriatic_acid] and made.end().total_alkalinity == 80
 }
+
+test "a spa gets no more acid than brings it into range, if more would overshoot" {
+  (water, volume, ml) = each<(Water, Liters, Int)>(
+    (figures(7.8, 80, 390, 0, 2_500, 27), 900, 5),
+    (figures(7.8, 70, 290, 0, 900, 35), 1_000, 5),
+    (figures(8.4, 80, 400, 20, 2_500, 29), 800, 10),
+  )
+
+  made = plan_of(water, volume)
+  first = made.steps[0]
+  expect first.dose.product == :muriatic_acid and first.dose.amount == ml
+  expect first.after.index() is some(index) and -0.06 <= index <= -0.04
+  expect targets.concerns(made.end()) == []
+  if volume == 900 { expect made.steps.size == 1 }
+}
