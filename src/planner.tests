@@ -228,3 +228,35 @@ test "a spa gets no more acid than brings it into range, if more would overshoot
   expect targets.concerns(made.end()) == []
   if volume == 900 { expect made.steps.size == 1 }
 }
+
+fn expect_no_needless_overshoot(water: Water, volume: Liters) {
+  made = plan_for(water, volume) else return
+  for step in made.steps {
+    (before, dose) = (step.before, step.dose)
+    after = step.after.index() else panic("it's in range")
+    has_risen = (before.index() else -1) < after
+    if after.abs() <= 0.2 or has_risen != (after > 0) or before.index() == after { continue }
+    if dose.product is :baking_soda and before.ph >= 9 and after < 0 { continue }
+    expect not before.is_in_range()
+    expect safe_steps(before, dose.product, volume).first() == step
+  }
+}
+
+test "a dose overshoots past 0.2 only if no smaller one gets into range" (seed: u32) {
+  var rng = random.new(seed)
+  for _ in 0..10 {
+    index = between(edit rng, -60, 110)
+    for water in [water_with_index(edit rng, index), neglected_water(edit rng)] {
+      expect_no_needless_overshoot(water, between(edit rng, 200, 1_500))
+    }
+  }
+}
+
+test "baking soda lowers the index past -0.2 only at a pH of 9 or more" {
+  expect_no_needless_overshoot(figures(8.95, 51.5, 15.2, 2, 12_753, 28), 426)
+  expect_no_needless_overshoot(figures(8.99, 78.1, 11.8, 64, 3_804, 23), 50_000)
+
+  first = plan_of(figures(9.6, 40, 40, 100, 3_900, 14), 20_000).steps[0]
+  expect first.dose.product == :baking_soda and first.dose.amount == 1_600
+  expect first.after.index() is some(index) and index < -0.28
+}
