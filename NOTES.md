@@ -77,7 +77,8 @@
   alkalinity is raised toward 90 and low hardness toward 275. The pH is adjusted if it's over 0.1 from
   its goal, which is 7.5, or from 7.3 to 7.7 if that offsets cold or hard water.
 - The order is alkalinity, pH, calcium, unless the index has more room for another product first.
-  Doses stop at an index of ±0.2, except for a first one that can't get into range otherwise.
+- Doses stop at an index of ±0.2. A first dose overshoots that only if no smaller dose of its product
+  gets into range. At pH 9 or more, baking soda may still take the index past -0.2, within range.
 - A plan has at most 12 additions. It doesn't drain, aerate or add stabilizer. `still_off_target`
   lists what it leaves outside the targets.
 - Anyone may sign up, and readings and additions are kept for as long as their pool, however many

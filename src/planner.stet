@@ -5,13 +5,16 @@ import ./mixing
 import ./plan { Plan }
 import ./products { Dose, Liters, Product }
 import ./targets
-import ./water { Index, Water }
+import ./water { Index, Ph, Water }
 
 // A prediction this far from the reading isn't worth following, so the pool is tested again.
 pub const max_steps = 12
 
 // Doses stop here, short of the allowed range's ends, since test kits aren't exact.
 const margin: Index = 0.2
+
+// At this pH or more, baking soda may lower the index past the margin.
+const caustic_ph: Ph = 9
 
 // A dose that's cut short has to move the index this much to be worth a step and its wait.
 const least_progress: Index = 0.03
@@ -54,8 +57,7 @@ fn rescue(water: Water, volume: Liters) -> Plan? {
   if rescue_by(others + [calcium], water, volume) is some(started) { return started }
 
   // An excess of calcium is the last resort, by the fewest scoops.
-  too_little = largest_dose(calcium, water, volume, after => after.is_under_range())
-  Plan.starting_with(water, Dose.measure(calcium, too_little.amount + calcium.scoop, volume))
+  Plan.starting_with(water, fewest_scoops(calcium, water, volume))
 }
 
 // Aims just inside the range, and further in if whole scoops of each product fall short of that.
@@ -69,11 +71,31 @@ fn rescue_by(products: [Product], water: Water, volume: Liters) -> Plan? {
         is_within(bound, product, water, after) and not is_overhardened(water, after)
       })
 
-      if Plan.starting_with(water, dose) is some(started) { return started }
+      started = Plan.starting_with(water, dose) else continue
+      if not overshoots(water, started.end()) { return started }
+      return Plan.starting_with(water, fewest_scoops(product, water, volume)) else started
     }
   }
 
   none
+}
+
+// The smallest dose that takes unbalanced water as far as the range, or else the largest there is.
+fn fewest_scoops(product: Product, water: Water, volume: Liters) -> Dose {
+  claim result.volume == volume
+
+  too_little = largest_dose(product, water, volume, after => {
+    not after.is_in_range() and after.is_under_range() == water.is_under_range()
+  })
+
+  Dose.measure(product, too_little.amount + product.scoop, volume)
+}
+
+// Whether the index has moved outward, and is now past the margin.
+fn overshoots(before: Water, after: Water) -> Bool {
+  index = after.index() else return true
+  was = before.index() else return index > margin
+  index > max(was, margin) or index < min(was, -margin)
 }
 
 fn is_overhardened(before: Water, after: Water) -> Bool {
@@ -111,6 +133,9 @@ fn option_for(
   })
 
   step = try plan.allowed_step(start, water, dose)
+
+  // Baking soda pulls a high pH down, and the index with it, which `is_within` doesn't stop.
+  if water.ph < caustic_ph and overshoots(water, step.after) { return none }
   if dose.amount >= needed.amount { return Option { dose, percent_of_need: 100 } }
   if water.is_in_range() {
     progress = (try step.after.index()) - (try water.index())
