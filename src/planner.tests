@@ -260,3 +260,14 @@ test "baking soda lowers the index past -0.2 only at a pH of 9 or more" {
   expect first.dose.product == :baking_soda and first.dose.amount == 1_600
   expect first.after.index() is some(index) and index < -0.28
 }
+
+test "a pool gets less soda ash, and not acid to undo it" {
+  (water, too_much) = each(
+    (figures(7.1, 80, 200, 30, 1_000, 28), 1_070),
+    (figures(7.2, 100, 210, 80, 500, 27), 1_125),
+  )
+
+  made = plan_of(water, 50_000)
+  expect order(water) == [:soda_ash] and made.steps[0].dose.amount < too_much
+  expect targets.concerns(made.end()) == []
+}
