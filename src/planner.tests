@@ -271,3 +271,36 @@ test "a pool gets less soda ash, and not acid to undo it" {
   expect order(water) == [:soda_ash] and made.steps[0].dose.amount < too_much
   expect targets.concerns(made.end()) == []
 }
+
+fn expect_no_needless_acid(water: Water, volume: Liters) {
+  steps = (plan_for(water, volume) else return).steps
+  for i in 1..steps.size {
+    (soda, acid) = (steps[i - 1], steps[i])
+    if soda.dose.product is not :soda_ash or acid.dose.product is not :muriatic_acid { continue }
+    left = targets.concerns(acid.after)
+    for less in safe_steps(soda.before, :soda_ash, volume) {
+      if less.dose.amount >= soda.dose.amount { break }
+      expect targets.concerns(less.after).any(concern => not left.has(concern))
+    }
+  }
+}
+
+test "acid follows soda ash only if less soda ash would be unsafe or leave more off target" (
+  seed: u32,
+) {
+  var rng = random.new(seed)
+  for _ in 0..10 {
+    index = between(edit rng, -90, -45)
+    for water in [water_with_index(edit rng, index), neglected_water(edit rng)] {
+      for volume in [50_000, between(edit rng, 500, 3_000)] {
+        expect_no_needless_acid(water, volume)
+      }
+    }
+  }
+}
+
+test "the acid stays if one scoop less leaves the pH high, and two leave the water corrosive" {
+  spa = figures(7.36, 83.9, 182.8, 18, 2_495, 16)
+  expect additions(spa, 2_165)?.first_items(2) == [(:soda_ash, 30), (:muriatic_acid, 5)]
+  expect_no_needless_acid(spa, 2_165)
+}
