@@ -62,7 +62,8 @@
   time. While that's over five minutes ahead, one dated within five minutes of now counts as undated.
   A reading that was saved while the clock was ahead hides backdated ones until its time has passed.
 - A reading can't be edited or deleted, so a mistake is put right by a newer one. A plan doesn't
-  expire. It follows a corrected volume at once, and additions are then held to the new amounts.
+  expire. It follows a corrected volume at once, and additions are then held to the new amounts. The
+  same goes for a plan that a new release changes.
 - An addition can't be edited or deleted either. A mistake is put right by a reading that's taken at
   or after its `mixed_at`. Additions are ordered by `added_at`, and then by arrival.
 - An undated addition is made now, and never before the latest reading. If the server's clock is set
@@ -79,6 +80,8 @@
 - The order is alkalinity, pH, calcium, unless the index has more room for another product first.
 - Doses stop at an index of ±0.2. A first dose overshoots that only if no smaller dose of its product
   gets into range. At pH 9 or more, baking soda may still take the index past -0.2, within range.
+- Acid never comes straight after soda ash if less soda ash alone would be safe, and would leave nothing
+  off target that the two together don't. The plan then has the smaller dose, for about the same pH.
 - A plan has at most 12 additions. It doesn't drain, aerate or add stabilizer. `still_off_target`
   lists what it leaves outside the targets.
 - Anyone may sign up, and readings and additions are kept for as long as their pool, however many

@@ -205,7 +205,7 @@ documented. The cache's questions and answers are proved to survive being writte
   within 0.01 mmol of carbon a liter. That a reading has the same `balance` when it's recorded,
   repeated and listed as in its plan.
 - That water with enough calcium gets more only when no other product would balance it, and that a
-  dose overshoots past ±0.2 only as NOTES.md allows.
+  dose overshoots past ±0.2, or acid follows soda ash, only as NOTES.md allows.
 - That plans reach the targets, and that water is made too hard only when nothing less would balance
   it. That a believable reading's plan is withheld only when no first addition is safe, apart from
   baking soda for scaling water above pH 9, which the planner doesn't try.

@@ -67,6 +67,17 @@ pub fn Plan.followed_by(take self, dose: Dose) -> Plan? {
   Plan { ..self, steps: @steps + [step] }
 }
 
+// This plan with another dose in place of its last, if that's allowed.
+pub fn Plan.ending_with(self, dose: Dose) -> Plan? {
+  require dose.volume == @volume
+
+  claim if result is some(plan) { plan.start == @start and plan.volume == @volume }
+  claim if result is some(plan) { plan.steps.size == @steps.size }
+
+  step = try allowed_step(@start, (try @steps.last()).before, dose)
+  Plan { ..self, steps: @steps[..@steps.size - 1] + [step] }
+}
+
 // The water once the whole plan has been followed.
 pub fn Plan.end(self) -> Water {
   claim is_in_range(result)

@@ -4,7 +4,7 @@ import ./bisect
 import ./mixing
 import ./plan { Plan }
 import ./products { Dose, Liters, Product }
-import ./targets
+import ./targets { Concern }
 import ./water { Index, Ph, Water }
 
 // A prediction this far from the reading isn't worth following, so the pool is tested again.
@@ -27,15 +27,48 @@ pub fn plan_for(water: Water, volume: Liters) -> Plan? {
   claim if water.balance() is :balanced { result is not none }
 
   var made = try (Plan.empty(water, volume) else rescue(water, volume))
-  while made.steps.size < max_steps {
+  for turn in made.steps.size..max_steps {
     // Without this, the prover has to assume that planning returns.
-    invariant made.start == water and made.volume == volume and made.steps.size <= 12
+    invariant made.start == water and made.volume == volume and made.steps.size <= turn
 
     dose = next_dose(made.end(), water, volume) else break
-    made = made.followed_by(dose) else panic("next_dose offers only allowed doses")
+    made = with_less_soda_ash(made, dose)
+      else made.followed_by(dose)
+      else panic("next_dose offers only allowed doses")
   }
 
   made
+}
+
+// Soda ash raises the alkalinity, which lowers the pH's goal, so acid may come next just to take
+// part of it back. This is the plan with less soda ash in place of that acid, if it leaves nothing
+// more off target.
+fn with_less_soda_ash(made: Plan, next: Dose) -> Plan? {
+  claim if result is some(plan) { plan.start == made.start and plan.volume == made.volume }
+  claim if result is some(plan) { plan.steps.size == made.steps.size }
+
+  last = try made.steps.last()
+  soda_ash = Product.soda_ash
+  if last.dose.product != soda_ash or next.product is not :muriatic_acid { return none }
+  undone = try mixing.mix(last.after, next)
+
+  // Aim for the pH that the acid would leave. That's with a little less alkalinity, so if it falls
+  // short of the range or the target, go on until one more scoop reaches them.
+  aimed = largest_dose(soda_ash, last.before, made.volume, after => {
+    after.ph <= undone.ph or after.is_under_range() or is_new(:alkalinity_low, after, undone)
+  })
+
+  for amount in [aimed.amount, aimed.amount + soda_ash.scoop] {
+    if amount >= last.dose.amount { break }
+    lighter = made.ending_with(Dose.measure(soda_ash, amount, made.volume)) else continue
+    if not Concern.all.any(concern => is_new(concern, lighter.end(), undone)) { return lighter }
+  }
+
+  none
+}
+
+fn is_new(concern: Concern, water: Water, compared_to: Water) -> Bool {
+  targets.applies(concern, water) and not targets.applies(concern, compared_to)
 }
 
 // Brings unbalanced water into range, if possible by a dose that it needs anyway.

@@ -272,17 +272,19 @@ test "a pool gets less soda ash, and not acid to undo it" {
   expect targets.concerns(made.end()) == []
 }
 
-fn expect_no_needless_acid(water: Water, volume: Liters) {
-  steps = (plan_for(water, volume) else return).steps
+fn has_needless_acid(water: Water, volume: Liters) -> Bool {
+  steps = (plan_for(water, volume) else return false).steps
   for i in 1..steps.size {
     (soda, acid) = (steps[i - 1], steps[i])
     if soda.dose.product is not :soda_ash or acid.dose.product is not :muriatic_acid { continue }
     left = targets.concerns(acid.after)
     for less in safe_steps(soda.before, :soda_ash, volume) {
       if less.dose.amount >= soda.dose.amount { break }
-      expect targets.concerns(less.after).any(concern => not left.has(concern))
+      if targets.concerns(less.after).all(concern => left.has(concern)) { return true }
     }
   }
+
+  false
 }
 
 test "acid follows soda ash only if less soda ash would be unsafe or leave more off target" (
@@ -293,14 +295,19 @@ test "acid follows soda ash only if less soda ash would be unsafe or leave more 
     index = between(edit rng, -90, -45)
     for water in [water_with_index(edit rng, index), neglected_water(edit rng)] {
       for volume in [50_000, between(edit rng, 500, 3_000)] {
-        expect_no_needless_acid(water, volume)
+        expect not has_needless_acid(water, volume)
       }
     }
   }
 }
 
+test "a spa gets less soda ash, even if the scoops don't land on the pH that acid would leave" {
+  spa = figures(7.2, 82.2, 191.1, 31, 1_177, 14)
+  expect additions(spa, 1_680) == [(:soda_ash, 35), (:calcium_chloride, 200)]
+}
+
 test "the acid stays if one scoop less leaves the pH high, and two leave the water corrosive" {
   spa = figures(7.36, 83.9, 182.8, 18, 2_495, 16)
   expect additions(spa, 2_165)?.first_items(2) == [(:soda_ash, 30), (:muriatic_acid, 5)]
-  expect_no_needless_acid(spa, 2_165)
+  expect not has_needless_acid(spa, 2_165)
 }

@@ -537,6 +537,22 @@ test "after a change of volume, an addition has to be within 10% of the new amou
   })
 }
 
+test "additions that followed an earlier release's plan are held to this one's" with scenarios {
+  water = Water {
+    ..ideal,
+    ph: 7.1,
+    total_alkalinity: 80,
+    calcium_hardness: 200,
+    temperature_celsius: 28,
+  }
+
+  with_server(() => {
+    ann = sign_up("ann")
+    expect offer(plan_after(ann, water, [soda_ash(930)])) == :steps(1, [])
+    expect offer(plan_after(ann, water, [soda_ash(1_070)])) == :no_plan("test_again")
+  })
+}
+
 test "the rest is withheld if what went in would make one of its steps scale the water"
     with scenarios {
   water = Water { ..ideal, ph: 6.8, total_alkalinity: 40, calcium_hardness: 400 }
