@@ -1,23 +1,21 @@
 # Notes
 
 ## Open questions about the spec
-- **Is `test_again` right when additions are within 10%, but the rest of the plan is no longer safe?**
-  A dose may land near the end of the range, so 10% can be enough to take a later step, or the end,
-  outside it, or to a harsh pH. Rules 1 and 6 then outrank the 10%, and there's no plan. The other
-  choice is to work out new amounts, but the steps that are left have to keep theirs.
-- **Should a plan go on if a step that's done left the water out of range, and the next brings it
-  in?** It does, as it would from a reading that's out of range. The other choice is `test_again`.
-  Likewise, a step that's done may have left the pH harsh, which doesn't end the plan.
+- **Should rule 18 also cover water that's first on target partway through a plan?** It's taken to be
+  about the reading. So 50,000 liters of pH 7.04, alkalinity 123.7, hardness 282, cyanuric acid 89,
+  solids 3,500 and 30 °C is on target after 1,200 g of soda ash, and a second dose leaves
+  `alkalinity_high`. The other choice is to end such a plan at its last step that's on target.
 
 ## Rules that must always hold
 1. Following a plan never leaves my water scaling or corrosive: the index is in range after every
-   addition, and at the end. The range is -0.3 to +0.3, for every pool.
+   step that's offered, and at the end. The range is -0.3 to +0.3, for every pool.
 2. I'm never told to add a negative amount, or more at once than the product's limit for my pool.
 3. A dose is rounded down to the product's measuring unit, never up. Choosing the fewest whole scoops
    that reach the range isn't rounding up.
 4. The index rises whenever pH, alkalinity or calcium rises and the rest of the reading is the same.
 5. I'm never offered a plan for a reading that's older than my pool's latest.
-6. A plan never balances the index by making the pH harsh to swim in.
+6. A plan never balances the index by making the pH harsh to swim in. This is about the steps that
+   are offered, and not those that are done.
 7. Only the people and test strips that I've let in can see my pool or add readings to it, and only
    its people can record additions.
 8. The doses are for my pool's own volume, each in its product's unit and followed by its wait.
@@ -74,6 +72,10 @@
 - An addition within 10% of its step's amount, either way, is that step. The margin isn't rounded up,
   and differences don't carry over. If the water that those amounts leave is past what a reading may
   have, or contradicts itself with more still to add, it can't be predicted, and gets `test_again`.
+- Amounts that match their steps give `test_again` if the rest of the plan is no longer safe. Rules 1
+  and 6 outrank the 10%, and the steps that are left never get new amounts.
+- A plan goes on after a done step that left the index out of range or the pH harsh, if the rest is
+  safe.
 - The targets are pH 7.2 to 7.8, carbonate alkalinity 70 to 120 and hardness 200 to 400. Low
   alkalinity is raised toward 90 and low hardness toward 275. The pH is adjusted if it's over 0.1 from
   its goal, which is 7.5, or from 7.3 to 7.7 if that offsets cold or hard water.
