@@ -76,7 +76,9 @@ only after it had mixed in, may not count, and its dose may be offered again.
 If a reading arrives while one of its pool's additions has an `added_at` over five minutes ahead of the
 server's clock, nothing says which came first, so that reading never gets a plan. The reason is
 `test_again`, unless it contradicts itself. So **a fast clock can leave a pool without a plan** until
-the date that it showed, and any wait after that, has passed. It then takes a new reading.
+the date that it showed, and any wait after that, has passed. It then takes a new reading. One that
+arrives within the five minutes, or that's backdated and arrives later, is judged by the saved times,
+so an addition that really came before it can still count as its step.
 
 `wait_until` is the pool's latest `mixed_at` if that's still ahead, with or without a plan, and
 otherwise null. Until then, don't add anything or test. A pool with no readings gets 404
@@ -142,9 +144,9 @@ Of a reading's plan, before any addition counts or is dated in the future:
 - If a reading has an index, raising its pH, alkalinity or calcium gives a higher one.
 
 Of additions:
-- A reading that was found to have arrived while an addition was dated over five minutes ahead never
-  gets a plan, and the reason is `test_again` unless it contradicts itself. That's never found of a
-  pool that had no such addition. That one is always found is only tested.
+- If an addition was found to be dated over five minutes ahead when a reading arrived, that reading
+  never gets a plan, and the reason is `test_again` unless it contradicts itself. No reading is refused
+  for an addition that wasn't. Finding every such addition is only tested.
 - For any other reading, if any additions count, there's a plan exactly when they follow it, as
   described under Additions, and the rest of it is still safe. Otherwise the reason is `test_again`,
   unless the reading contradicts itself.
