@@ -1,11 +1,5 @@
 # Notes
 
-## Open questions about the spec
-- **Should rule 18 also cover water that's first on target partway through a plan?** It's taken to be
-  about the reading. So 50,000 liters of pH 7.04, alkalinity 123.7, hardness 282, cyanuric acid 89,
-  solids 3,500 and 30 °C is on target after 1,200 g of soda ash, and a second dose leaves
-  `alkalinity_high`. The other choice is to end such a plan at its last step that's on target.
-
 ## Rules that must always hold
 1. Following a plan never leaves my water scaling or corrosive: the index is in range after every
    step that's offered, and at the end. The range is -0.3 to +0.3, for every pool.
@@ -34,7 +28,8 @@
 17. A reading never gets a plan if it arrived while one of my pool's additions was dated over five
     minutes ahead of the server's clock.
 18. A plan never puts water off target that was balanced and on target when I tested it. That holds
-    after every step, if it's followed exactly. Such water gets a smaller dose, or none.
+    after every step, if it's followed exactly. Such water gets a smaller dose, or none. This is about
+    the water as it was tested, so a plan for other water may be on target partway and end off it.
 
 ## Other rules
 - The range applies to the predicted water, as it's sent, once a dose has mixed in. A first dose may

@@ -5,7 +5,7 @@ chemical additions in an order that keeps it between -0.3 and +0.3. Technicians 
 strips send the readings, and technicians and owners open the current plan and record what they add.
 
 The water after each addition is a prediction, so test again when the plan is done. NOTES.md has the
-open questions, the products and the targets.
+rules, the products and the targets.
 
 ## Running it
 
