@@ -1,7 +1,9 @@
 import server/scenarios { anonymous }
 import server/two_worlds
 import ./samples { ideal }
-import ./scenes { add_pool, add_strip, addition, id_of, reading, share, sign_up, with_server }
+import ./scenes {
+  add_pool, add_strip, addition, id_of, reading, record_reading, share, sign_up, with_server,
+}
 
 type Caller = manager | technician | owner | stranger | strip | nobody
 
@@ -42,7 +44,7 @@ test "each of a pool's routes lets in just the callers that it should" with scen
     _ = add_pool(bo)
     _ = share(ann, pool, tom, "technician")
     _ = share(ann, pool, olga, "owner")
-    _ = ann.post("{pool}/readings", reading(ideal))
+    record_reading(ann, pool, ideal)
     member_id = share(ann, pool, sign_up("gus"), "owner")
     strip = add_strip(ann, pool)
     key_id = ann.get("{pool}/keys").text_at("keys.0.id")
@@ -79,7 +81,7 @@ test "someone who was removed can't get an earlier reply by repeating its reques
 test "a stranger can't tell that a pool exists" with scenarios {
   two_worlds.run(with_server, worlds => {
     (ann, bo) = (sign_up("ann"), sign_up("bo"))
-    _ = bo.post("{add_pool(bo)}/readings", reading(ideal))
+    record_reading(bo, add_pool(bo), ideal)
     added = worlds.secretly(
       owner: ann,
       outsiders: [bo, anonymous()],
@@ -104,7 +106,7 @@ test "a stranger can't tell that a pool has a reading, an addition, a key or ano
     (ann, tom, bo) = (sign_up("ann"), sign_up("tom"), sign_up("bo"))
     (lido, spa) = (add_pool(ann), add_pool(bo))
     _ = share(bo, spa, tom, "technician")
-    _ = bo.post("{spa}/readings", reading(ideal))
+    record_reading(bo, spa, ideal)
     path = lido + route.replace(":member_id", id_of(tom))
     _ = worlds.secretly(
       owner: ann,

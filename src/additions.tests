@@ -1,17 +1,9 @@
 import tasks
-import server/scenarios { TestClient, move_clock }
+import server/scenarios { move_clock }
 import ./samples { ideal }
 import ./scenes {
-  add_pool, add_strip, addition, now, reading, share, sign_up, time_at, with_server,
-}
-
-fn listed_ids(client: TestClient, pool: Str) -> List<Text> {
-  listed = client.get("{pool}/additions")
-  List.filled_by(listed.int_at("additions.size"), i => listed.text_at("additions.{i}.id"))
-}
-
-fn add_acid(client: TestClient, pool: Str, added_at: Moment? = none) -> scenarios.Reply {
-  client.post("{pool}/additions", addition(:muriatic_acid, 300, added_at))
+  add_pool, add_strip, addition, listed_ids, now, record_addition, record_reading, send_addition,
+  send_reading, share, sign_up, time_at, with_server,
 }
 
 test "an addition is saved with its unit, and when it has mixed in" with scenarios {
@@ -25,13 +17,13 @@ test "an addition is saved with its unit, and when it has mixed in" with scenari
   with_server(() => {
     ann = sign_up("ann")
     (pool, added_at) = (add_pool(ann), now() - 1h)
-    saved = ann.post("{pool}/additions", addition(product, amount, added_at))
+    saved = send_addition(ann, pool, product, amount, added_at)
     expect saved.status() == 201
     expect saved.text_at("product") == product.name
     expect saved.int_at("amount") == amount and saved.text_at("unit") == unit
     expect time_at(saved, "added_at") == added_at and time_at(saved, "mixed_at") == added_at + wait
     expect ann.get("{pool}/additions").body == "\{\"additions\":[{saved.body}],\"next\":null}"
-    expect listed_ids(ann, add_pool(ann)) == []
+    expect listed_ids(ann, add_pool(ann), "additions") == []
   })
 }
 
@@ -46,16 +38,17 @@ test "a bad addition, or one from a stranger or a strip, saves nothing" with sce
 
     expect ann.post(path, usual.replace("muriatic_acid", "chlorine")).status() == 400
     expect ann.post(path, `{"amount":300}`).status() == 400
-    early = add_acid(ann, pool, now() + 6m)
+    early = send_addition(ann, pool, :muriatic_acid, 300, now() + 6m)
     expect early.status() == 400 and early.text_at("error") == "future_addition"
 
     for (client, status) in [(bo, 404), (add_strip(ann, pool), 401)] {
-      expect add_acid(client, pool).status() == status and client.get(path).status() == status
+      expect send_addition(client, pool, :muriatic_acid, 300).status() == status
+        and client.get(path).status() == status
     }
 
-    expect listed_ids(ann, pool) == []
+    expect listed_ids(ann, pool, "additions") == []
     _ = share(ann, pool, olga, "owner")
-    expect olga.post("{pool}/readings", reading(ideal)).status() == 403
+    expect send_reading(olga, pool, ideal).status() == 403
   })
 }
 
@@ -63,13 +56,14 @@ test "an addition that's undated, or up to five minutes ahead, is made now" with
   with_server(() => {
     ann = sign_up("ann")
     (pool, start) = (add_pool(ann), now())
-    time = time_at(add_acid(ann, pool), "added_at") else panic("it has a time")
+    time =
+      time_at(send_addition(ann, pool, :muriatic_acid, 300), "added_at") else panic("it has a time")
     expect start <= time <= now()
 
     // The store's time stands still through a small step back, so these are exact.
     move_clock(-30s)
-    expect time_at(add_acid(ann, pool, time + 5m), "added_at") == time
-    expect add_acid(ann, pool, time + 5m + 1ms).status() == 400
+    expect time_at(send_addition(ann, pool, :muriatic_acid, 300, time + 5m), "added_at") == time
+    expect send_addition(ann, pool, :muriatic_acid, 300, time + 5m + 1ms).status() == 400
   })
 }
 
@@ -87,10 +81,10 @@ test "after the server's clock is set back, a new addition isn't lost behind a r
   with_server(() => {
     ann = sign_up("ann")
     pool = add_pool(ann)
-    taken_at = time_at(ann.post("{pool}/readings", reading(ideal)), "taken_at")
+    taken_at = time_at(send_reading(ann, pool, ideal), "taken_at")
     move_clock(-set_back)
     stated = age.map(ago => now() - ago)
-    expect time_at(add_acid(ann, pool, stated), "added_at")
+    expect time_at(send_addition(ann, pool, :muriatic_acid, 300, stated), "added_at")
       == if is_moved { taken_at } else { stated }
   })
 }
@@ -102,11 +96,11 @@ test "additions are paged by when they were added, and then by when they arrived
 
     // They mix in in another order.
     ids = [
-      addition(:calcium_chloride, 25, start - 1h),
-      addition(:calcium_chloride, 25, start - 3h),
-      addition(:muriatic_acid, 5, start - 1h),
-      addition(:soda_ash, 5, Moment.from_ms(-1)),
-    ].map(body => ann.post("{pool}/additions", body).text_at("id"))
+      send_addition(ann, pool, :calcium_chloride, 25, start - 1h),
+      send_addition(ann, pool, :calcium_chloride, 25, start - 3h),
+      send_addition(ann, pool, :muriatic_acid, 5, start - 1h),
+      send_addition(ann, pool, :soda_ash, 5, Moment.from_ms(-1)),
+    ].map(saved => saved.text_at("id"))
 
     var from = ""
     for expected in [ids[2], ids[0], ids[1], ids[3]] {
@@ -124,14 +118,15 @@ test "whatever fails, an acknowledged addition is kept and a retry doesn't save 
     ann = sign_up("ann")
     pool = add_pool(ann)
     senders = List.filled_by(2, i => ann.with_header("idempotency-key", "key-{i}"))
-    replies = simulate(() => tasks.map_index(2, i => add_acid(senders[i], pool)))
-    saved = listed_ids(ann, pool)
+    replies =
+      simulate(() => tasks.map_index(2, i => send_addition(senders[i], pool, :muriatic_acid, 300)))
+    saved = listed_ids(ann, pool, "additions")
     for reply in replies {
       if reply.end is :status(201) { expect saved.has(reply.text_at("id")) }
     }
 
-    expect senders.all(sender => add_acid(sender, pool).status() == 201)
-    expect listed_ids(ann, pool).size == 2
+    expect senders.all(sender => send_addition(sender, pool, :muriatic_acid, 300).status() == 201)
+    expect listed_ids(ann, pool, "additions").size == 2
   })
 }
 
@@ -143,19 +138,19 @@ test "additions and readings share a member's allowance, but refusals and repeat
     pool = add_pool(ann)
     _ = share(ann, pool, olga, "owner")
     (repeating, start) = (ann.with_header("idempotency-key", "first"), now())
-    first = add_acid(repeating, pool)
+    first = send_addition(repeating, pool, :muriatic_acid, 300)
     for _ in 0..20 {
-      expect add_acid(repeating, pool).body == first.body
-      expect add_acid(repeating, pool, start).status() == 409
-      expect add_acid(ann, pool, start + 1h).status() == 400
-      expect ann.post("{pool}/readings", reading(ideal)).status() == 201
+      expect send_addition(repeating, pool, :muriatic_acid, 300).body == first.body
+      expect send_addition(repeating, pool, :muriatic_acid, 300, start).status() == 409
+      expect send_addition(ann, pool, :muriatic_acid, 300, start + 1h).status() == 400
+      record_reading(ann, pool, ideal)
     }
 
     var saved = 21
-    while add_acid(ann, pool).status() == 201 { saved += 1 }
+    while send_addition(ann, pool, :muriatic_acid, 300).status() == 201 { saved += 1 }
     expect saved == 10_000 + (now() - start).ms() / (24h / 10_000).ms()
-    expect add_acid(ann, pool).status() == 429
-    expect ann.post("{pool}/readings", reading(ideal)).status() == 429
-    expect add_acid(olga, pool).status() == 201
+    expect send_addition(ann, pool, :muriatic_acid, 300).status() == 429
+    expect send_reading(ann, pool, ideal).status() == 429
+    record_addition(olga, pool, :muriatic_acid, 300)
   })
 }

@@ -4,7 +4,10 @@ import ./handbook
 import ./mixing
 import ./products { Product }
 import ./samples { ideal, low_alkalinity }
-import ./scenes { add_pool, add_strip, addition, now, reading, sign_up, time_at, with_server }
+import ./scenes {
+  add_pool, add_strip, now, record_addition, record_reading, send_addition, send_reading, sign_up,
+  time_at, with_server,
+}
 import ./targets
 
 const high_ph = Water { ..ideal, ph: 8.2 }
@@ -18,7 +21,7 @@ test "a plan lists each addition, its wait and the water to expect" with scenari
   with_server(() => {
     ann = sign_up("ann")
     pool = add_pool(ann)
-    id = ann.post("{pool}/readings", reading(soft)).text_at("id")
+    id = send_reading(ann, pool, soft).text_at("id")
     shown = ann.get("{pool}/plan")
     expect shown.text_at("based_on.reading_id") == id
     expect shown.json_at("off_target") == `["calcium_low"]`
@@ -39,7 +42,7 @@ test "a plan lists each addition, its wait and the water to expect" with scenari
 fn instructions(water: Water) -> List<Text> {
   ann = sign_up("ann")
   pool = add_pool(ann)
-  _ = ann.post("{pool}/readings", reading(water))
+  record_reading(ann, pool, water)
   json.parse(ann.get("{pool}/plan").body).at("plan").at("steps").items().map(step => {
     amount = "{step.at("amount").int()} {step.at("unit").text()}"
     "{amount} of {step.at("product").text()}, then {step.at("wait_minutes").int()} minutes"
@@ -79,7 +82,7 @@ test "the reply has the index of the reading, and of the water after each step" 
   with_server(() => {
     ann = sign_up("ann")
     pool = add_pool(ann)
-    _ = ann.post("{pool}/readings", reading(water))
+    record_reading(ann, pool, water)
     body = ann.get("{pool}/plan").body
     shown = json.parse(body)
     expect is_index_of(shown.at("saturation_index"), water)
@@ -98,7 +101,7 @@ test "believable water with no index is sent as corrosive" with scenarios {
   with_server(() => {
     ann = sign_up("ann")
     pool = add_pool(ann)
-    _ = ann.post("{pool}/readings", reading(Water { ..ideal, calcium_hardness: 0 }))
+    record_reading(ann, pool, Water { ..ideal, calcium_hardness: 0 })
     shown = ann.get("{pool}/plan")
     expect shown.json_at("saturation_index") == "null" and shown.text_at("balance") == "corrosive"
   })
@@ -116,13 +119,13 @@ test "a newer reading replaces the plan, and one that arrives late doesn't" with
   with_server(() => {
     ann = sign_up("ann")
     (pool, now) = (add_pool(ann), Moment.from_ms(checkpoint().at))
-    _ = ann.post("{pool}/readings", reading(soft, now - 3h))
+    record_reading(ann, pool, soft, now - 3h)
     expect first_product(ann, pool) == "calcium_chloride"
 
-    _ = ann.post("{pool}/readings", reading(high_ph, now - 1h))
+    record_reading(ann, pool, high_ph, now - 1h)
     expect first_product(ann, pool) == "muriatic_acid"
 
-    expect ann.post("{pool}/readings", reading(soft, now - 2h)).status() == 201
+    record_reading(ann, pool, soft, now - 2h)
     expect first_product(ann, pool) == "muriatic_acid"
 
     kill()
@@ -130,7 +133,7 @@ test "a newer reading replaces the plan, and one that arrives late doesn't" with
     expect first_product(ann, pool) == "muriatic_acid"
 
     // It ties, and arrives last.
-    _ = ann.post("{pool}/readings", reading(soft, now - 1h))
+    record_reading(ann, pool, soft, now - 1h)
     expect first_product(ann, pool) == "calcium_chloride"
   })
 }
@@ -139,10 +142,10 @@ test "a newer reading with no safe plan withdraws the old one" with scenarios {
   with_server(() => {
     ann = sign_up("ann")
     pool = add_pool(ann)
-    _ = ann.post("{pool}/readings", reading(high_ph))
+    record_reading(ann, pool, high_ph)
     expect first_product(ann, pool) == "muriatic_acid"
 
-    _ = ann.post("{pool}/readings", reading(Water { ..ideal, ph: 6.2 }))
+    record_reading(ann, pool, Water { ..ideal, ph: 6.2 })
     shown = ann.get("{pool}/plan")
     expect shown.json_at("plan") == "null" and shown.text_at("balance") == "corrosive"
   })
@@ -152,7 +155,7 @@ test "a corrected volume changes the doses at once" with scenarios {
   with_server(() => {
     ann = sign_up("ann")
     pool = add_pool(ann)
-    _ = ann.post("{pool}/readings", reading(soft))
+    record_reading(ann, pool, soft)
     expect ann.get("{pool}/plan").int_at("plan.steps.0.amount") == 6_000
     _ = ann.patch(pool, `{"volume_liters":5000}`)
     expect ann.get("{pool}/plan").int_at("plan.steps.0.amount") == 600
@@ -164,9 +167,9 @@ test "those who reopen the plan while a reading is saved can't bring the old one
   with_server(() => {
     ann = sign_up("ann")
     pool = add_pool(ann)
-    _ = ann.post("{pool}/readings", reading(soft))
+    record_reading(ann, pool, soft)
     seen = simulate(only: [], () => tasks.map_index(3, i => {
-      if i == 0 { _ = ann.post("{pool}/readings", reading(high_ph)) }
+      if i == 0 { record_reading(ann, pool, high_ph) }
       ann.get("{pool}/plan")
     }))
 
@@ -185,16 +188,16 @@ test "the wait lasts until the last addition has mixed in, whatever happens mean
   with_server(() => {
     ann = sign_up("ann")
     (pool, spa, begun) = (add_pool(ann), add_pool(ann), now())
-    for each_pool in [pool, spa] { _ = ann.post("{each_pool}/readings", reading(soft)) }
+    for each_pool in [pool, spa] { record_reading(ann, each_pool, soft) }
     expect time_at(ann.get("{pool}/plan"), "wait_until") is none
 
     // The acid is added and recorded last, but mixes in first.
-    _ = ann.post("{pool}/additions", addition(:calcium_chloride, 6_000, begun - 1h))
-    _ = ann.post("{pool}/additions", addition(:muriatic_acid, 5))
+    record_addition(ann, pool, :calcium_chloride, 6_000, begun - 1h)
+    record_addition(ann, pool, :muriatic_acid, 5)
     expect time_at(ann.get("{pool}/plan"), "wait_until") == begun + 11h
     expect time_at(ann.get("{spa}/plan"), "wait_until") is none
 
-    _ = add_strip(ann, pool).post("/strip/readings", reading(Water { ..ideal, ph: 6.2 }))
+    record_reading(add_strip(ann, pool), pool, Water { ..ideal, ph: 6.2 })
     _ = ann.patch(pool, `{"volume_liters":5000}`)
     power_loss()
     start([])
@@ -266,7 +269,7 @@ fn ModelPool.pour(
   amount: Int,
   stated: Moment?,
 ) {
-  saved = client.post("{pool}/additions", addition(product, amount, stated))
+  saved = send_addition(client, pool, product, amount, stated)
   added_at = time_at(saved, "added_at") else panic("it has a time")
   if stated is some(time) { expect added_at == time }
   if stated is none and @latest is some(latest) { expect added_at >= latest.taken_at }
@@ -364,13 +367,8 @@ test "whatever has happened, each pool's plan is what's left of its latest readi
       match event {
         :visit(which, sample, hours) | :upload(which, sample, hours) => {
           (i, water, stated) = (Int(which), water_of(sample), hours.map(n => first_day - 1h * n))
-          (sender, path) = if event is :visit(_, _, _) {
-            (ann, pools[i])
-          } else {
-            (strips[i], "/strip")
-          }
-
-          model[i].note(sender.post("{path}/readings", reading(water, stated)), water, stated)
+          sender = if event is :visit(_, _, _) { ann } else { strips[i] }
+          model[i].note(send_reading(sender, pools[i], water, stated), water, stated)
         }
         :resize(which, is_small) => {
           volume = if is_small { 5_000 } else { 50_000 }

@@ -3,7 +3,9 @@ import server/access_test { Customer }
 import server/request_search
 import server/scenarios { day, wait }
 import ./samples { ideal }
-import ./scenes { add_pool, add_strip, addition, log_in, reading, share, sign_up, with_server }
+import ./scenes {
+  add_pool, add_strip, log_in, record_addition, record_reading, share, sign_up, with_server,
+}
 import ./water { Water }
 
 fn set_up_customer(name: Str) -> Customer {
@@ -13,10 +15,10 @@ fn set_up_customer(name: Str) -> Customer {
   _ = share(manager, pool, technician, "technician")
   _ = share(manager, pool, owner, "owner")
   leaver_id = share(manager, pool, leaver, "technician")
-  _ = technician.post("{pool}/readings", reading(Water { ..ideal, ph: 8 }))
+  record_reading(technician, pool, Water { ..ideal, ph: 8 })
   strip = add_strip(manager, pool)
-  _ = strip.post("/strip/readings", reading(Water { ..ideal, ph: 7.9 }))
-  _ = owner.post("{pool}/additions", addition(:muriatic_acid, 300))
+  record_reading(strip, pool, Water { ..ideal, ph: 7.9 })
+  record_addition(owner, pool, :muriatic_acid, 300)
   Customer {
     people: [manager, technician, owner, strip],
     refused: [

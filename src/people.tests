@@ -1,6 +1,6 @@
 import server/scenarios
 import ./samples { ideal }
-import ./scenes { add_pool, id_of, reading, share, sign_up, with_server }
+import ./scenes { add_pool, id_of, record_reading, send_reading, share, sign_up, with_server }
 
 test "a technician records readings, an owner only looks, and neither manages" with scenarios {
   with_server(() => {
@@ -10,8 +10,8 @@ test "a technician records readings, an owner only looks, and neither manages" w
     _ = share(ann, pool, olga, "owner")
     expect ann.get("{pool}/people").int_at("people.size") == 3
 
-    expect tom.post("{pool}/readings", reading(ideal)).status() == 201
-    expect olga.post("{pool}/readings", reading(ideal)).status() == 403
+    record_reading(tom, pool, ideal)
+    expect send_reading(olga, pool, ideal).status() == 403
     expect olga.delete("{pool}/people/{tom_id}").status() == 403
     for person in [tom, olga] {
       expect person.get("/pools").int_at("pools.size") == 1
@@ -27,7 +27,7 @@ test "someone who is removed or leaves loses the pool" with scenarios {
     (ann, tom, olga) = (sign_up("ann"), sign_up("tom"), sign_up("olga"))
     pool = add_pool(ann)
     (tom_id, olga_id) = (share(ann, pool, tom, "technician"), share(ann, pool, olga, "owner"))
-    expect tom.post("{pool}/readings", reading(ideal)).status() == 201
+    record_reading(tom, pool, ideal)
     expect tom.get("{pool}/plan").status() == 200
 
     expect ann.delete("{pool}/people/{tom_id}").status() == 204

@@ -6,17 +6,10 @@ import ./handbook
 import ./products { Product }
 import ./samples { between, corrosive, ideal, low_alkalinity, neglected_water }
 import ./scenes {
-  add_pool, add_strip, addition, now, reading, share, sign_up, time_at, with_server,
+  add_pool, add_strip, now, record_addition, record_reading, send_addition, send_reading, share,
+  sign_up, time_at, with_server,
 }
 import ./water { Water }
-
-fn test_water(client: TestClient, pool: Str, water: Water, taken_at: Moment? = none) {
-  expect client.post("{pool}/readings", reading(water, taken_at)).status() == 201
-}
-
-fn pour(client: TestClient, pool: Str, product: Product, amount: Int, at: Moment? = none) {
-  expect client.post("{pool}/additions", addition(product, amount, at)).status() == 201
-}
 
 // How many steps are done and the amounts that are left, or else why there's no plan.
 type Offer = steps(Int, List<Int>) | no_plan(Text)
@@ -40,11 +33,11 @@ test "each step that's recorded leaves the plan, and one more means testing agai
     (pool, begun) = (add_pool(ann), now())
     _ = share(ann, pool, tom, "technician")
     _ = share(ann, pool, olga, "owner")
-    test_water(ann, pool, low_alkalinity, begun - 20h)
+    record_reading(ann, pool, low_alkalinity, begun - 20h)
     expect_plan(ann, pool, :steps(0, [300, 3_025, 200]), none)
     whole = ann.get("{pool}/plan")
 
-    first = tom.post("{pool}/additions", addition(:muriatic_acid, 300, begun - 20h))
+    first = send_addition(tom, pool, :muriatic_acid, 300, begun - 20h)
     expect first.status() == 201 and first.text_at("unit") == "ml"
     expect time_at(first, "mixed_at") == begun - 16h
     expect_plan(ann, pool, :steps(1, [3_025, 200]), none)
@@ -54,10 +47,10 @@ test "each step that's recorded leaves the plan, and one more means testing agai
       expect left.json_at("plan.steps.{i}") == whole.json_at("plan.steps.{i + 1}")
     }
 
-    pour(olga, pool, :baking_soda, 3_025, begun - 16h)
+    record_addition(olga, pool, :baking_soda, 3_025, begun - 16h)
     expect_plan(ann, pool, :steps(2, [200]), none)
 
-    last = olga.post("{pool}/additions", addition(:muriatic_acid, 200))
+    last = send_addition(olga, pool, :muriatic_acid, 200)
     wait_until = time_at(last, "added_at").map(time => time + 4h)
     for is_restarted in [false, true] {
       if is_restarted {
@@ -73,7 +66,7 @@ test "each step that's recorded leaves the plan, and one more means testing agai
       ) == [200, 3_025, 300]
     }
 
-    pour(olga, pool, :muriatic_acid, 200)
+    record_addition(olga, pool, :muriatic_acid, 200)
     expect offer(ann.get("{pool}/plan")) == :no_plan("test_again")
   })
 }
@@ -90,9 +83,9 @@ test "a step that's early, or of the wrong amount or product, means testing agai
   with_server(() => {
     ann = sign_up("ann")
     (pool, begun) = (add_pool(ann), now())
-    test_water(ann, pool, low_alkalinity, begun - 20h)
-    pour(ann, pool, :muriatic_acid, 300, begun - 20h)
-    pour(ann, pool, product, amount, begun - ago)
+    record_reading(ann, pool, low_alkalinity, begun - 20h)
+    record_addition(ann, pool, :muriatic_acid, 300, begun - 20h)
+    record_addition(ann, pool, product, amount, begun - ago)
     expect_plan(ann, pool, :no_plan("test_again"), none)
   })
 }
@@ -101,10 +94,10 @@ test "steps may be recorded in any order" with scenarios {
   with_server(() => {
     ann = sign_up("ann")
     (pool, begun) = (add_pool(ann), now())
-    test_water(ann, pool, low_alkalinity, begun - 20h)
-    pour(ann, pool, :baking_soda, 3_025, begun - 16h)
+    record_reading(ann, pool, low_alkalinity, begun - 20h)
+    record_addition(ann, pool, :baking_soda, 3_025, begun - 16h)
     expect_plan(ann, pool, :no_plan("test_again"), none)
-    pour(ann, pool, :muriatic_acid, 300, begun - 20h)
+    record_addition(ann, pool, :muriatic_acid, 300, begun - 20h)
     expect_plan(ann, pool, :steps(2, [200]), none)
   })
 }
@@ -114,20 +107,20 @@ test "a strip that reads unmixed water doesn't get the dose offered again" with 
     ann = sign_up("ann")
     (pool, begun) = (add_pool(ann), now())
     strip = add_strip(ann, pool)
-    test_water(ann, pool, corrosive, begun - 1h)
-    pour(ann, pool, :soda_ash, 745, begun - 30m)
+    record_reading(ann, pool, corrosive, begun - 1h)
+    record_addition(ann, pool, :soda_ash, 745, begun - 30m)
     expect_plan(ann, pool, :steps(1, []), begun + 5h + 30m)
 
-    uploaded = strip.post("/strip/readings", reading(corrosive))
+    uploaded = send_reading(strip, pool, corrosive)
     expect uploaded.status() == 201
     shown = ann.get("{pool}/plan")
     expect shown.text_at("based_on.reading_id") == uploaded.text_at("id")
     expect shown.text_at("balance") == "corrosive"
     expect_plan(ann, pool, :no_plan("test_again"), begun + 5h + 30m)
 
-    test_water(strip, "/strip", Water { ..corrosive, dissolved_solids: 3 })
+    record_reading(strip, pool, Water { ..corrosive, dissolved_solids: 3 })
     expect_plan(ann, pool, :no_plan("check_solids"), begun + 5h + 30m)
-    test_water(strip, "/strip", Water { ..ideal, total_alkalinity: 20, cyanuric_acid: 90 })
+    record_reading(strip, pool, Water { ..ideal, total_alkalinity: 20, cyanuric_acid: 90 })
     expect_plan(ann, pool, :no_plan("check_alkalinity"), begun + 5h + 30m)
   })
 }
@@ -136,17 +129,17 @@ test "there's no plan until a reading is taken after everything has mixed in" wi
   with_server(() => {
     ann = sign_up("ann")
     (pool, begun) = (add_pool(ann), now())
-    pour(ann, pool, :calcium_chloride, 1_000, begun - 13h)
-    pour(ann, pool, :muriatic_acid, 100, begun - 12h)
+    record_addition(ann, pool, :calcium_chloride, 1_000, begun - 13h)
+    record_addition(ann, pool, :muriatic_acid, 100, begun - 12h)
     unread = ann.get("{pool}/plan")
     expect unread.status() == 404 and unread.text_at("error") == "no_readings"
 
-    test_water(ann, pool, ideal, begun - 2h)
+    record_reading(ann, pool, ideal, begun - 2h)
     expect ann.get("{pool}/plan").text_at("balance") == "balanced"
     expect_plan(ann, pool, :no_plan("test_again"), none)
-    test_water(ann, pool, corrosive, begun - 1h - 1us)
+    record_reading(ann, pool, corrosive, begun - 1h - 1us)
     expect_plan(ann, pool, :no_plan("test_again"), none)
-    test_water(ann, pool, corrosive, begun - 1h)
+    record_reading(ann, pool, corrosive, begun - 1h)
     expect_plan(ann, pool, :steps(0, [745]), none)
   })
 }
@@ -155,12 +148,12 @@ test "an addition from before the reading counts only if it was still mixing" wi
   with_server(() => {
     ann = sign_up("ann")
     (pool, begun) = (add_pool(ann), now())
-    test_water(ann, pool, corrosive, begun - 1h)
+    record_reading(ann, pool, corrosive, begun - 1h)
     before = ann.get("{pool}/plan").body
-    pour(ann, pool, :muriatic_acid, 100, begun - 5h)
+    record_addition(ann, pool, :muriatic_acid, 100, begun - 5h)
     expect ann.get("{pool}/plan").body == before
 
-    pour(ann, pool, :soda_ash, 745, begun - 2h)
+    record_addition(ann, pool, :soda_ash, 745, begun - 2h)
     expect_plan(ann, pool, :no_plan("test_again"), begun + 4h)
     wait(5h)
     expect_plan(ann, pool, :no_plan("test_again"), none)
@@ -171,8 +164,8 @@ test "a repeat is one step, which is held to the plan for the present volume" wi
   with_server(() => {
     ann = sign_up("ann")
     (pool, repeating) = (add_pool(ann), ann.with_header("idempotency-key", "acid"))
-    test_water(ann, pool, low_alkalinity)
-    for _ in 0..2 { pour(repeating, pool, :muriatic_acid, 300) }
+    record_reading(ann, pool, low_alkalinity)
+    for _ in 0..2 { record_addition(repeating, pool, :muriatic_acid, 300) }
     listed = ann.get("{pool}/additions")
     expect listed.int_at("additions.size") == 1
     mixed_at = time_at(listed, "additions.0.mixed_at")
@@ -199,9 +192,9 @@ test "an addition to water that had no plan means testing again, in that pool al
   with_server(() => {
     ann = sign_up("ann")
     (lido, spa) = (add_pool(ann), add_pool(ann))
-    for pool in [lido, spa] { test_water(ann, pool, scaling) }
+    for pool in [lido, spa] { record_reading(ann, pool, scaling) }
     expect_plan(ann, lido, :no_plan("no_safe_addition"), none)
-    pour(ann, lido, :muriatic_acid, 2_001)
+    record_addition(ann, lido, :muriatic_acid, 2_001)
     shown = ann.get("{lido}/plan")
     expect offer(shown) == :no_plan("test_again") and shown.text_at("balance") == "scaling"
     expect_plan(ann, spa, :no_plan("no_safe_addition"), none)
@@ -221,7 +214,7 @@ test "the longest plan can be followed to its end, and no further" with scenario
     ann = sign_up("ann")
     pool = add_pool(ann)
     var time = now() - 240h
-    test_water(ann, pool, neglected, time)
+    record_reading(ann, pool, neglected, time)
     whole = ann.get("{pool}/plan")
     expect whole.int_at("plan.steps.size") == 12
     for i in 0..12 {
@@ -230,12 +223,12 @@ test "the longest plan can be followed to its end, and no further" with scenario
       expect shown.json_at("plan.still_off_target") == whole.json_at("plan.still_off_target")
       product =
         Product.from_name(shown.text_at("plan.steps.0.product")) else panic("it's a product")
-      pour(ann, pool, product, shown.int_at("plan.steps.0.amount"), time)
+      record_addition(ann, pool, product, shown.int_at("plan.steps.0.amount"), time)
       time += 1m * shown.int_at("plan.steps.0.wait_minutes")
     }
 
     expect_plan(ann, pool, :steps(12, []), none)
-    pour(ann, pool, :muriatic_acid, 5, time)
+    record_addition(ann, pool, :muriatic_acid, 5, time)
     expect_plan(ann, pool, :no_plan("test_again"), none)
   })
 }
@@ -247,11 +240,11 @@ test "whoever else is pouring or uploading, a dose that I've recorded isn't offe
     pool = add_pool(ann)
     _ = share(ann, pool, olga, "owner")
     strip = add_strip(ann, pool)
-    test_water(ann, pool, corrosive)
+    record_reading(ann, pool, corrosive)
     _ = simulate(only: [], () => tasks.map_index(3, i => {
-      if i == 2 { return test_water(strip, "/strip", corrosive) }
+      if i == 2 { return record_reading(strip, pool, corrosive) }
       person = if i == 0 { ann } else { olga }
-      pour(person, pool, :soda_ash, 745)
+      record_addition(person, pool, :soda_ash, 745)
       shown = person.get("{pool}/plan")
       expect offer(shown) == :steps(1, []) or offer(shown) == :no_plan("test_again")
       expect time_at(shown, "wait_until") is not none
@@ -269,20 +262,20 @@ test "last week's acid isn't a step of today's plan, after an upload while the c
     pool = add_pool(ann)
     strip = add_strip(ann, pool)
     move_clock(day * 20)
-    test_water(strip, "/strip", low_alkalinity)
+    record_reading(strip, pool, low_alkalinity)
     move_clock(-day * 20)
-    pour(ann, pool, :muriatic_acid, 300, now())
+    record_addition(ann, pool, :muriatic_acid, 300, now())
     mixed_at = last_mixed_at(ann, pool)
     expect_plan(ann, pool, :steps(1, [3_025, 200]), mixed_at)
 
     wait(day * 7)
-    test_water(ann, pool, low_alkalinity, now())
+    record_reading(ann, pool, low_alkalinity, now())
     expect_plan(ann, pool, :no_plan("test_again"), mixed_at)
     expect offer(plan_across_restart(ann, pool)) == :no_plan("test_again")
     wait(mixed_at + 1s - now())
     expect_plan(ann, pool, :no_plan("test_again"), none)
 
-    test_water(ann, pool, low_alkalinity, now())
+    record_reading(ann, pool, low_alkalinity, now())
     expect_plan(ann, pool, :steps(0, [300, 3_025, 200]), none)
   })
 }
@@ -293,19 +286,19 @@ test "last week's acid isn't a step of today's plan, if the clock was fast when 
     ann = sign_up("ann")
     (pool, other) = (add_pool(ann), add_pool(ann))
     strip = add_strip(ann, pool)
-    test_water(ann, pool, low_alkalinity)
+    record_reading(ann, pool, low_alkalinity)
     move_clock(day * 20)
-    pour(ann, pool, :muriatic_acid, 300)
+    record_addition(ann, pool, :muriatic_acid, 300)
     move_clock(-day * 20)
     wait(day * 7)
-    test_water(strip, "/strip", low_alkalinity)
+    record_reading(strip, pool, low_alkalinity)
     expect offer(ann.get("{pool}/plan")) == :no_plan("test_again")
-    test_water(strip, "/strip", Water { ..low_alkalinity, dissolved_solids: 0 })
+    record_reading(strip, pool, Water { ..low_alkalinity, dissolved_solids: 0 })
     expect offer(ann.get("{pool}/plan")) == :no_plan("check_solids")
 
     // A reading that's only recorded late is still followed by its steps.
-    pour(ann, other, :muriatic_acid, 300, now() - 1h)
-    test_water(ann, other, low_alkalinity, now() - 2h)
+    record_addition(ann, other, :muriatic_acid, 300, now() - 1h)
+    record_reading(ann, other, low_alkalinity, now() - 2h)
     expect offer(ann.get("{other}/plan")) == :steps(1, [3_025, 200])
   })
 }
@@ -317,9 +310,9 @@ test "a reading is refused a plan just when an addition is over five minutes ahe
     ann = sign_up("ann")
     (pool, other) = (add_pool(ann), add_pool(ann))
     move_clock(ahead)
-    pour(ann, pool, :muriatic_acid, 300)
+    record_addition(ann, pool, :muriatic_acid, 300)
     move_clock(-ahead)
-    for each_pool in [pool, other] { test_water(ann, each_pool, low_alkalinity) }
+    for each_pool in [pool, other] { record_reading(ann, each_pool, low_alkalinity) }
     expect offer(ann.get("{pool}/plan")) == expected
     expect offer(ann.get("{other}/plan")) == :steps(0, [300, 3_025, 200])
   })
@@ -330,15 +323,15 @@ test "an addition that's ahead is found, though it doesn't count and isn't the l
   with_server(() => {
     ann = sign_up("ann")
     pool = add_pool(ann)
-    pour(ann, pool, :calcium_chloride, 1_000)
+    record_addition(ann, pool, :calcium_chloride, 1_000)
     move_clock(1h)
-    pour(ann, pool, :muriatic_acid, 300)
+    record_addition(ann, pool, :muriatic_acid, 300)
     move_clock(day)
-    test_water(ann, pool, corrosive)
+    record_reading(ann, pool, corrosive)
     expect offer(ann.get("{pool}/plan")) == :steps(0, [745])
 
     move_clock(-day - 1h)
-    test_water(ann, pool, corrosive)
+    record_reading(ann, pool, corrosive)
     expect offer(ann.get("{pool}/plan")) == :no_plan("test_again")
   })
 }
@@ -362,7 +355,7 @@ test "after a fast clock, only what went in since I tested can be a step that's 
     ann = sign_up("ann")
     pool = add_pool(ann)
     strip = add_strip(ann, pool)
-    test_water(ann, pool, low_alkalinity)
+    record_reading(ann, pool, low_alkalinity)
     var poured_since = 0
 
     // The half hour keeps the clocks from agreeing to within the five minutes that are tolerated.
@@ -373,13 +366,13 @@ test "after a fast clock, only what went in since I tested can be a step that's 
           :visit(dating) | :upload(dating) => {
             // To a clock that's still fast, a reading with its true time is just a late one.
             stated = if dating is :true_time and error == 0h { some(now()) } else { none }
-            (sender, path) = if deed is :visit(_) { (ann, copy pool) } else { (strip, "/strip") }
-            test_water(sender, path, low_alkalinity, stated)
+            sender = if deed is :visit(_) { ann } else { strip }
+            record_reading(sender, pool, low_alkalinity, stated)
             poured_since = 0
           }
           :acid(dating) => {
             stated = if dating is :true_time { some(now() - error) } else { none }
-            pour(ann, pool, :muriatic_acid, 300, stated)
+            record_addition(ann, pool, :muriatic_acid, 300, stated)
             poured_since += 1
           }
         }
@@ -398,9 +391,9 @@ test "after a fast clock, only what went in since I tested can be a step that's 
 fn dosed_pool(client: TestClient, water: Water, added: [(Product, Int)]) -> Text {
   pool = add_pool(client)
   var time = now() - 40h
-  test_water(client, pool, water, time)
+  record_reading(client, pool, water, time)
   for (product, amount) in added {
-    pour(client, pool, product, amount, time)
+    record_addition(client, pool, product, amount, time)
     time += product.wait
   }
 
@@ -440,7 +433,7 @@ test "amounts that are near their steps' finish the plan, and are listed as they
     left = plan_across_restart(ann, pool)
     expect offer(left) == :steps(2, [200]) and expected(left, "total_alkalinity") == "90.7"
 
-    pour(ann, pool, :muriatic_acid, 207, last_mixed_at(ann, pool))
+    record_addition(ann, pool, :muriatic_acid, 207, last_mixed_at(ann, pool))
     finished = plan_across_restart(ann, pool)
     expect offer(finished) == :steps(3, []) and finished.json_at("plan.still_off_target") == "[]"
 
@@ -480,7 +473,7 @@ test "each addition is held to its own step, and to its product and its wait" wi
     expect offer(plan_after(ann, low_alkalinity, [soda_ash(300)])) == :no_plan("test_again")
 
     pool = dosed_pool(ann, low_alkalinity, [acid(296)])
-    pour(ann, pool, :baking_soda, 3_000, last_mixed_at(ann, pool) - 1s)
+    record_addition(ann, pool, :baking_soda, 3_000, last_mixed_at(ann, pool) - 1s)
     expect_plan(ann, pool, :no_plan("test_again"), none)
   })
 }
@@ -524,8 +517,8 @@ test "after a change of volume, an addition has to be within 10% of the new amou
   with_server(() => {
     ann = sign_up("ann")
     pool = add_pool(ann)
-    test_water(ann, pool, low_alkalinity)
-    pour(ann, pool, :muriatic_acid, 300)
+    record_reading(ann, pool, low_alkalinity)
+    record_addition(ann, pool, :muriatic_acid, 300)
     mixed_at = last_mixed_at(ann, pool)
     expect_plan(ann, pool, :steps(1, [3_025, 200]), mixed_at)
 

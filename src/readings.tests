@@ -1,27 +1,21 @@
 import tasks
-import server/scenarios { TestClient, move_clock, wait }
+import server/scenarios { move_clock, wait }
 import ./samples { ideal }
-import ./scenes { add_pool, add_strip, now, reading, sign_up, with_server }
-
-fn listed_ids(client: TestClient, pool: Str) -> List<Text> {
-  listed = client.get("{pool}/readings")
-  List.filled_by(listed.int_at("readings.size"), i => listed.text_at("readings.{i}.id"))
-}
-
-fn record(client: TestClient, pool: Str, taken_at: Moment? = none) -> scenarios.Reply {
-  client.post("{pool}/readings", reading(ideal, taken_at))
+import ./scenes {
+  add_pool, add_strip, listed_ids, now, reading, readings_path, record_reading, send_reading,
+  sign_up, with_server,
 }
 
 test "a reading is saved with its index" with scenarios {
   with_server(() => {
     ann = sign_up("ann")
     pool = add_pool(ann)
-    saved = ann.post("{pool}/readings", reading(Water { ..ideal, ph: 8.2 }))
+    saved = send_reading(ann, pool, Water { ..ideal, ph: 8.2 })
     expect saved.status() == 201 and saved.text_at("balance") == "scaling"
     expect saved.json_at("saturation_index").starts_with("0.68")
     expect ann.get("{pool}/readings").json_at("readings.0") == saved.body
 
-    soft = ann.post("{pool}/readings", reading(Water { ..ideal, calcium_hardness: 0 }))
+    soft = send_reading(ann, pool, Water { ..ideal, calcium_hardness: 0 })
     expect soft.json_at("saturation_index") == "null" and soft.text_at("balance") == "corrosive"
   })
 }
@@ -34,7 +28,7 @@ test "a reading that's incomplete or impossible is refused" with scenarios {
       expect ann.post("{pool}/readings", reading(ideal).replace(`"ph":7.50,`, ph)).status() == 400
     }
 
-    expect listed_ids(ann, pool) == []
+    expect listed_ids(ann, pool, "readings") == []
   })
 }
 
@@ -75,9 +69,9 @@ test "readings are listed by when they were taken, and then by when they arrived
     ann = sign_up("ann")
     (pool, start) = (add_pool(ann), now())
     ids = [start - 1h, start - 3h, start - 1h, Moment.from_ms(-1)].map(
-      time => record(ann, pool, time).text_at("id")
+      time => send_reading(ann, pool, ideal, time).text_at("id")
     )
-    expect listed_ids(ann, pool) == [ids[2], ids[0], ids[1], ids[3]]
+    expect listed_ids(ann, pool, "readings") == [ids[2], ids[0], ids[1], ids[3]]
   })
 }
 
@@ -85,12 +79,12 @@ test "a fast clock can't hide the readings that come after it" with scenarios {
   with_server(() => {
     ann = sign_up("ann")
     pool = add_pool(ann)
-    expect record(ann, pool, now() + 6m).status() == 400
+    expect send_reading(ann, pool, ideal, now() + 6m).status() == 400
 
-    early = record(ann, pool, now() + 4m).text_at("id")
+    early = send_reading(ann, pool, ideal, now() + 4m).text_at("id")
     wait(1m)
-    later = record(ann, pool, now()).text_at("id")
-    expect listed_ids(ann, pool) == [later, early]
+    later = send_reading(ann, pool, ideal, now()).text_at("id")
+    expect listed_ids(ann, pool, "readings") == [later, early]
   })
 }
 
@@ -98,10 +92,10 @@ test "an undated reading is the latest, even after the server's clock is set bac
   with_server(() => {
     ann = sign_up("ann")
     pool = add_pool(ann)
-    first = record(ann, pool).text_at("id")
+    first = send_reading(ann, pool, ideal).text_at("id")
     move_clock(-1h)
-    second = record(ann, pool).text_at("id")
-    expect listed_ids(ann, pool) == [second, first]
+    second = send_reading(ann, pool, ideal).text_at("id")
+    expect listed_ids(ann, pool, "readings") == [second, first]
   })
 }
 
@@ -111,9 +105,9 @@ test "a dated reading is the latest too, after the server's clock is set back" w
   with_server(() => {
     ann = sign_up("ann")
     pool = add_pool(ann)
-    _ = record(ann, pool)
+    record_reading(ann, pool, ideal)
     move_clock(-set_back)
-    second = record(ann, pool, now() + caller_is_ahead).text_at("id")
+    second = send_reading(ann, pool, ideal, now() + caller_is_ahead).text_at("id")
     expect ann.get("{pool}/plan").text_at("based_on.reading_id") == second
   })
 }
@@ -123,10 +117,10 @@ test "a late reading still isn't the latest, after the server's clock is set bac
   with_server(() => {
     ann = sign_up("ann")
     pool = add_pool(ann)
-    first = record(ann, pool).text_at("id")
+    first = send_reading(ann, pool, ideal).text_at("id")
     move_clock(-set_back)
-    late = record(ann, pool, now() - age).text_at("id")
-    expect listed_ids(ann, pool) == [first, late]
+    late = send_reading(ann, pool, ideal, now() - age).text_at("id")
+    expect listed_ids(ann, pool, "readings") == [first, late]
   })
 }
 
@@ -136,14 +130,14 @@ test "whatever fails, an acknowledged reading is kept and a retry doesn't save i
     ann = sign_up("ann")
     pool = add_pool(ann)
     senders = List.filled_by(2, i => ann.with_header("idempotency-key", "key-{i}"))
-    replies = simulate(() => tasks.map_index(2, i => record(senders[i], pool)))
-    saved = listed_ids(ann, pool)
+    replies = simulate(() => tasks.map_index(2, i => send_reading(senders[i], pool, ideal)))
+    saved = listed_ids(ann, pool, "readings")
     for reply in replies {
       if reply.end is :status(201) { expect saved.has(reply.text_at("id")) }
     }
 
-    expect senders.all(sender => record(sender, pool).status() == 201)
-    expect listed_ids(ann, pool).size == 2
+    expect senders.all(sender => send_reading(sender, pool, ideal).status() == 201)
+    expect listed_ids(ann, pool, "readings").size == 2
   })
 }
 
@@ -176,22 +170,21 @@ test "each limit lets in all of its readings, whatever else was sent, and no mor
     ann = sign_up("ann")
     pool = add_pool(ann)
     sender = if is_strip { add_strip(ann, pool) } else { ann }
-    path = if is_strip { "/strip/readings" } else { "{pool}/readings" }
     (repeating, start) = (sender.with_header("idempotency-key", "first"), now())
-    expect repeating.post(path, reading(ideal)).status() == 201
+    record_reading(repeating, pool, ideal)
 
     // None of these saves a reading.
     for _ in 0..20 {
-      expect repeating.post(path, reading(ideal)).status() == 201
-      expect repeating.post(path, reading(ideal, start)).status() == 409
-      expect sender.post(path, reading(ideal, start + 1h)).status() == 400
-      expect sender.post(path, `{"ph":7.5}`).status() == 400
-      expect ann.post("/pools/gone/readings", reading(ideal)).status() == 404
+      record_reading(repeating, pool, ideal)
+      expect send_reading(repeating, pool, ideal, start).status() == 409
+      expect send_reading(sender, pool, ideal, start + 1h).status() == 400
+      expect sender.post(readings_path(sender, pool), `{"ph":7.5}`).status() == 400
+      expect send_reading(ann, "/pools/gone", ideal).status() == 404
     }
 
     var saved = 1
-    while sender.post(path, reading(ideal)).status() == 201 { saved += 1 }
+    while send_reading(sender, pool, ideal).status() == 201 { saved += 1 }
     expect saved == at_once + (now() - start).ms() / refill.ms()
-    expect sender.post(path, reading(ideal)).status() == 429
+    expect send_reading(sender, pool, ideal).status() == 429
   })
 }

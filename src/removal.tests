@@ -3,7 +3,9 @@ import server/private_rows { Private }
 import server/saved_state
 import server/scenarios { becomes_true, checkpoint, kill, power_loss, start }
 import ./samples { ideal }
-import ./scenes { add_pool, add_strip, addition, reading, share, sign_up, with_server }
+import ./scenes {
+  add_pool, add_strip, record_addition, record_reading, send_reading, share, sign_up, with_server,
+}
 import ./state { Addition, Pool, Reading }
 
 test "deleting a pool ends its plan, its people's roles and its keys" with scenarios {
@@ -12,8 +14,8 @@ test "deleting a pool ends its plan, its people's roles and its keys" with scena
     (lido, spa) = (add_pool(ann), add_pool(ann))
     _ = share(ann, lido, tom, "technician")
     strip = add_strip(ann, lido)
-    for pool in [lido, spa] { _ = ann.post("{pool}/readings", reading(ideal)) }
-    for pool in [lido, spa] { _ = ann.post("{pool}/additions", addition(:soda_ash, 745)) }
+    for pool in [lido, spa] { record_reading(ann, pool, ideal) }
+    for pool in [lido, spa] { record_addition(ann, pool, :soda_ash, 745) }
     expect tom.get("{lido}/plan").status() == 200
 
     since = checkpoint()
@@ -21,7 +23,7 @@ test "deleting a pool ends its plan, its people's roles and its keys" with scena
     kill()
     start([])
     expect tom.get("{lido}/plan").status() == 404 and tom.get("/pools").int_at("pools.size") == 0
-    expect strip.post("/strip/readings", reading(ideal)).status() == 401
+    expect send_reading(strip, lido, ideal).status() == 401
     expect becomes_true(1m, () => since.was_logged("cleared the readings of deleted pool"))
     expect ann.get("{spa}/plan").status() == 200
     expect ann.get("{lido}/additions").status() == 404
@@ -36,7 +38,7 @@ test "an upload that races with its pool's deletion is saved or refused" with sc
     strip = add_strip(ann, pool)
     statuses = simulate(only: [], () => tasks.map_index(2, i => {
       if i == 0 { return ann.delete(pool).status() }
-      strip.post("/strip/readings", reading(ideal)).status()
+      send_reading(strip, pool, ideal).status()
     }))
 
     // It's 401 if the key ends before it signs in, and 403 if that's before its change.
@@ -51,13 +53,13 @@ test "a closed account takes its own pools with it, and leaves its visits to oth
     (anns, toms) = (add_pool(ann), add_pool(tom))
     _ = share(ann, anns, tom, "technician")
     _ = share(tom, toms, ann, "owner")
-    _ = tom.post("{anns}/readings", reading(ideal))
-    _ = tom.post("{anns}/additions", addition(:soda_ash, 745))
+    record_reading(tom, anns, ideal)
+    record_addition(tom, anns, :soda_ash, 745)
     strip = add_strip(tom, toms)
 
     expect tom.delete("/me").status() == 204
     expect becomes_true(1m, () => ann.get(toms).status() == 404)
-    expect strip.post("/strip/readings", reading(ideal)).status() == 401
+    expect send_reading(strip, toms, ideal).status() == 401
     expect ann.get("{anns}/plan").status() == 200
     expect ann.get("{anns}/additions").int_at("additions.size") == 1
   })

@@ -2,17 +2,19 @@ import json
 import tasks
 import server/scenarios { checkpoint, count_writes_containing, day, move_clock, wait }
 import ./samples { ideal }
-import ./scenes { add_pool, add_strip, reading, share, sign_up, with_server }
+import ./scenes {
+  add_pool, add_strip, reading, record_reading, send_reading, share, sign_up, with_server,
+}
 import ./water { Water }
 
 test "a test strip's upload replaces its own pool's plan" with scenarios {
   with_server(() => {
     ann = sign_up("ann")
     (lido, spa) = (add_pool(ann), add_pool(ann))
-    _ = ann.post("{lido}/readings", reading(ideal))
+    record_reading(ann, lido, ideal)
     expect ann.get("{lido}/plan").int_at("plan.steps.size") == 0
 
-    uploaded = add_strip(ann, lido).post("/strip/readings", reading(Water { ..ideal, ph: 8.2 }))
+    uploaded = send_reading(add_strip(ann, lido), lido, Water { ..ideal, ph: 8.2 })
     expect uploaded.status() == 201 and uploaded.text_at("source") == "test_strip"
     expect ann.get("{lido}/plan").text_at("plan.steps.0.product") == "muriatic_acid"
     expect ann.get("{spa}/readings").int_at("readings.size") == 0
@@ -34,7 +36,7 @@ test "a key can only upload, and only until it's revoked" with scenarios {
     key_id = ann.get("{pool}/keys").text_at("keys.0.id")
     expect ann.delete("{add_pool(ann)}/keys/{key_id}").status() == 404
     expect ann.delete("{pool}/keys/{key_id}").status() == 204
-    expect strip.post("/strip/readings", reading(ideal)).status() == 401
+    expect send_reading(strip, pool, ideal).status() == 401
   })
 }
 
@@ -59,8 +61,7 @@ test "when strips and a technician send readings together, the last one taken wi
     (pool, now) = (add_pool(ann), Moment.from_ms(checkpoint().at))
     strip = add_strip(ann, pool)
     replies = simulate(only: [], () => tasks.map_index(3, i => {
-      body = reading(ideal, now - 1m * i)
-      if i == 1 { ann.post("{pool}/readings", body) } else { strip.post("/strip/readings", body) }
+      send_reading(if i == 1 { ann } else { strip }, pool, ideal, now - 1m * i)
     }))
 
     expect replies.all(reply => reply.status() == 201)
@@ -73,15 +74,13 @@ test "a runaway strip is slowed down, and doesn't keep a technician out" with sc
     ann = sign_up("ann")
     pool = add_pool(ann)
     strip = add_strip(ann, pool)
-    for _ in 0..300 {
-      expect strip.post("/strip/readings", reading(ideal)).status() == 201
-    }
+    for _ in 0..300 { record_reading(strip, pool, ideal) }
 
-    expect add_strip(ann, pool).post("/strip/readings", reading(ideal)).status() == 429
-    expect ann.post("{pool}/readings", reading(ideal)).status() == 201
+    expect send_reading(add_strip(ann, pool), pool, ideal).status() == 429
+    record_reading(ann, pool, ideal)
 
     wait(1m)
-    expect strip.post("/strip/readings", reading(ideal)).status() == 201
+    record_reading(strip, pool, ideal)
   })
 }
 
@@ -91,10 +90,10 @@ test "a strip whose clock is wrong doesn't keep the pool's other strips out" wit
     (pool, now) = (add_pool(ann), Moment.from_ms(checkpoint().at))
     broken = add_strip(ann, pool)
     for _ in 0..300 {
-      expect broken.post("/strip/readings", reading(ideal, now + 1h)).status() == 400
+      expect send_reading(broken, pool, ideal, now + 1h).status() == 400
     }
 
-    expect add_strip(ann, pool).post("/strip/readings", reading(ideal)).status() == 201
+    record_reading(add_strip(ann, pool), pool, ideal)
   })
 }
 
@@ -105,19 +104,19 @@ test "an upload that's over 30 days old is refused, and changes nothing" with sc
     ann = sign_up("ann")
     pool = add_pool(ann)
     strip = add_strip(ann, pool)
-    latest = strip.post("/strip/readings", reading(ideal))
+    latest = send_reading(strip, pool, ideal)
     (listed, shown) = (ann.get("{pool}/readings").body, ann.get("{pool}/plan").body)
 
     // The store's time stands still through a small step back, so these ages are exact.
     now = json.parse(latest.body).at("taken_at").decode<Moment>()
     move_clock(-30s)
     for time in [just_reset, now - day * 30 - 1s, now - day * 30 - 1ms] {
-      refused = strip.post("/strip/readings", reading(Water { ..ideal, ph: 8.2 }, time))
+      refused = send_reading(strip, pool, Water { ..ideal, ph: 8.2 }, time)
       expect refused.status() == 400 and refused.text_at("error") == "stale_reading"
       expect ann.get("{pool}/readings").body == listed and ann.get("{pool}/plan").body == shown
     }
 
-    expect strip.post("/strip/readings", reading(ideal, now - day * 30)).status() == 201
+    record_reading(strip, pool, ideal, now - day * 30)
   })
 }
 
@@ -127,10 +126,10 @@ test "a strip whose clock was reset doesn't keep the pool's other strips out" wi
     pool = add_pool(ann)
     (broken, working) = (add_strip(ann, pool), add_strip(ann, pool))
     for _ in 0..300 {
-      expect broken.post("/strip/readings", reading(ideal, just_reset)).status() == 400
+      expect send_reading(broken, pool, ideal, just_reset).status() == 400
     }
 
-    expect working.post("/strip/readings", reading(ideal)).status() == 201
+    record_reading(working, pool, ideal)
   })
 }
 
@@ -139,8 +138,8 @@ test "a technician may still copy in a reading of any age" with scenarios {
     (ann, tom) = (sign_up("ann"), sign_up("tom"))
     pool = add_pool(ann)
     _ = share(ann, pool, tom, "technician")
-    latest = add_strip(ann, pool).post("/strip/readings", reading(ideal))
-    copied = tom.post("{pool}/readings", reading(Water { ..ideal, ph: 8.2 }, just_reset))
+    latest = send_reading(add_strip(ann, pool), pool, ideal)
+    copied = send_reading(tom, pool, Water { ..ideal, ph: 8.2 }, just_reset)
     expect copied.status() == 201
     expect ann.get("{pool}/readings").json_at("readings") == "[{latest.body},{copied.body}]"
     expect ann.get("{pool}/plan").text_at("based_on.reading_id") == latest.text_at("id")

@@ -4,7 +4,7 @@ import server/scenarios
 import ./advice
 import ./handbook
 import ./samples { between, figures }
-import ./scenes { add_pool, add_strip, reading, sign_up, with_server }
+import ./scenes { add_pool, add_strip, record_reading, send_reading, sign_up, with_server }
 import ./water { Hundredths, Tenths, Water }
 
 type Offer = steps(Int) | no_plan(Text)
@@ -30,9 +30,9 @@ test "a reading that can't be true replaces the plan, but gets no verdict or pla
   with_server(() => {
     ann = sign_up("ann")
     pool = add_pool(ann)
-    (sender, path) = if is_strip { (add_strip(ann, pool), "/strip") } else { (ann, pool) }
+    sender = if is_strip { add_strip(ann, pool) } else { ann }
     for (sample, index, balance, offer) in examples {
-      saved = sender.post("{path}/readings", reading(sample))
+      saved = send_reading(sender, pool, sample)
       expect saved.status() == 201 and saved.text_at("balance") == balance
       expect ann.get("{pool}/readings").json_at("readings.0") == saved.body
 
@@ -58,7 +58,7 @@ test "a reading that can't be true replaces the plan, but gets no verdict or pla
 fn plan_of(sample: Water) -> scenarios.Reply {
   ann = sign_up("ann")
   pool = add_pool(ann)
-  _ = ann.post("{pool}/readings", reading(sample))
+  record_reading(ann, pool, sample)
   ann.get("{pool}/plan")
 }
 
