@@ -1,12 +1,12 @@
 import tasks
-import server/scenarios { TestClient, checkpoint, kill, move_clock, power_loss, start, wait }
+import server/scenarios { TestClient, kill, move_clock, power_loss, start, wait }
 import ./handbook
 import ./mixing
 import ./products { Product }
 import ./samples { ideal, low_alkalinity }
 import ./scenes {
-  add_pool, add_strip, now, record_addition, record_reading, send_addition, send_reading, sign_up,
-  time_at, with_server,
+  add_pool, add_strip, fresh_plan, now, record_addition, record_reading, send_addition,
+  send_reading, sign_up, time_at, with_server,
 }
 import ./targets
 
@@ -40,10 +40,8 @@ test "a plan lists each addition, its wait and the water to expect" with scenari
 
 // Each step of the plan for this water, as a technician would read it out.
 fn instructions(water: Water) -> List<Text> {
-  ann = sign_up("ann")
-  pool = add_pool(ann)
-  record_reading(ann, pool, water)
-  json.parse(ann.get("{pool}/plan").body).at("plan").at("steps").items().map(step => {
+  shown = fresh_plan(sign_up("ann"), water)
+  json.parse(shown.body).at("plan").at("steps").items().map(step => {
     amount = "{step.at("amount").int()} {step.at("unit").text()}"
     "{amount} of {step.at("product").text()}, then {step.at("wait_minutes").int()} minutes"
   })
@@ -51,12 +49,11 @@ fn instructions(water: Water) -> List<Text> {
 
 test "acid is sent in ml, and waits keep it apart from baking soda" with scenarios {
   with_server(() => {
-    expect instructions(Water { ..ideal, ph: 7.9, total_alkalinity: 60, calcium_hardness: 380 })
-      == [
-        "300 ml of muriatic_acid, then 240 minutes",
-        "3025 g of baking_soda, then 360 minutes",
-        "200 ml of muriatic_acid, then 240 minutes",
-      ]
+    expect instructions(low_alkalinity) == [
+      "300 ml of muriatic_acid, then 240 minutes",
+      "3025 g of baking_soda, then 360 minutes",
+      "200 ml of muriatic_acid, then 240 minutes",
+    ]
   })
 }
 
@@ -73,7 +70,7 @@ fn is_index_of(sent: json.Node, water: Water) -> Bool {
 
 test "the reply has the index of the reading, and of the water after each step" with scenarios {
   (water, step_count) = each(
-    (Water { ..ideal, ph: 7.9, total_alkalinity: 60, calcium_hardness: 380 }, 3),
+    (low_alkalinity, 3),
     (Water { ..ideal, ph: 7.1, total_alkalinity: 70, calcium_hardness: 350 }, 2),
     (soft, 2),
     (ideal, 0),
@@ -99,10 +96,7 @@ test "the reply has the index of the reading, and of the water after each step" 
 
 test "believable water with no index is sent as corrosive" with scenarios {
   with_server(() => {
-    ann = sign_up("ann")
-    pool = add_pool(ann)
-    record_reading(ann, pool, Water { ..ideal, calcium_hardness: 0 })
-    shown = ann.get("{pool}/plan")
+    shown = fresh_plan(sign_up("ann"), Water { ..ideal, calcium_hardness: 0 })
     expect shown.json_at("saturation_index") == "null" and shown.text_at("balance") == "corrosive"
   })
 }
@@ -118,14 +112,14 @@ test "a pool with no readings has no plan" with scenarios {
 test "a newer reading replaces the plan, and one that arrives late doesn't" with scenarios {
   with_server(() => {
     ann = sign_up("ann")
-    (pool, now) = (add_pool(ann), Moment.from_ms(checkpoint().at))
-    record_reading(ann, pool, soft, now - 3h)
+    (pool, begun) = (add_pool(ann), now())
+    record_reading(ann, pool, soft, begun - 3h)
     expect first_product(ann, pool) == "calcium_chloride"
 
-    record_reading(ann, pool, high_ph, now - 1h)
+    record_reading(ann, pool, high_ph, begun - 1h)
     expect first_product(ann, pool) == "muriatic_acid"
 
-    record_reading(ann, pool, soft, now - 2h)
+    record_reading(ann, pool, soft, begun - 2h)
     expect first_product(ann, pool) == "muriatic_acid"
 
     kill()
@@ -133,7 +127,7 @@ test "a newer reading replaces the plan, and one that arrives late doesn't" with
     expect first_product(ann, pool) == "muriatic_acid"
 
     // It ties, and arrives last.
-    record_reading(ann, pool, soft, now - 1h)
+    record_reading(ann, pool, soft, begun - 1h)
     expect first_product(ann, pool) == "calcium_chloride"
   })
 }
@@ -361,7 +355,7 @@ test "whatever has happened, each pool's plan is what's left of its latest readi
     ann = sign_up("ann")
     pools = [add_pool(ann), add_pool(ann)]
     strips = pools.map(pool => add_strip(ann, pool))
-    first_day = Moment.from_ms(checkpoint().at) - 24h
+    first_day = now() - 24h
     var model = [ModelPool {}, ModelPool {}]
     for event in events {
       match event {

@@ -1,13 +1,12 @@
 import ./products { Product }
-import ./samples { ideal }
+import ./samples { ideal, low_alkalinity }
 
 fn dose(product: Product, amount: Size) -> Dose { Dose.measure(product, amount, 50_000) }
 
 test "baking soda that would scale the water is only safe after the acid" {
-  water = Water { ..ideal, ph: 7.9, total_alkalinity: 60, calcium_hardness: 380 }
   (soda, acid) = (dose(:baking_soda, 3_500), dose(:muriatic_acid, 250))
-  expect water.balance() == :balanced and Plan.starting_with(water, soda) is none
-  expect Plan.starting_with(water, acid)?.followed_by(soda)?.steps.size == 2
+  expect low_alkalinity.balance() == :balanced and Plan.starting_with(low_alkalinity, soda) is none
+  expect Plan.starting_with(low_alkalinity, acid)?.followed_by(soda)?.steps.size == 2
 }
 
 test "a later dose that would leave the water corrosive is refused" {

@@ -1,6 +1,6 @@
 import random
 import ./handbook
-import ./samples { between, figures, ideal, neglected_water, water_with_index }
+import ./samples { between, figures, ideal, low_alkalinity, neglected_water, water_with_index }
 import ./water { Hundredths, Tenths }
 
 fn additions(water: Water, volume: Liters = 50_000) -> List<(Product, Int)>? {
@@ -19,8 +19,7 @@ test "alkalinity comes before pH when the index has room" {
 }
 
 test "acid comes first when raising alkalinity would scale the water" {
-  water = Water { ..ideal, ph: 7.9, total_alkalinity: 60, calcium_hardness: 380 }
-  expect order(water).first_items(2) == [:muriatic_acid, :baking_soda]
+  expect order(low_alkalinity).first_items(2) == [:muriatic_acid, :baking_soda]
 }
 
 test "a need that's over the limit is split" {

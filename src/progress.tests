@@ -3,6 +3,7 @@ import random
 import tasks
 import server/scenarios { Reply, TestClient, day, kill, move_clock, start, wait }
 import ./handbook
+import ./offers { expect_plan, Offer, offer }
 import ./products { Product }
 import ./samples { between, corrosive, ideal, low_alkalinity, neglected_water }
 import ./scenes {
@@ -10,22 +11,6 @@ import ./scenes {
   sign_up, time_at, with_server,
 }
 import ./water { Water }
-
-// How many steps are done and the amounts that are left, or else why there's no plan.
-type Offer = steps(Int, List<Int>) | no_plan(Text)
-
-fn offer(shown: Reply) -> Offer {
-  if shown.json_at("plan") == "null" { return :no_plan(shown.text_at("no_plan_reason")) }
-  expect shown.json_at("no_plan_reason") == "null"
-  left = List.filled_by(shown.int_at("plan.steps.size"), i => shown.int_at("plan.steps.{i}.amount"))
-  :steps(shown.int_at("plan.steps_done"), left)
-}
-
-fn expect_plan(client: TestClient, pool: Str, expected: Offer, wait_until: Moment?) {
-  shown = client.get("{pool}/plan")
-  expect offer(shown) == expected
-  expect time_at(shown, "wait_until") == wait_until
-}
 
 test "each step that's recorded leaves the plan, and one more means testing again" with scenarios {
   with_server(() => {

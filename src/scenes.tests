@@ -3,7 +3,7 @@
 import json
 import server/scenarios { Reply, TestClient, anonymous, as_user, checkpoint }
 import ./main
-import ./products { Product }
+import ./products { Liters, Product }
 import ./water { Water }
 
 pub fn with_server(scene: fn()) { scenarios.run(main.main, scene) }
@@ -17,9 +17,9 @@ pub fn log_in(name: Str) -> TestClient {
     .with_login(anonymous().post("/login", "name={name}&password={name}+password", :form))
 }
 
-// Adds a pool of 50,000 liters, and returns its path.
-pub fn add_pool(manager: TestClient) -> Text {
-  details = json.object().put("name", "{manager.name}'s pool").put("volume_liters", 50_000)
+// Adds a pool, and returns its path.
+pub fn add_pool(manager: TestClient, volume: Liters = 50_000) -> Text {
+  details = json.object().put("name", "{manager.name}'s pool").put("volume_liters", volume)
   "/pools/{manager.post("/pools", details.finish()).text_at("id")}"
 }
 
@@ -89,6 +89,13 @@ pub fn record_addition(
   added_at: Moment? = none,
 ) {
   expect send_addition(sender, pool, product, amount, added_at).status() == 201
+}
+
+// The reply to opening the plan of a new pool, which has just had this reading.
+pub fn fresh_plan(manager: TestClient, water: Water, volume: Liters = 50_000) -> Reply {
+  pool = add_pool(manager, volume)
+  record_reading(manager, pool, water)
+  manager.get("{pool}/plan")
 }
 
 // The ids on the first page of the pool's "readings" or "additions".

@@ -10,11 +10,11 @@ fn is_allowed(user_id: Str, make_edit: fn(edit State)) -> Bool {
 
 fn first_broken_rule(user_id: Str, now: Moment, make_edit: fn(edit State)) -> Text? {
   var before = State {}
-  add_pool(edit before, "ann", "lido")
+  put_pool(edit before, "ann", "lido")
   before.roles.put(("tom", "lido"), :technician)
   before.roles.put(("olga", "lido"), :owner)
-  add_reading(edit before, "lido", "first")
-  add_addition(edit before, "lido", "first")
+  put_reading(edit before, "lido", "first")
+  put_addition(edit before, "lido", "first")
   var after = copy before, tx = saved_state.fake_tx(user_id, now)
   make_edit(edit after)
   saved_state.run_rules(before, after, edit tx)
@@ -25,7 +25,7 @@ fn pool_row(pool_id: Str, volume: Liters) -> Private<Pool> {
   Private(pool_id, Pool { name: "A pool", volume })
 }
 
-fn add_pool(edit state: State, manager: Str, pool_id: Str) {
+fn put_pool(edit state: State, manager: Str, pool_id: Str) {
   state.pools.put(pool_id, pool_row(pool_id, 50_000))
   state.roles.put((manager, pool_id), :manager)
 }
@@ -54,12 +54,12 @@ test "people may leave a pool, but not remove each other" {
 }
 
 test "whoever adds a pool is its only manager" {
-  expect is_allowed("bo", state => add_pool(edit state, "bo", "spa"))
+  expect is_allowed("bo", state => put_pool(edit state, "bo", "spa"))
   expect not is_allowed("ann", state => state.roles.put(("tom", "lido"), :manager))
   expect not is_allowed("ann", state => state.roles.put(("ann", "lido"), :owner))
   expect not is_allowed("ann", state => state.roles.remove(("ann", "lido")))
   expect not is_allowed("bo", state => {
-    add_pool(edit state, "bo", "spa")
+    put_pool(edit state, "bo", "spa")
     state.roles.put(("tom", "spa"), :manager)
   })
 }
@@ -81,7 +81,7 @@ test "a role ends with its pool" {
 
 test "pools are deleted one at a time" {
   var before = State {}, tx = saved_state.fake_tx("ann", Moment.epoch())
-  for pool_id in ["lido", "spa"] { add_pool(edit before, "ann", pool_id) }
+  for pool_id in ["lido", "spa"] { put_pool(edit before, "ann", pool_id) }
   var after = copy before
   for pool_id in ["lido", "spa"] {
     after.pools.remove(pool_id)
@@ -101,11 +101,11 @@ test "a pool has at most 100 people" {
 }
 
 test "a member manages at most 1,000 pools" {
-  expect is_allowed("ann", state => for i in 1..1_000 { add_pool(edit state, "ann", "{i}") })
-  expect not is_allowed("ann", state => for i in 1..1_001 { add_pool(edit state, "ann", "{i}") })
+  expect is_allowed("ann", state => for i in 1..1_000 { put_pool(edit state, "ann", "{i}") })
+  expect not is_allowed("ann", state => for i in 1..1_001 { put_pool(edit state, "ann", "{i}") })
 }
 
-fn add_reading(edit state: State, pool_id: Str, id: Str, water: Water = ideal) {
+fn put_reading(edit state: State, pool_id: Str, id: Str, water: Water = ideal) {
   state.readings.put((pool_id, Moment.epoch(), id), Private(pool_id, Reading {
     water,
     source: :visit,
@@ -119,14 +119,14 @@ test "a reading belongs to the pool that it's under" {
 
 test "only those who test a pool add its readings" {
   user_id = each("ann", "tom", "olga", "bo", "key:unknown")
-  expect is_allowed(user_id, state => add_reading(edit state, "lido", "second"))
+  expect is_allowed(user_id, state => put_reading(edit state, "lido", "second"))
     == (user_id == "ann" or user_id == "tom")
 }
 
 test "only people add a reading that's over 30 days old" {
   (user_id, age) = (each("ann", "tom", "key:strip"), each(720h, 720h + 1ms))
   broken = first_broken_rule(user_id, Moment.epoch() + age, state => {
-    add_reading(edit state, "lido", "second")
+    put_reading(edit state, "lido", "second")
   })
 
   expect (broken == "only people add a reading that's over 30 days old")
@@ -135,7 +135,7 @@ test "only people add a reading that's over 30 days old" {
 
 test "a reading stays as it is for as long as its pool does" {
   changed = Water { ..ideal, ph: 8 }
-  expect not is_allowed("ann", state => add_reading(edit state, "lido", "first", changed))
+  expect not is_allowed("ann", state => put_reading(edit state, "lido", "first", changed))
   expect not is_allowed("ann", state => state.readings.remove(("lido", Moment.epoch(), "first")))
   expect is_allowed("ann", state => {
     remove_lido(edit state)
@@ -147,7 +147,7 @@ fn addition_row(pool_id: Str, amount: Amount = 745) -> Private<Addition> {
   Private(pool_id, Addition { product: :soda_ash, amount, added_at: Moment.epoch() - 6h })
 }
 
-fn add_addition(edit state: State, pool_id: Str, id: Str, amount: Amount = 745) {
+fn put_addition(edit state: State, pool_id: Str, id: Str, amount: Amount = 745) {
   state.additions.put((pool_id, Moment.epoch(), id), addition_row(pool_id, amount))
 }
 
@@ -161,12 +161,12 @@ test "an addition belongs to the pool that it's under" {
 
 test "only a pool's people record its additions" {
   user_id = each("ann", "tom", "olga", "bo", "key:strip", "")
-  expect is_allowed(user_id, state => add_addition(edit state, "lido", "second"))
+  expect is_allowed(user_id, state => put_addition(edit state, "lido", "second"))
     == (user_id is "ann" | "tom" | "olga")
 }
 
 test "an addition stays as it is for as long as its pool does" {
-  expect not is_allowed("ann", state => add_addition(edit state, "lido", "first", 5))
+  expect not is_allowed("ann", state => put_addition(edit state, "lido", "first", 5))
   expect not is_allowed("ann", state => state.additions.remove(("lido", Moment.epoch(), "first")))
   expect is_allowed("ann", state => {
     remove_lido(edit state)

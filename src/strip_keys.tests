@@ -1,9 +1,9 @@
-import json
 import tasks
-import server/scenarios { checkpoint, count_writes_containing, day, move_clock, wait }
+import server/scenarios { count_writes_containing, day, move_clock, wait }
 import ./samples { ideal }
 import ./scenes {
-  add_pool, add_strip, reading, record_reading, send_reading, share, sign_up, with_server,
+  add_pool, add_strip, now, reading, record_reading, send_reading, share, sign_up, time_at,
+  with_server,
 }
 import ./water { Water }
 
@@ -58,10 +58,10 @@ test "only the manager makes a key, which is shown once and never saved" with sc
 test "when strips and a technician send readings together, the last one taken wins" with scenarios {
   with_server(() => {
     ann = sign_up("ann")
-    (pool, now) = (add_pool(ann), Moment.from_ms(checkpoint().at))
+    (pool, begun) = (add_pool(ann), now())
     strip = add_strip(ann, pool)
     replies = simulate(only: [], () => tasks.map_index(3, i => {
-      send_reading(if i == 1 { ann } else { strip }, pool, ideal, now - 1m * i)
+      send_reading(if i == 1 { ann } else { strip }, pool, ideal, begun - 1m * i)
     }))
 
     expect replies.all(reply => reply.status() == 201)
@@ -87,10 +87,10 @@ test "a runaway strip is slowed down, and doesn't keep a technician out" with sc
 test "a strip whose clock is wrong doesn't keep the pool's other strips out" with scenarios {
   with_server(() => {
     ann = sign_up("ann")
-    (pool, now) = (add_pool(ann), Moment.from_ms(checkpoint().at))
+    (pool, begun) = (add_pool(ann), now())
     broken = add_strip(ann, pool)
     for _ in 0..300 {
-      expect send_reading(broken, pool, ideal, now + 1h).status() == 400
+      expect send_reading(broken, pool, ideal, begun + 1h).status() == 400
     }
 
     record_reading(add_strip(ann, pool), pool, ideal)
@@ -108,15 +108,15 @@ test "an upload that's over 30 days old is refused, and changes nothing" with sc
     (listed, shown) = (ann.get("{pool}/readings").body, ann.get("{pool}/plan").body)
 
     // The store's time stands still through a small step back, so these ages are exact.
-    now = json.parse(latest.body).at("taken_at").decode<Moment>()
+    saved_at = time_at(latest, "taken_at") else panic("it has a time")
     move_clock(-30s)
-    for time in [just_reset, now - day * 30 - 1s, now - day * 30 - 1ms] {
+    for time in [just_reset, saved_at - day * 30 - 1s, saved_at - day * 30 - 1ms] {
       refused = send_reading(strip, pool, Water { ..ideal, ph: 8.2 }, time)
       expect refused.status() == 400 and refused.text_at("error") == "stale_reading"
       expect ann.get("{pool}/readings").body == listed and ann.get("{pool}/plan").body == shown
     }
 
-    record_reading(strip, pool, ideal, now - day * 30)
+    record_reading(strip, pool, ideal, saved_at - day * 30)
   })
 }
 

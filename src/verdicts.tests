@@ -3,20 +3,19 @@ import random
 import server/scenarios
 import ./advice
 import ./handbook
+import ./offers { Offer, offer }
 import ./samples { between, figures }
-import ./scenes { add_pool, add_strip, record_reading, send_reading, sign_up, with_server }
+import ./scenes { add_pool, add_strip, fresh_plan, send_reading, sign_up, with_server }
 import ./water { Hundredths, Tenths, Water }
 
-type Offer = steps(Int) | no_plan(Text)
-
-// Each has its index to three places, its balance, and how long its plan is or why there's none.
+// Each has its index to three places, its balance, and its plan's amounts or why there are none.
 const examples: List<(Water, Text?, Text, Offer)> = [
   (figures(7.2, 90, 250, 30, 3, 26), "-0.212", "unknown", :no_plan("check_solids")),
-  (figures(7.2, 90, 250, 30, 3_000, 26), "-0.512", "corrosive", :steps(1)),
+  (figures(7.2, 90, 250, 30, 3_000, 26), "-0.512", "corrosive", :steps(0, [745])),
   (figures(8.2, 180, 500, 30, 0, 28), none, "unknown", :no_plan("check_solids")),
   (figures(8.2, 180, 500, 30, 1_500, 28), "1.184", "scaling", :no_plan("no_safe_addition")),
   (figures(7.5, 100, 300, 30, 179, 27), "0.060", "unknown", :no_plan("check_solids")),
-  (figures(7.5, 100, 300, 30, 180, 27), "0.059", "balanced", :steps(0)),
+  (figures(7.5, 100, 300, 30, 180, 27), "0.059", "balanced", :steps(0, [])),
   (figures(8.2, 108, 400, 300, 2_000, 27), "-0.271", "unknown", :no_plan("check_alkalinity")),
   (figures(8.2, 108, 400, 300, 3, 27), "0.011", "unknown", :no_plan("check_solids")),
   (figures(7.5, 20, 300, 90, 1_000, 27), none, "unknown", :no_plan("check_alkalinity")),
@@ -31,7 +30,7 @@ test "a reading that can't be true replaces the plan, but gets no verdict or pla
     ann = sign_up("ann")
     pool = add_pool(ann)
     sender = if is_strip { add_strip(ann, pool) } else { ann }
-    for (sample, index, balance, offer) in examples {
+    for (sample, index, balance, offered) in examples {
       saved = send_reading(sender, pool, sample)
       expect saved.status() == 201 and saved.text_at("balance") == balance
       expect ann.get("{pool}/readings").json_at("readings.0") == saved.body
@@ -41,25 +40,9 @@ test "a reading that can't be true replaces the plan, but gets no verdict or pla
       expect shown.text_at("balance") == balance
       expect shown.json_at("saturation_index") == saved.json_at("saturation_index")
       expect shown.json_at("saturation_index").to_float()?.to_fixed(3) == index
-      match offer {
-        :steps(count) => {
-          expect shown.int_at("plan.steps.size") == count
-          expect shown.json_at("no_plan_reason") == "null"
-        }
-        :no_plan(reason) => {
-          expect shown.json_at("plan") == "null"
-          expect shown.text_at("no_plan_reason") == reason
-        }
-      }
+      expect offer(shown) == offered
     }
   })
-}
-
-fn plan_of(sample: Water) -> scenarios.Reply {
-  ann = sign_up("ann")
-  pool = add_pool(ann)
-  record_reading(ann, pool, sample)
-  ann.get("{pool}/plan")
 }
 
 test "a reading that can't be true still says what's off target" with scenarios {
@@ -68,12 +51,14 @@ test "a reading that can't be true still says what's off target" with scenarios 
     (figures(8.2, 180, 500, 30, 0, 28), `["ph_high","alkalinity_high","calcium_high"]`),
   )
 
-  with_server(() => { expect plan_of(sample).json_at("off_target") == off_target })
+  with_server(() => {
+    expect fresh_plan(sign_up("ann"), sample).json_at("off_target") == off_target
+  })
 }
 
 test "with its solids put right, the water that seemed balanced gets soda ash" with scenarios {
   with_server(() => {
-    shown = plan_of(figures(7.2, 90, 250, 30, 3_000, 26))
+    shown = fresh_plan(sign_up("ann"), figures(7.2, 90, 250, 30, 3_000, 26))
     expect shown.text_at("plan.steps.0.product") == "soda_ash"
     expect shown.int_at("plan.steps.0.amount") == 745 and shown.text_at("plan.steps.0.unit") == "g"
   })
