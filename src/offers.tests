@@ -1,5 +1,5 @@
-// Helpers that read what a pool's plan offers.
-import server/scenarios { Reply, TestClient }
+// Helpers that read what a pool's plan offers, and how long to wait.
+import server/scenarios { Reply, TestClient, kill, start }
 import ./scenes { time_at }
 
 // How many steps are done and the amounts that are left, or else why there's no plan.
@@ -16,4 +16,17 @@ pub fn expect_plan(client: TestClient, pool: Str, expected: Offer, wait_until: M
   shown = client.get("{pool}/plan")
   expect offer(shown) == expected
   expect time_at(shown, "wait_until") == wait_until
+}
+
+// Opens the plan, and expects a restart to leave it the same.
+pub fn plan_across_restart(client: TestClient, pool: Str) -> Reply {
+  shown = client.get("{pool}/plan")
+  kill()
+  start([])
+  expect client.get("{pool}/plan").body == shown.body
+  shown
+}
+
+pub fn last_mixed_at(client: TestClient, pool: Str) -> Moment {
+  time_at(client.get("{pool}/additions"), "additions.0.mixed_at") else panic("it has a time")
 }

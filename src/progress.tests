@@ -1,11 +1,10 @@
-// What a pool's plan says once additions have been recorded.
-import random
+// Which additions count, and how they follow a plan. amounts.tests has those that were poured
+// roughly, and wrong_clock.tests has those that a fast clock dated.
 import tasks
-import server/scenarios { Reply, TestClient, day, kill, move_clock, start, wait }
-import ./handbook
-import ./offers { expect_plan, Offer, offer }
+import server/scenarios { kill, start, wait }
+import ./offers { expect_plan, offer }
 import ./products { Product }
-import ./samples { between, corrosive, ideal, low_alkalinity, neglected_water }
+import ./samples { corrosive, ideal, low_alkalinity }
 import ./scenes {
   add_pool, add_strip, now, record_addition, record_reading, send_addition, send_reading, share,
   sign_up, time_at, with_server,
@@ -238,393 +237,4 @@ test "whoever else is pouring or uploading, a dose that I've recorded isn't offe
     mixed_at = time_at(ann.get("{pool}/additions"), "additions.0.mixed_at")
     expect_plan(ann, pool, :no_plan("test_again"), mixed_at)
   })
-}
-
-test "last week's acid isn't a step of today's plan, after an upload while the clock was fast"
-    with scenarios {
-  with_server(() => {
-    ann = sign_up("ann")
-    pool = add_pool(ann)
-    strip = add_strip(ann, pool)
-    move_clock(day * 20)
-    record_reading(strip, pool, low_alkalinity)
-    move_clock(-day * 20)
-    record_addition(ann, pool, :muriatic_acid, 300, now())
-    mixed_at = last_mixed_at(ann, pool)
-    expect_plan(ann, pool, :steps(1, [3_025, 200]), mixed_at)
-
-    wait(day * 7)
-    record_reading(ann, pool, low_alkalinity, now())
-    expect_plan(ann, pool, :no_plan("test_again"), mixed_at)
-    expect offer(plan_across_restart(ann, pool)) == :no_plan("test_again")
-    wait(mixed_at + 1s - now())
-    expect_plan(ann, pool, :no_plan("test_again"), none)
-
-    record_reading(ann, pool, low_alkalinity, now())
-    expect_plan(ann, pool, :steps(0, [300, 3_025, 200]), none)
-  })
-}
-
-test "last week's acid isn't a step of today's plan, if the clock was fast when it was recorded"
-    with scenarios {
-  with_server(() => {
-    ann = sign_up("ann")
-    (pool, other) = (add_pool(ann), add_pool(ann))
-    strip = add_strip(ann, pool)
-    record_reading(ann, pool, low_alkalinity)
-    move_clock(day * 20)
-    record_addition(ann, pool, :muriatic_acid, 300)
-    move_clock(-day * 20)
-    wait(day * 7)
-    record_reading(strip, pool, low_alkalinity)
-    expect offer(ann.get("{pool}/plan")) == :no_plan("test_again")
-    record_reading(strip, pool, Water { ..low_alkalinity, dissolved_solids: 0 })
-    expect offer(ann.get("{pool}/plan")) == :no_plan("check_solids")
-
-    // A reading that's only recorded late is still followed by its steps.
-    record_addition(ann, other, :muriatic_acid, 300, now() - 1h)
-    record_reading(ann, other, low_alkalinity, now() - 2h)
-    expect offer(ann.get("{other}/plan")) == :steps(1, [3_025, 200])
-  })
-}
-
-test "a reading is refused a plan just when an addition is over five minutes ahead" with scenarios {
-  (ahead, expected) =
-    each((5m - 1s, Offer.steps(1, [3_025, 200])), (5m + 1s, Offer.no_plan("test_again")))
-  with_server(() => {
-    ann = sign_up("ann")
-    (pool, other) = (add_pool(ann), add_pool(ann))
-    move_clock(ahead)
-    record_addition(ann, pool, :muriatic_acid, 300)
-    move_clock(-ahead)
-    for each_pool in [pool, other] { record_reading(ann, each_pool, low_alkalinity) }
-    expect offer(ann.get("{pool}/plan")) == expected
-    expect offer(ann.get("{other}/plan")) == :steps(0, [300, 3_025, 200])
-  })
-}
-
-test "an addition that's ahead is found, though it doesn't count and isn't the last to mix in"
-    with scenarios {
-  with_server(() => {
-    ann = sign_up("ann")
-    pool = add_pool(ann)
-    record_addition(ann, pool, :calcium_chloride, 1_000)
-    move_clock(1h)
-    record_addition(ann, pool, :muriatic_acid, 300)
-    move_clock(day)
-    record_reading(ann, pool, corrosive)
-    expect offer(ann.get("{pool}/plan")) == :steps(0, [745])
-
-    move_clock(-day - 1h)
-    record_reading(ann, pool, corrosive)
-    expect offer(ann.get("{pool}/plan")) == :no_plan("test_again")
-  })
-}
-
-type Dating = undated | true_time
-type Days = Int where 1 <= it <= 20
-type Hours = Int where 1 <= it <= 16
-
-type Deed = visit(Dating) | upload(Dating) | acid(Dating)
-
-// Each deed is followed by some hours in which nothing happens.
-type Diary = List<(Deed, Hours)> where it.size <= 6
-
-// This goes by the order in which things really happened, and not by any time that was saved.
-test "after a fast clock, only what went in since I tested can be a step that's done" (
-  while_fast: Diary,
-  fast_by: Days,
-  afterward: Diary,
-) with scenarios {
-  with_server(() => {
-    ann = sign_up("ann")
-    pool = add_pool(ann)
-    strip = add_strip(ann, pool)
-    record_reading(ann, pool, low_alkalinity)
-    var poured_since = 0
-
-    // The half hour keeps the clocks from agreeing to within the five minutes that are tolerated.
-    for (error, diary) in [(day * fast_by + 30m, while_fast), (0h, afterward)] {
-      move_clock(error)
-      for (deed, hours) in diary {
-        match deed {
-          :visit(dating) | :upload(dating) => {
-            // To a clock that's still fast, a reading with its true time is just a late one.
-            stated = if dating is :true_time and error == 0h { some(now()) } else { none }
-            sender = if deed is :visit(_) { ann } else { strip }
-            record_reading(sender, pool, low_alkalinity, stated)
-            poured_since = 0
-          }
-          :acid(dating) => {
-            stated = if dating is :true_time { some(now() - error) } else { none }
-            record_addition(ann, pool, :muriatic_acid, 300, stated)
-            poured_since += 1
-          }
-        }
-
-        if offer(ann.get("{pool}/plan")) is :steps(done, _) { expect done <= poured_since }
-        wait(1h * hours)
-      }
-
-      move_clock(-error)
-    }
-  })
-}
-
-// A new pool whose reading was taken 40 hours ago. The first addition is made then, and each of the
-// others as soon as the one before has mixed in.
-fn dosed_pool(client: TestClient, water: Water, added: [(Product, Int)]) -> Text {
-  pool = add_pool(client)
-  var time = now() - 40h
-  record_reading(client, pool, water, time)
-  for (product, amount) in added {
-    record_addition(client, pool, product, amount, time)
-    time += product.wait
-  }
-
-  pool
-}
-
-fn plan_after(client: TestClient, water: Water, added: [(Product, Int)]) -> Reply {
-  client.get("{dosed_pool(client, water, added)}/plan")
-}
-
-fn plan_across_restart(client: TestClient, pool: Str) -> Reply {
-  shown = client.get("{pool}/plan")
-  kill()
-  start([])
-  expect client.get("{pool}/plan").body == shown.body
-  shown
-}
-
-fn last_mixed_at(client: TestClient, pool: Str) -> Moment {
-  time_at(client.get("{pool}/additions"), "additions.0.mixed_at") else panic("it has a time")
-}
-
-// A figure of the water that's expected after the next step.
-fn expected(shown: Reply, field: Str) -> Text {
-  shown.json_at("plan.steps.0.expected_water.{field}")
-}
-
-fn acid(ml: Int) -> (Product, Int) { (:muriatic_acid, ml) }
-fn baking_soda(grams: Int) -> (Product, Int) { (:baking_soda, grams) }
-fn soda_ash(grams: Int) -> (Product, Int) { (:soda_ash, grams) }
-
-test "amounts that are near their steps' finish the plan, and are listed as they were sent"
-    with scenarios {
-  with_server(() => {
-    ann = sign_up("ann")
-    pool = dosed_pool(ann, low_alkalinity, [acid(296), baking_soda(3_000)])
-    left = plan_across_restart(ann, pool)
-    expect offer(left) == :steps(2, [200]) and expected(left, "total_alkalinity") == "90.7"
-
-    record_addition(ann, pool, :muriatic_acid, 207, last_mixed_at(ann, pool))
-    finished = plan_across_restart(ann, pool)
-    expect offer(finished) == :steps(3, []) and finished.json_at("plan.still_off_target") == "[]"
-
-    listed = ann.get("{pool}/additions")
-    expect listed.int_at("additions.size") == 3
-    expect List.filled_by(3, i => listed.int_at("additions.{i}.amount")) == [207, 3_000, 296]
-  })
-}
-
-test "exactly 10% more or less is still the step, and changes the water to expect" with scenarios {
-  with_server(() => {
-    ann = sign_up("ann")
-    for (ml, ph, alkalinity) in [(270, "7.68", "93.3"), (330, "7.62", "92.7")] {
-      shown = plan_after(ann, low_alkalinity, [acid(ml)])
-      expect offer(shown) == :steps(1, [3_025, 200])
-      expect expected(shown, "ph") == ph and expected(shown, "total_alkalinity") == alkalinity
-    }
-
-    for (grams, alkalinity) in [(2_723, "87.4"), (3_327, "94.6")] {
-      shown = plan_after(ann, low_alkalinity, [acid(300), baking_soda(grams)])
-      expect offer(shown) == :steps(2, [200]) and expected(shown, "total_alkalinity") == alkalinity
-    }
-
-    for ml in [269, 331] {
-      expect offer(plan_after(ann, low_alkalinity, [acid(ml)])) == :no_plan("test_again")
-    }
-  })
-}
-
-test "each addition is held to its own step, and to its product and its wait" with scenarios {
-  with_server(() => {
-    ann = sign_up("ann")
-    all_short = plan_after(ann, low_alkalinity, [acid(270), baking_soda(2_723), acid(180)])
-    expect offer(all_short) == :steps(3, [])
-    expect offer(plan_after(ann, low_alkalinity, [acid(150), acid(150)])) == :no_plan("test_again")
-    expect offer(plan_after(ann, low_alkalinity, [acid(280), acid(20)])) == :no_plan("test_again")
-    expect offer(plan_after(ann, low_alkalinity, [soda_ash(300)])) == :no_plan("test_again")
-
-    pool = dosed_pool(ann, low_alkalinity, [acid(296)])
-    record_addition(ann, pool, :baking_soda, 3_000, last_mixed_at(ann, pool) - 1s)
-    expect_plan(ann, pool, :no_plan("test_again"), none)
-  })
-}
-
-test "what's still off target follows from the amount that went in" with scenarios {
-  water = Water {
-    ..ideal,
-    ph: 7.1,
-    total_alkalinity: 110,
-    calcium_hardness: 260,
-    dissolved_solids: 2_500,
-    temperature_celsius: 25,
-  }
-
-  with_server(() => {
-    ann = sign_up("ann")
-    whole = plan_after(ann, water, [])
-    expect offer(whole) == :steps(0, [1_085])
-    expect whole.json_at("plan.still_off_target") == `["alkalinity_high"]`
-
-    shown = plan_after(ann, water, [soda_ash(1_000)])
-    expect offer(shown) == :steps(1, []) and shown.json_at("plan.still_off_target") == "[]"
-    expect shown.text_at("balance") == "corrosive"
-  })
-}
-
-test "an amount that's over the limit can be the step, and all of it is predicted" with scenarios {
-  soft = Water { ..ideal, ph: 7.6, calcium_hardness: 150, temperature_celsius: 28 }
-  with_server(() => {
-    ann = sign_up("ann")
-    whole = plan_after(ann, soft, [])
-    expect offer(whole) == :steps(0, [6_000, 3_175])
-    expect whole.json_at("plan.steps.1.expected_water.calcium_hardness") == "274.9"
-
-    shown = plan_after(ann, soft, [(:calcium_chloride, 6_500)])
-    expect offer(shown) == :steps(1, [3_175]) and expected(shown, "calcium_hardness") == "281.7"
-  })
-}
-
-test "after a change of volume, an addition has to be within 10% of the new amount" with scenarios {
-  with_server(() => {
-    ann = sign_up("ann")
-    pool = add_pool(ann)
-    record_reading(ann, pool, low_alkalinity)
-    record_addition(ann, pool, :muriatic_acid, 300)
-    mixed_at = last_mixed_at(ann, pool)
-    expect_plan(ann, pool, :steps(1, [3_025, 200]), mixed_at)
-
-    _ = ann.patch(pool, `{"volume_liters":55000}`)
-    expect_plan(ann, pool, :steps(1, [3_325, 220]), mixed_at)
-    expect expected(ann.get("{pool}/plan"), "total_alkalinity") == "93.3"
-    _ = ann.patch(pool, `{"volume_liters":56000}`)
-    expect_plan(ann, pool, :no_plan("test_again"), mixed_at)
-  })
-}
-
-test "additions that followed an earlier release's plan are held to this one's" with scenarios {
-  water = Water {
-    ..ideal,
-    ph: 7.1,
-    total_alkalinity: 80,
-    calcium_hardness: 200,
-    temperature_celsius: 28,
-  }
-
-  with_server(() => {
-    ann = sign_up("ann")
-    expect offer(plan_after(ann, water, [soda_ash(930)])) == :steps(1, [])
-    expect offer(plan_after(ann, water, [soda_ash(1_070)])) == :no_plan("test_again")
-  })
-}
-
-test "the rest is withheld if what went in would make one of its steps scale the water"
-    with scenarios {
-  water = Water { ..ideal, ph: 6.8, total_alkalinity: 40, calcium_hardness: 400 }
-  with_server(() => {
-    ann = sign_up("ann")
-    expect offer(plan_after(ann, water, [soda_ash(1_175)])) == :steps(1, [2_700, 180])
-
-    // The index would be 0.32 after the baking soda, though the acid would bring it back.
-    expect offer(plan_after(ann, water, [soda_ash(1_292)])) == :no_plan("test_again")
-  })
-}
-
-test "the rest is withheld if what went in would make one of its steps harsh" with scenarios {
-  cold = Water {
-    ph: 7.99,
-    total_alkalinity: 30,
-    calcium_hardness: 230,
-    cyanuric_acid: 68,
-    dissolved_solids: 1_811,
-    temperature_celsius: 5,
-  }
-
-  with_server(() => {
-    ann = sign_up("ann")
-    expect offer(plan_after(ann, cold, [baking_soda(4_000)])) == :steps(1, [2_325, 205])
-
-    // The next step would take the pH to 8.21, with the index in range.
-    expect offer(plan_after(ann, cold, [baking_soda(4_400)])) == :no_plan("test_again")
-  })
-}
-
-test "there's no plan if what went in leaves water that can't be predicted" with scenarios {
-  brine = Water {
-    ..ideal,
-    ph: 7.6,
-    calcium_hardness: 190,
-    dissolved_solids: 49_905,
-    temperature_celsius: 35,
-  }
-
-  with_server(() => {
-    ann = sign_up("ann")
-    expect offer(plan_after(ann, brine, [(:calcium_chloride, 6_000)])) is :steps(1, _)
-    expect offer(plan_after(ann, brine, [(:calcium_chloride, 6_600)])) == :no_plan("test_again")
-  })
-}
-
-test "a plan isn't called finished if what went in leaves the water out of range" with scenarios {
-  water = Water { ..ideal, ph: 8.0, total_alkalinity: 160, calcium_hardness: 600 }
-  with_server(() => {
-    ann = sign_up("ann")
-    expect offer(plan_after(ann, water, [acid(1_250)])) == :steps(1, [])
-    expect offer(plan_after(ann, water, [acid(1_125)])) == :no_plan("test_again")
-  })
-}
-
-test "water that a short dose left out of range keeps a next step that brings it in"
-    with scenarios {
-  water = Water { ..ideal, ph: 6.9, total_alkalinity: 80, calcium_hardness: 250 }
-  with_server(() => {
-    ann = sign_up("ann")
-    shown = plan_after(ann, water, [soda_ash(1_080)])  // This leaves an index of -0.33.
-    expect offer(shown) == :steps(1, [390])
-    expect shown.json_at("plan.steps.0.expected_index") == "-0.119372"
-  })
-}
-
-// The claims take `mix_amount` as given, so this follows the pool by the handbook, with nothing
-// rounded. Each step's rounding may cost 0.05 ppm, and a whole plan's 0.02 of the index.
-test "however roughly I pour, the steps that I'm offered suit the real pool" (seed: u32) {
-  var rng = random.new(seed)
-  (water, volume) = (neglected_water(edit rng), between(edit rng, 500, 200_000))
-  whole = advice.Adviser {}.answer(advice.Question { pool_id: "", volume, water })
-  made = whole.plan else return
-  var poured = handbook.makeup_of(water), counted = List<Recorded>()
-  for step in made.steps {
-    amount = step.amount + between(edit rng, -1, 1) * (step.amount / 10)
-    added_at = counted.last()?.mixed_at else Moment.epoch()
-    counted.push(Recorded {
-      id: "",
-      addition: Addition { product: step.product, amount, added_at },
-      mixed_at: added_at + step.product.wait,
-    })
-
-    poured = handbook.dosed(poured, step.product, amount, volume)
-    left = advice_after(whole, water, volume, Moment.epoch(), counted).plan else continue
-    var makeup = poured
-    for next in left.steps {
-      makeup = handbook.dosed(makeup, next.product, next.amount, volume)
-      expect (F64(next.expected_water.total_alkalinity) - makeup.alkalinity * 50.04).abs() < 0.65
-      expect (F64(next.expected_water.calcium_hardness) - makeup.calcium * 100.09).abs() < 0.65
-      expect handbook.settled_index(water, makeup).abs() <= 0.32
-    }
-
-    expect handbook.settled_index(water, makeup).abs() <= 0.32
-  }
 }
