@@ -3,12 +3,66 @@ import ./handbook
 import ./samples { between, figures, ideal, low_alkalinity, neglected_water, water_with_index }
 import ./water { Hundredths, Tenths }
 
+fn plan_of(water: Water, volume: Liters) -> Plan {
+  plan_for(water, volume) else panic("there's a plan")
+}
+
 fn additions(water: Water, volume: Liters = 50_000) -> List<(Product, Int)>? {
   (try plan_for(water, volume)).steps.map(step => (step.dose.product, step.dose.amount))
 }
 
 fn order(water: Water) -> List<Product> {
-  (additions(water) else panic("there's a plan")).map(((product, _)) => product)
+  plan_of(water, 50_000).steps.map(step => step.dose.product)
+}
+
+// Every dose of this product that's safe to add to the water, from the smallest.
+fn safe_steps(water: Water, product: Product, volume: Liters) -> List<plan.Step> {
+  scoops = product.limit_for(volume) / product.scoop
+  doses = List.filled_by(scoops, i => Dose.measure(product, (i + 1) * product.scoop, volume))
+  doses.filter_map(dose => plan.safe_step(water, dose))
+}
+
+// Whether the water is corrosive, and every safe first addition leaves it at least this hard.
+fn takes_hardness(water: Water, volume: Liters, hardness: Tenths) -> Bool {
+  steps = Product.all.flat_map(product => safe_steps(water, product, volume))
+  water.balance() is :corrosive and steps.all(step => step.after.calcium_hardness >= hardness)
+}
+
+fn expect_no_needless_overshoot(water: Water, volume: Liters) {
+  made = plan_for(water, volume) else return
+  for step in made.steps {
+    (before, dose) = (step.before, step.dose)
+    was = before.index() else -1  // Water with no index is corrosive.
+    index = step.after.index() else panic("it's in range")
+
+    // A step overshoots if it moves the index away from zero, and leaves it past 0.2. One that
+    // comes from further out has only fallen short.
+    is_outward = if index > 0 { index > was } else { index < was }
+    if not is_outward or index.abs() <= 0.2 { continue }
+
+    // At a pH of 9 or more, baking soda is allowed to take it past -0.2.
+    if dose.product is :baking_soda and before.ph >= 9 and index < 0 { continue }
+
+    // Any other has to be bringing the water into range, by the least of its product that does.
+    expect not before.is_in_range()
+    expect safe_steps(before, dose.product, volume).first() == step
+  }
+}
+
+// Whether acid follows soda ash, where less soda ash alone would leave nothing more off target.
+fn has_needless_acid(water: Water, volume: Liters) -> Bool {
+  steps = (plan_for(water, volume) else return false).steps
+  for i in 1..steps.size {
+    (soda, acid) = (steps[i - 1], steps[i])
+    if soda.dose.product is not :soda_ash or acid.dose.product is not :muriatic_acid { continue }
+    left = targets.concerns(acid.after)
+    for less in safe_steps(soda.before, :soda_ash, volume) {
+      if less.dose.amount >= soda.dose.amount { break }
+      if targets.concerns(less.after).all(concern => left.has(concern)) { return true }
+    }
+  }
+
+  false
 }
 
 test "ideal water needs nothing" { expect additions(ideal)?.size == 0 }
@@ -76,11 +130,7 @@ test "a plan is withheld only if no dose of any product would be safe" (seed: u3
   var rng = random.new(seed)
   (water, volume) = (neglected_water(edit rng), between(edit rng, 500, 20_000))
   if plan_for(water, volume) is not none { return }
-  for product in Product.all {
-    for amount in 0..=product.limit_for(volume) by product.scoop {
-      expect plan.safe_step(water, Dose.measure(product, amount, volume)) is none
-    }
-  }
+  for product in Product.all { expect safe_steps(water, product, volume).is_empty() }
 }
 
 // Above pH 9, a little baking soda can lower the index. The planner only uses it to raise one.
@@ -99,22 +149,8 @@ test "unusual water is refused a plan only if no dose that the planner uses is s
   if plan_for(water, volume) is not none { return }
   for product in Product.all {
     if product is :baking_soda and water.ph > 9 and water.balance() is :scaling { continue }
-    for amount in 0..=product.limit_for(volume) by product.scoop {
-      expect plan.safe_step(water, Dose.measure(product, amount, volume)) is none
-    }
+    expect safe_steps(water, product, volume).is_empty()
   }
-}
-
-// Whether the water is corrosive, and every safe first addition leaves it at least this hard.
-fn takes_hardness(water: Water, volume: Liters, hardness: Tenths) -> Bool {
-  for product in Product.all {
-    for amount in 0..=product.limit_for(volume) by product.scoop {
-      step = plan.safe_step(water, Dose.measure(product, amount, volume)) else continue
-      if step.after.calcium_hardness < hardness { return false }
-    }
-  }
-
-  water.balance() is :corrosive
 }
 
 test "a plan never makes water too hard, unless nothing less would balance it" (seed: u32) {
@@ -152,13 +188,6 @@ test "a spa that has enough calcium gets none, if another product would balance 
   expect targets.concerns(made.end()) == []
 }
 
-// Every dose of this product that's safe to add to the water, from the smallest.
-fn safe_steps(water: Water, product: Product, volume: Liters) -> List<plan.Step> {
-  scoops = product.limit_for(volume) / product.scoop
-  doses = List.filled_by(scoops, i => Dose.measure(product, (i + 1) * product.scoop, volume))
-  doses.filter_map(dose => plan.safe_step(water, dose))
-}
-
 // The choice is hardest in a spa, where one scoop goes a long way.
 test "water that has enough calcium gets more only if nothing else would balance it" (seed: u32) {
   var rng = random.new(seed)
@@ -190,10 +219,6 @@ test "a summer pool's plan leaves nothing off target that chemicals can mend" (s
 
   made = plan_for(water, between(edit rng, 20_000, 2_000_000)) else panic("there's a plan")
   expect targets.concerns(made.end()).all(concern => concern is :alkalinity_high)
-}
-
-fn plan_of(water: Water, volume: Liters) -> Plan {
-  plan_for(water, volume) else panic("there's a plan")
 }
 
 test "soda ash doesn't give water with nothing wrong too much alkalinity" {
@@ -228,19 +253,6 @@ test "a spa gets no more acid than brings it into range, if more would overshoot
   if volume == 900 { expect made.steps.size == 1 }
 }
 
-fn expect_no_needless_overshoot(water: Water, volume: Liters) {
-  made = plan_for(water, volume) else return
-  for step in made.steps {
-    (before, dose) = (step.before, step.dose)
-    after = step.after.index() else panic("it's in range")
-    has_risen = (before.index() else -1) < after
-    if after.abs() <= 0.2 or has_risen != (after > 0) or before.index() == after { continue }
-    if dose.product is :baking_soda and before.ph >= 9 and after < 0 { continue }
-    expect not before.is_in_range()
-    expect safe_steps(before, dose.product, volume).first() == step
-  }
-}
-
 test "a dose overshoots past 0.2 only if no smaller one gets into range" (seed: u32) {
   var rng = random.new(seed)
   for _ in 0..10 {
@@ -269,21 +281,6 @@ test "a pool gets less soda ash, and not acid to undo it" {
   made = plan_of(water, 50_000)
   expect order(water) == [:soda_ash] and made.steps[0].dose.amount < too_much
   expect targets.concerns(made.end()) == []
-}
-
-fn has_needless_acid(water: Water, volume: Liters) -> Bool {
-  steps = (plan_for(water, volume) else return false).steps
-  for i in 1..steps.size {
-    (soda, acid) = (steps[i - 1], steps[i])
-    if soda.dose.product is not :soda_ash or acid.dose.product is not :muriatic_acid { continue }
-    left = targets.concerns(acid.after)
-    for less in safe_steps(soda.before, :soda_ash, volume) {
-      if less.dose.amount >= soda.dose.amount { break }
-      if targets.concerns(less.after).all(concern => left.has(concern)) { return true }
-    }
-  }
-
-  false
 }
 
 test "acid follows soda ash only if less soda ash would be unsafe or leave more off target" (
