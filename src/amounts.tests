@@ -7,7 +7,7 @@ import ./handbook
 import ./offers { expect_plan, last_mixed_at, offer, plan_across_restart }
 import ./products { Product }
 import ./progress { advice_after }
-import ./samples { between, ideal, low_alkalinity, neglected_water }
+import ./samples { between, figures, ideal, low_alkalinity, neglected_water }
 import ./scenes { add_pool, now, record_addition, record_reading, sign_up, with_server }
 import ./state { Addition }
 import ./water { Water }
@@ -224,6 +224,24 @@ test "water that a short dose left out of range keeps a next step that brings it
     shown = plan_after(ann, water, [soda_ash(1_080)])  // This leaves an index of -0.33.
     expect offer(shown) == :steps(1, [390])
     expect shown.json_at("plan.steps.0.expected_index") == "-0.119372"
+  })
+}
+
+test "a plan goes on after a step that left the pH harsh, if the rest is safe" with scenarios {
+  with_server(() => {
+    ann = sign_up("ann")
+    pool = add_pool(ann)
+    record_reading(ann, pool, figures(7.7, 70, 100, 0, 2_900, 13))
+    whole = ann.get("{pool}/plan")
+    expect offer(whole) == :steps(0, [265, 6_000, 5_625, 190])
+    expect List.filled_by(4, i => whole.text_at("plan.steps.{i}.product"))
+      == ["soda_ash", "calcium_chloride", "calcium_chloride", "muriatic_acid"]
+    expect whole.json_at("plan.still_off_target") == "[]"
+
+    record_addition(ann, pool, :soda_ash, 291)
+    shown = ann.get("{pool}/plan")
+    expect offer(shown) == :steps(1, [6_000, 5_625, 190]) and expected(shown, "ph") == "8.23"
+    expect shown.json_at("plan.still_off_target") == `["ph_high"]`
   })
 }
 

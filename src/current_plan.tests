@@ -3,18 +3,31 @@ import server/scenarios { TestClient, kill, move_clock, power_loss, start, wait 
 import ./handbook
 import ./mixing
 import ./products { Product }
-import ./samples { ideal, low_alkalinity }
+import ./samples { figures, ideal, low_alkalinity }
 import ./scenes {
   add_pool, add_strip, fresh_plan, now, record_addition, record_reading, send_addition,
   send_reading, sign_up, time_at, with_server,
 }
 import ./targets
+import ./water { Hardness }
 
 const high_ph = Water { ..ideal, ph: 8.2 }
 const soft = Water { ..ideal, calcium_hardness: 150, temperature_celsius: 30 }
 
 fn first_product(client: TestClient, pool: Str) -> Text {
   client.get("{pool}/plan").text_at("plan.steps.0.product")
+}
+
+// Each step of this plan, as a technician would read it out.
+fn instructions(shown: scenarios.Reply) -> List<Text> {
+  json.parse(shown.body).at("plan").at("steps").items().map(step => {
+    amount = "{step.at("amount").int()} {step.at("unit").text()}"
+    "{amount} of {step.at("product").text()}, then {step.at("wait_minutes").int()} minutes"
+  })
+}
+
+fn is_index_of(sent: json.Node, water: Water) -> Bool {
+  (sent.float() - handbook.index(water)).abs() < 0.002
 }
 
 test "a plan lists each addition, its wait and the water to expect" with scenarios {
@@ -38,18 +51,9 @@ test "a plan lists each addition, its wait and the water to expect" with scenari
   })
 }
 
-// Each step of the plan for this water, as a technician would read it out.
-fn instructions(water: Water) -> List<Text> {
-  shown = fresh_plan(sign_up("ann"), water)
-  json.parse(shown.body).at("plan").at("steps").items().map(step => {
-    amount = "{step.at("amount").int()} {step.at("unit").text()}"
-    "{amount} of {step.at("product").text()}, then {step.at("wait_minutes").int()} minutes"
-  })
-}
-
 test "acid is sent in ml, and waits keep it apart from baking soda" with scenarios {
   with_server(() => {
-    expect instructions(low_alkalinity) == [
+    expect instructions(fresh_plan(sign_up("ann"), low_alkalinity)) == [
       "300 ml of muriatic_acid, then 240 minutes",
       "3025 g of baking_soda, then 360 minutes",
       "200 ml of muriatic_acid, then 240 minutes",
@@ -59,13 +63,44 @@ test "acid is sent in ml, and waits keep it apart from baking soda" with scenari
 
 test "soda ash is sent in grams, with its own wait" with scenarios {
   with_server(() => {
-    expect instructions(Water { ..ideal, ph: 7.1, total_alkalinity: 70, calcium_hardness: 350 })
+    water = Water { ..ideal, ph: 7.1, total_alkalinity: 70, calcium_hardness: 350 }
+    expect instructions(fresh_plan(sign_up("ann"), water))
       == ["2500 g of baking_soda, then 360 minutes", "585 g of soda_ash, then 360 minutes"]
   })
 }
 
-fn is_index_of(sent: json.Node, water: Water) -> Bool {
-  (sent.float() - handbook.index(water)).abs() < 0.002
+test "a plan for water that was off target may be on target partway, and end off it"
+    with scenarios {
+  with_server(() => {
+    shown = fresh_plan(sign_up("ann"), figures(7.04, 123.7, 282, 89, 3_500, 30))
+    expect instructions(shown)
+      == ["1200 g of soda_ash, then 360 minutes", "490 g of soda_ash, then 360 minutes"]
+    expect shown.json_at("plan.steps.0.expected_water.total_alkalinity") == "146.4"
+    expect shown.json_at("plan.steps.1.expected_water.total_alkalinity") == "155.7"
+    expect shown.json_at("plan.still_off_target") == `["alkalinity_high"]`
+  })
+}
+
+test "a spa with a hardness of 200 gets no calcium, even if that leaves more off target"
+    with scenarios {
+  (hardness, step, still_off_target) = each<(Hardness, Text, Text)>(
+    (200, "25 g of baking_soda, then 360 minutes", `["alkalinity_high"]`),
+    (199.9, "50 g of calcium_chloride, then 720 minutes", "[]"),
+  )
+
+  with_server(() => {
+    shown = fresh_plan(sign_up("ann"), figures(7.4, 100, hardness, 0, 1_700, 23), 500)
+    expect instructions(shown) == [step]
+    expect shown.json_at("plan.still_off_target") == still_off_target
+  })
+}
+
+test "a scaling spa gets one scoop of acid, though that leaves its alkalinity low" with scenarios {
+  with_server(() => {
+    shown = fresh_plan(sign_up("ann"), figures(7.74, 94, 515, 58, 5_327, 29), 500)
+    expect instructions(shown) == ["5 ml of muriatic_acid, then 240 minutes"]
+    expect shown.json_at("plan.still_off_target") == `["alkalinity_low","calcium_high"]`
+  })
 }
 
 test "the reply has the index of the reading, and of the water after each step" with scenarios {
@@ -91,6 +126,23 @@ test "the reply has the index of the reading, and of the water after each step" 
     }
 
     expect ann.get("{pool}/plan").body == body  // This one comes from the cache.
+  })
+}
+
+test "based_on has just its four fields, even for a reading that's mistimed" with scenarios {
+  with_server(() => {
+    ann = sign_up("ann")
+    (lido, spa) = (add_pool(ann), add_pool(ann))
+    move_clock(1h)
+    record_addition(ann, spa, :muriatic_acid, 300)
+    move_clock(-1h)
+    for (pool, reason) in [(lido, "null"), (spa, `"test_again"`)] {
+      record_reading(ann, pool, low_alkalinity)
+      shown = ann.get("{pool}/plan")
+      fields = json.parse(shown.body).at("based_on").entries().map(field => field.name)
+      expect fields == ["reading_id", "taken_at", "water", "volume_liters"]
+      expect shown.json_at("no_plan_reason") == reason
+    }
   })
 }
 

@@ -1,6 +1,8 @@
 import server/scenarios
-import ./samples { ideal }
-import ./scenes { add_pool, id_of, record_reading, send_reading, share, sign_up, with_server }
+import ./samples { ideal, low_alkalinity }
+import ./scenes {
+  add_pool, id_of, record_addition, record_reading, send_reading, share, sign_up, with_server,
+}
 
 test "a technician records readings, an owner only looks, and neither manages" with scenarios {
   with_server(() => {
@@ -19,6 +21,21 @@ test "a technician records readings, an owner only looks, and neither manages" w
       expect person.patch(pool, `{"volume_liters":1}`).status() == 403
       expect person.put("{pool}/people/{tom_id}", `{"role":"owner"}`).status() == 403
     }
+  })
+}
+
+test "a technician who is made an owner is listed once, and records only additions" with scenarios {
+  with_server(() => {
+    (ann, tom) = (sign_up("ann"), sign_up("tom"))
+    pool = add_pool(ann)
+    _ = share(ann, pool, tom, "technician")
+    record_reading(tom, pool, low_alkalinity)
+    tom_id = share(ann, pool, tom, "owner")
+
+    people = json.parse(ann.get("{pool}/people").body).at("people").decode<List<Person>>()
+    expect people.filter(person => person.id == tom_id).map(person => person.role) == [:owner]
+    expect send_reading(tom, pool, low_alkalinity).status() == 403
+    record_addition(tom, pool, :muriatic_acid, 300)
   })
 }
 

@@ -1,5 +1,7 @@
 import server/scenarios { anonymous }
-import ./scenes { add_pool, sign_up, with_server }
+import ./offers { offer }
+import ./samples { low_alkalinity }
+import ./scenes { add_pool, record_reading, sign_up, with_server }
 
 test "a member adds a pool, which needs a name and a volume" with scenarios {
   with_server(() => {
@@ -23,6 +25,26 @@ test "a member sees and changes their own pools, and nobody else's" with scenari
     shown = ann.get(pool)
     expect shown.text_at("name") == "ann's pool" and shown.text_at("role") == "manager"
     expect shown.int_at("volume_liters") == 42_000
+  })
+}
+
+test "a name and a volume are each changed alone, up to their limits" with scenarios {
+  with_server(() => {
+    ann = sign_up("ann")
+    (pool, longest) = (add_pool(ann), "é".repeat(200))
+    record_reading(ann, pool, low_alkalinity)
+    expect ann.patch(pool, json.object().put("name", "{longest}é").finish()).status() == 400
+    expect ann.patch(pool, json.object().put("name", longest).finish()).status() == 200
+    expect ann.get(pool).int_at("volume_liters") == 50_000
+
+    expect ann.patch(pool, `{"volume_liters":100000001}`).status() == 400
+    expect ann.patch(pool, `{"volume_liters":100000000}`).status() == 200
+    expect ann.get(pool).text_at("name") == longest
+
+    shown = ann.get("{pool}/plan")
+    expect offer(shown) == :steps(0, [603_635, 6_051_575, 404_205])
+    expect List.filled_by(3, i => shown.text_at("plan.steps.{i}.product"))
+      == ["muriatic_acid", "baking_soda", "muriatic_acid"]
   })
 }
 

@@ -1,6 +1,6 @@
 import tasks
 import server/scenarios { move_clock, wait }
-import ./samples { ideal }
+import ./samples { ideal, low_alkalinity }
 import ./scenes {
   add_pool, add_strip, listed_ids, now, reading, readings_path, record_reading, send_reading,
   sign_up, with_server,
@@ -72,6 +72,25 @@ test "readings are listed by when they were taken, and then by when they arrived
       time => send_reading(ann, pool, ideal, time).text_at("id")
     )
     expect listed_ids(ann, pool, "readings") == [ids[2], ids[0], ids[1], ids[3]]
+  })
+}
+
+test "a page has 50 readings, unless it asks for 1 to 200" with scenarios {
+  with_server(() => {
+    ann = sign_up("ann")
+    pool = add_pool(ann)
+    ids = List.filled_by(51, _ => send_reading(ann, pool, low_alkalinity).text_at("id"))
+    expect listed_ids(ann, pool, "readings") == ids[1..].reversed()
+
+    next = ann.get("{pool}/readings").text_at("next").percent_encode()
+    last_page = ann.get("{pool}/readings?from={next}")
+    expect last_page.int_at("readings.size") == 1 and last_page.text_at("readings.0.id") == ids[0]
+    expect last_page.json_at("next") == "null"
+
+    expect ann.get("{pool}/readings?limit=200").int_at("readings.size") == 51
+    for limit in [0, 201] {
+      expect ann.get("{pool}/readings?limit={limit}").status() == 400
+    }
   })
 }
 
