@@ -52,7 +52,11 @@ pub fn Plan.starting_with(start: Water, dose: Dose) -> Plan? {
   claim if result is some(plan) { plan.start == start and plan.volume == dose.volume }
   claim if result is some(plan) { plan.steps.size == 1 }
 
-  Plan { volume: dose.volume, start, steps: [try allowed_step(start, start, dose)] }
+  Plan {
+    volume: dose.volume,
+    start,
+    steps: [try Stage.first(start, dose.volume).allowed_step(dose)],
+  }
 }
 
 // This plan followed by one more dose, if that's allowed.
@@ -61,9 +65,9 @@ pub fn Plan.followed_by(take self, dose: Dose) -> Plan? {
 
   claim if result is some(plan) { plan.start == @start and plan.volume == @volume }
   claim if result is some(plan) { plan.steps.size == @steps.size + 1 }
-  claim (result is not none) == (allowed_step(@start, @end(), dose) is not none)
+  claim (result is not none) == (@next_stage().allowed_step(dose) is not none)
 
-  step = try allowed_step(@start, @end(), dose)
+  step = try @next_stage().allowed_step(dose)
   Plan { ..self, steps: @steps + [step] }
 }
 
@@ -74,7 +78,7 @@ pub fn Plan.ending_with(self, dose: Dose) -> Plan? {
   claim if result is some(plan) { plan.start == @start and plan.volume == @volume }
   claim if result is some(plan) { plan.steps.size == @steps.size }
 
-  step = try allowed_step(@start, (try @steps.last()).before, dose)
+  step = try (try @last_stage()).allowed_step(dose)
   Plan { ..self, steps: @steps[..@steps.size - 1] + [step] }
 }
 
@@ -85,16 +89,31 @@ pub fn Plan.end(self) -> Water {
   @steps.last()?.after else @start
 }
 
-// A step that a plan for `start` may have. The targets aren't part of being safe, since amounts
-// that were poured roughly may miss them.
-pub fn allowed_step(start: Water, before: Water, dose: Dose) -> Step? {
-  step = try safe_step(before, dose)
-  if spoils(start, step.after) { none } else { step }
+// A point in a plan at which a dose may be added. `start` is the water as it was tested, and
+// `water` is what the steps so far have left. Only this module pairs them, so they can't be
+// swapped.
+pub type Stage { pub readonly volume: Liters, pub readonly start: Water, pub readonly water: Water }
+
+pub fn Stage.first(start: Water, volume: Liters) -> Stage { Stage { volume, start, water: start } }
+
+// Where another step would be added.
+pub fn Plan.next_stage(self) -> Stage { Stage { volume: @volume, start: @start, water: @end() } }
+
+// Where the last step was added.
+pub fn Plan.last_stage(self) -> Stage? {
+  Stage { volume: @volume, start: @start, water: (try @steps.last()).before }
 }
 
-// Whether water that had nothing wrong with it is now off target.
-pub fn spoils(start: Water, after: Water) -> Bool {
-  targets.are_met(start) and start.is_in_range() and not targets.are_met(after)
+// A step that the plan may have here. The targets aren't part of being safe, since amounts that
+// were poured roughly may miss them.
+pub fn Stage.allowed_step(self, dose: Dose) -> Step? {
+  step = try safe_step(@water, dose)
+  if @is_spoiled(step.after) { none } else { step }
+}
+
+// Whether water that had nothing wrong with it would now be off target.
+pub fn Stage.is_spoiled(self, after: Water) -> Bool {
+  targets.are_met(@start) and @start.is_in_range() and not targets.are_met(after)
 }
 
 pub fn safe_step(before: Water, dose: Dose) -> Step? {

@@ -2,7 +2,7 @@
 // a plan less useful, but not unsafe.
 import ./bisect
 import ./mixing
-import ./plan { Plan }
+import ./plan { Plan, Stage }
 import ./products { Dose, Liters, Product }
 import ./targets { Concern }
 import ./water { Index, Ph, Water }
@@ -31,7 +31,7 @@ pub fn plan_for(water: Water, volume: Liters) -> Plan? {
     // Without this, the prover has to assume that planning returns.
     invariant made.start == water and made.volume == volume and made.steps.size <= turn
 
-    dose = next_dose(made.end(), water, volume) else break
+    dose = next_dose(made.next_stage()) else break
     made = with_less_soda_ash(made, dose)
       else made.followed_by(dose)
       else panic("next_dose offers only allowed doses")
@@ -54,7 +54,7 @@ fn with_less_soda_ash(made: Plan, next: Dose) -> Plan? {
 
   // Aim for the pH that the acid would leave. That's with a little less alkalinity, so if it falls
   // short of the range or the target, go on until one more scoop reaches them.
-  aimed = largest_dose(soda_ash, last.before, made.volume, after => {
+  aimed = largest_dose(try made.last_stage(), soda_ash, after => {
     after.ph <= undone.ph or after.is_under_range() or is_new(:alkalinity_low, after, undone)
   })
 
@@ -76,7 +76,8 @@ fn rescue(water: Water, volume: Liters) -> Plan? {
   claim if result is some(made) { made.start == water and made.volume == volume }
   claim if result is some(made) { made.steps.size == 1 }
 
-  if next_dose(water, water, volume) is some(dose) { return Plan.starting_with(water, dose) }
+  stage = Stage.first(water, volume)
+  if next_dose(stage) is some(dose) { return Plan.starting_with(water, dose) }
 
   // The pH comes first, because it's the easiest to put back. Only fresh water takes calcium out,
   // so water that has enough gets more only if nothing else will do.
@@ -90,7 +91,7 @@ fn rescue(water: Water, volume: Liters) -> Plan? {
   if rescue_by(others + [calcium], water, volume) is some(started) { return started }
 
   // An excess of calcium is the last resort, by the fewest scoops.
-  Plan.starting_with(water, fewest_scoops(calcium, water, volume))
+  Plan.starting_with(water, fewest_scoops(stage, calcium))
 }
 
 // Aims just inside the range, and further in if whole scoops of each product fall short of that.
@@ -98,15 +99,16 @@ fn rescue_by(products: [Product], water: Water, volume: Liters) -> Plan? {
   claim if result is some(made) { made.start == water and made.volume == volume }
   claim if result is some(made) { made.steps.size == 1 }
 
+  stage = Stage.first(water, volume)
   for bound in [-margin, 0, 0.3] {
     for product in products {
-      dose = largest_dose(product, water, volume, after => {
+      dose = largest_dose(stage, product, after => {
         is_within(bound, product, water, after) and not is_overhardened(water, after)
       })
 
       started = Plan.starting_with(water, dose) else continue
       if not overshoots(water, started.end()) { return started }
-      return Plan.starting_with(water, fewest_scoops(product, water, volume)) else started
+      return Plan.starting_with(water, fewest_scoops(stage, product)) else started
     }
   }
 
@@ -114,14 +116,14 @@ fn rescue_by(products: [Product], water: Water, volume: Liters) -> Plan? {
 }
 
 // The smallest dose that takes unbalanced water as far as the range, or else the largest there is.
-fn fewest_scoops(product: Product, water: Water, volume: Liters) -> Dose {
-  claim result.volume == volume
+fn fewest_scoops(stage: Stage, product: Product) -> Dose {
+  claim result.volume == stage.volume
 
-  too_little = largest_dose(product, water, volume, after => {
-    not after.is_in_range() and after.is_under_range() == water.is_under_range()
+  too_little = largest_dose(stage, product, after => {
+    not after.is_in_range() and after.is_under_range() == stage.water.is_under_range()
   })
 
-  Dose.measure(product, too_little.amount + product.scoop, volume)
+  Dose.measure(product, too_little.amount + product.scoop, stage.volume)
 }
 
 // Whether the index has moved outward, and is now past the margin.
@@ -137,35 +139,30 @@ fn is_overhardened(before: Water, after: Water) -> Bool {
 
 // The usual order is alkalinity, pH and then calcium. But a product waits its turn if the index
 // has no room for its whole dose and has room for a larger share of another's.
-fn next_dose(water: Water, start: Water, volume: Liters) -> Dose? {
+fn next_dose(stage: Stage) -> Dose? {
   claim if result is some(dose) {
-    dose.volume == volume and plan.allowed_step(start, water, dose) is not none
+    dose.volume == stage.volume and stage.allowed_step(dose) is not none
   }
 
-  goal = targets.goal_for(water, start)
-  options = Product.all.filter_map(product => option_for(product, water, start, goal, volume))
+  goal = targets.goal_for(water: stage.water, start: stage.start)
+  options = Product.all.filter_map(product => option_for(stage, product, goal))
   options.min_by(option => -option.percent_of_need)?.dose
 }
 
 data Option { dose: Dose, percent_of_need: Int }
 
 // As much of the needed dose as there's room for, or none if that isn't allowed or worthwhile.
-fn option_for(
-  product: Product,
-  water: Water,
-  start: Water,
-  goal: Water,
-  volume: Liters,
-) -> Option? {
+fn option_for(stage: Stage, product: Product, goal: Water) -> Option? {
+  water = stage.water
   if not is_needed(product, water, goal) { return none }
-  needed = largest_dose(product, water, volume, after => stops_by(goal, product, after))
-  dose = largest_dose(product, water, volume, after => {
+  needed = largest_dose(stage, product, after => stops_by(goal, product, after))
+  dose = largest_dose(stage, product, after => {
     stops_by(goal, product, after)
       and is_within(margin, product, water, after)
-      and not plan.spoils(start, after)
+      and not stage.is_spoiled(after)
   })
 
-  step = try plan.allowed_step(start, water, dose)
+  step = try stage.allowed_step(dose)
 
   // Baking soda pulls a high pH down, and the index with it, which `is_within` doesn't stop.
   if water.ph < caustic_ph and overshoots(water, step.after) { return none }
@@ -207,16 +204,12 @@ fn is_within(bound: Index, product: Product, before: Water, after: Water) -> Boo
 }
 
 // Finds the most that leaves the water acceptable, and measures that out.
-fn largest_dose(
-  product: Product,
-  water: Water,
-  volume: Liters,
-  accepts: fn(Water) -> Bool,
-) -> Dose {
-  claim result.volume == volume
+fn largest_dose(stage: Stage, product: Product, accepts: fn(Water) -> Bool) -> Dose {
+  claim result.volume == stage.volume
 
+  volume = stage.volume
   wanted = bisect.last_where(product.limit_for(volume), amount => {
-    mixing.mix(water, Dose.measure(product, amount, volume)) is some(after) and accepts(after)
+    mixing.mix(stage.water, Dose.measure(product, amount, volume)) is some(after) and accepts(after)
   })
 
   Dose.measure(product, wanted, volume)
