@@ -1,20 +1,14 @@
-// Chooses the doses and their order. A Plan accepts only safe steps, so a poor choice here can make
-// a plan less useful, but not unsafe.
-import ./bisect
+// Chooses the products and their order, and asks sizing.stet how much of each to add. A Plan
+// accepts only safe steps, so a poor choice here can make a plan less useful, but not unsafe.
 import ./mixing
 import ./plan { Plan, Stage }
 import ./products { Dose, Liters, Product }
+import ./sizing
 import ./targets { Concern }
-import ./water { Index, Ph, Water }
+import ./water { Index, Water }
 
 // A prediction this far from the reading isn't worth following, so the pool is tested again.
 pub const max_steps = 12
-
-// Doses stop here, short of the allowed range's ends, since test kits aren't exact.
-const margin: Index = 0.2
-
-// At this pH or more, baking soda may lower the index past the margin.
-const caustic_ph: Ph = 9
 
 // A dose that's cut short has to move the index this much to be worth a step and its wait.
 const least_progress: Index = 0.03
@@ -54,7 +48,7 @@ fn with_less_soda_ash(made: Plan, next: Dose) -> Plan? {
 
   // Aim for the pH that the acid would leave. That's with a little less alkalinity, so if it falls
   // short of the range or the target, go on until one more scoop reaches them.
-  aimed = largest_dose(try made.last_stage(), soda_ash, after => {
+  aimed = sizing.largest_dose(try made.last_stage(), soda_ash, after => {
     after.ph <= undone.ph or after.is_under_range() or is_new(:alkalinity_low, after, undone)
   })
 
@@ -77,60 +71,40 @@ fn rescue(water: Water, volume: Liters) -> Plan? {
   claim if result is some(made) { made.steps.size == 1 }
 
   stage = Stage.first(water, volume)
-  if next_dose(stage) is some(dose) { return Plan.starting_with(water, dose) }
-
-  // The pH comes first, because it's the easiest to put back. Only fresh water takes calcium out,
-  // so water that has enough gets more only if nothing else will do.
-  others: List<Product> = [:muriatic_acid, :soda_ash, :baking_soda]
-  calcium = Product.calcium_chloride
-  if not targets.applies(:calcium_low, water)
-      and rescue_by(others, water, volume) is some(started) {
-    return started
-  }
-
-  if rescue_by(others + [calcium], water, volume) is some(started) { return started }
-
-  // An excess of calcium is the last resort, by the fewest scoops.
-  Plan.starting_with(water, fewest_scoops(stage, calcium))
+  Plan.starting_with(water, next_dose(stage) else rescue_dose(stage))
 }
 
-// Aims just inside the range, and further in if whole scoops of each product fall short of that.
-fn rescue_by(products: [Product], water: Water, volume: Liters) -> Plan? {
-  claim if result is some(made) { made.start == water and made.volume == volume }
-  claim if result is some(made) { made.steps.size == 1 }
+// The pH comes first, because it's the easiest to put back. Only fresh water takes calcium out, so
+// water that has enough gets more only if nothing else will do. The last resort is to make it too
+// hard, by the fewest scoops.
+fn rescue_dose(stage: Stage) -> Dose {
+  claim result.volume == stage.volume
 
-  stage = Stage.first(water, volume)
-  for bound in [-margin, 0, 0.3] {
+  others: List<Product> = [:muriatic_acid, :soda_ash, :baking_soda]
+  calcium = Product.calcium_chloride
+  dose = if targets.applies(:calcium_low, stage.water) {
+    rescue_by(others + [calcium], stage)
+  } else {
+    rescue_by(others, stage) else rescue_by([calcium], stage)
+  }
+
+  dose else sizing.fewest_scoops(stage, calcium)
+}
+
+// Stops at the margin that the index comes to first, and goes further only if whole scoops of each
+// product fall short of the range. None of these doses makes the water too hard.
+fn rescue_by(products: [Product], stage: Stage) -> Dose? {
+  claim if result is some(dose) { dose.volume == stage.volume }
+
+  for stop in [sizing.Stop.near_margin, :zero, :far_end] {
     for product in products {
-      dose = largest_dose(stage, product, after => {
-        is_within(bound, product, water, after) and not is_overhardened(water, after)
-      })
-
-      started = Plan.starting_with(water, dose) else continue
-      if not overshoots(water, started.end()) { return started }
-      return Plan.starting_with(water, fewest_scoops(stage, product)) else started
+      dose =
+        sizing.into_range(stop, stage, product, after => not is_overhardened(stage.water, after))
+      if dose is not none { return dose }
     }
   }
 
   none
-}
-
-// The smallest dose that takes unbalanced water as far as the range, or else the largest there is.
-fn fewest_scoops(stage: Stage, product: Product) -> Dose {
-  claim result.volume == stage.volume
-
-  too_little = largest_dose(stage, product, after => {
-    not after.is_in_range() and after.is_under_range() == stage.water.is_under_range()
-  })
-
-  Dose.measure(product, too_little.amount + product.scoop, stage.volume)
-}
-
-// Whether the index has moved outward, and is now past the margin.
-fn overshoots(before: Water, after: Water) -> Bool {
-  index = after.index() else return true
-  was = before.index() else return index > margin
-  index > max(was, margin) or index < min(was, -margin)
 }
 
 fn is_overhardened(before: Water, after: Water) -> Bool {
@@ -155,17 +129,9 @@ data Option { dose: Dose, percent_of_need: Int }
 fn option_for(stage: Stage, product: Product, goal: Water) -> Option? {
   water = stage.water
   if not is_needed(product, water, goal) { return none }
-  needed = largest_dose(stage, product, after => stops_by(goal, product, after))
-  dose = largest_dose(stage, product, after => {
-    stops_by(goal, product, after)
-      and is_within(margin, product, water, after)
-      and not stage.is_spoiled(after)
-  })
-
-  step = try stage.allowed_step(dose)
-
-  // Baking soda pulls a high pH down, and the index with it, which `is_within` doesn't stop.
-  if water.ph < caustic_ph and overshoots(water, step.after) { return none }
+  step = try sizing.up_to_margin(stage, product, after => stops_by(goal, product, after))
+  dose = step.dose
+  needed = sizing.largest_dose(stage, product, after => stops_by(goal, product, after))
   if dose.amount >= needed.amount { return Option { dose, percent_of_need: 100 } }
   if water.is_in_range() {
     progress = (try step.after.index()) - (try water.index())
@@ -192,25 +158,4 @@ fn stops_by(goal: Water, product: Product, after: Water) -> Bool {
     :muriatic_acid => after.ph >= goal.ph
     :calcium_chloride => after.calcium_hardness <= goal.calcium_hardness
   }
-}
-
-// Whether the index hasn't gone more than `bound` past zero, in the direction that the product
-// moves it, and the pH hasn't turned harsh.
-fn is_within(bound: Index, product: Product, before: Water, after: Water) -> Bool {
-  if plan.is_harsher(before, after) { return false }
-  lowers_index = product is :muriatic_acid
-  index = after.index() else return not lowers_index
-  if lowers_index { -index <= bound } else { index <= bound }
-}
-
-// Finds the most that leaves the water acceptable, and measures that out.
-fn largest_dose(stage: Stage, product: Product, accepts: fn(Water) -> Bool) -> Dose {
-  claim result.volume == stage.volume
-
-  volume = stage.volume
-  wanted = bisect.last_where(product.limit_for(volume), amount => {
-    mixing.mix(stage.water, Dose.measure(product, amount, volume)) is some(after) and accepts(after)
-  })
-
-  Dose.measure(product, wanted, volume)
 }
