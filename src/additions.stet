@@ -1,11 +1,11 @@
-// The routes that record and list what has been added to a pool.
+// The routes that record and list what has been added to a pool. addition_store.stet saves it.
 import json { Json }
 import server/http { Created, Reply, Request, Response, SignedIn }
 import server/saved_state { Tx }
 import server/verbs { Verbs }
 import ./access
+import ./addition_store { SavedAddition }
 import ./allowance { visits, within_limit }
-import ./dosing { Recorded }
 import ./paging
 import ./products { Product, Unit }
 import ./state { Addition, Amount, database, State }
@@ -29,8 +29,8 @@ data AdditionView is Json {
 data AdditionList { additions: List<AdditionView>, next: Text? }
 AdditionList is Json { writes_null = true }
 
-fn view_of(recorded: Recorded) -> AdditionView {
-  Recorded { id, addition, mixed_at } = recorded
+fn view_of(recorded: SavedAddition) -> AdditionView {
+  SavedAddition { id, addition, mixed_at } = recorded
   Addition { product, amount, added_at } = addition
   AdditionView { id, product, amount, unit: product.unit, added_at, mixed_at }
 }
@@ -43,12 +43,13 @@ fn record(caller: SignedIn<Text>, request: Request, id: Str, new: NewAddition) -
 
 fn save(edit state: State, edit tx: Tx, permit: access.Permit, new: NewAddition) -> Response {
   // What's recorded is what was sent.
-  claim if succeeds { dosing.record returned _ }
-  claim before dosing.record(_, _, _, product, amount, stated_time) {
+  claim if succeeds { addition_store.record returned _ }
+  claim before addition_store.record(_, _, _, product, amount, stated_time) {
     product == new.product and amount == new.amount and stated_time == new.added_at
   }
 
-  recorded = dosing.record(edit state, edit tx, permit, new.product, new.amount, new.added_at)
+  recorded =
+    addition_store.record(edit state, edit tx, permit, new.product, new.amount, new.added_at)
   Created(view_of(recorded)).respond()
 }
 
@@ -58,7 +59,7 @@ fn list(caller: SignedIn<Text>, request: Request, id: Str, wanted: paging.Wanted
     permit = access.permit(state, caller, id, :view)
     rows = state.additions.all_by(it => it.added).under(id).reversed()
     page = rows.page(wanted.from, wanted.limit, (key, stored) => {
-      view_of(Recorded.of_row(key, permit.open(stored)))
+      view_of(SavedAddition.of_row(key, permit.open(stored)))
     })
 
     AdditionList { additions: page.items, next: page.next }

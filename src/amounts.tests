@@ -1,8 +1,8 @@
 // What a pool's plan says when the amounts that went in aren't quite its steps'.
 import random
 import server/scenarios { Reply, TestClient }
+import ./addition_store { SavedAddition }
 import ./advice
-import ./dosing { Recorded }
 import ./handbook
 import ./offers { expect_plan, last_mixed_at, offer, plan_across_restart }
 import ./products { Product }
@@ -252,11 +252,11 @@ test "however roughly I pour, the steps that I'm offered suit the real pool" (se
   (water, volume) = (neglected_water(edit rng), between(edit rng, 500, 200_000))
   whole = advice.Adviser {}.answer(advice.Question { pool_id: "", volume, water })
   made = whole.plan else return
-  var poured = handbook.makeup_of(water), counted = List<Recorded>()
+  var poured = handbook.makeup_of(water), counted = List<SavedAddition>()
   for step in made.steps {
     amount = step.amount + between(edit rng, -1, 1) * (step.amount / 10)
     added_at = counted.last()?.mixed_at else Moment.epoch()
-    counted.push(Recorded {
+    counted.push(SavedAddition {
       id: "",
       addition: Addition { product: step.product, amount, added_at },
       mixed_at: added_at + step.product.wait,

@@ -8,11 +8,11 @@ import server/http { Request, SignedIn }
 import server/private_rows { Private }
 import server/verbs { Verbs }
 import ./access
+import ./addition_store { SavedAddition }
 import ./advice { Advice }
-import ./dosing { Recorded }
-import ./history
 import ./products { Liters }
 import ./progress
+import ./reading_store
 import ./state { Addition, database, Pool, Reading, ReadingKey, Role, State }
 import ./water { Water }
 
@@ -30,7 +30,7 @@ data Basis {
 Basis is Json { skip is_mistimed }
 
 // All that the reply takes from the store, as it was at one moment.
-data Records { basis: Basis, counted: List<Recorded>, wait_until: Moment? }
+data Records { basis: Basis, counted: List<SavedAddition>, wait_until: Moment? }
 
 data CurrentPlan { based_on: Basis, advice: format.Flat<Advice>, wait_until: Moment? }
 CurrentPlan is Json { writes_null = true }
@@ -48,7 +48,7 @@ fn show(caller: SignedIn<Text>, request: Request, id: Str) -> CurrentPlan {
       question.pool_id == id
         and question.water == result.based_on.water
         and question.volume == result.based_on.volume_liters
-        and any dosing.unmixed_at(_, permit, time) returned counted {
+        and any addition_store.unmixed_at(_, permit, time) returned counted {
           permit.pool_id() == id
             and time == result.based_on.taken_at
             and result.advice.value
@@ -63,7 +63,7 @@ fn show(caller: SignedIn<Text>, request: Request, id: Str) -> CurrentPlan {
 
   // Its wait is the pool's, by the server's clock.
   claim if succeeds {
-    any dosing.wait_until(_, pool_id, time) returned until {
+    any addition_store.wait_until(_, pool_id, time) returned until {
       pool_id == id
         and result.wait_until == until
         and any Clock.now() returned clock { clock == time }
@@ -87,8 +87,8 @@ fn show(caller: SignedIn<Text>, request: Request, id: Str) -> CurrentPlan {
 fn look_up(state: State, caller: SignedIn<Text>, id: Str, now: Moment) -> Records {
   permit = access.permit(state, caller, id, :view)
   basis = basis_for(state, permit)
-  counted = dosing.unmixed_at(state, permit, basis.taken_at)
-  Records { basis, counted, wait_until: dosing.wait_until(state, id, now) }
+  counted = addition_store.unmixed_at(state, permit, basis.taken_at)
+  Records { basis, counted, wait_until: addition_store.wait_until(state, id, now) }
 }
 
 fn basis_for(state: State, permit: access.Permit) -> Basis {
@@ -123,7 +123,7 @@ fn basis_for(state: State, permit: access.Permit) -> Basis {
       and permit.open(stored).volume == result.volume_liters
   }
 
-  key = history.latest_key(state, permit.pool_id())
+  key = reading_store.latest_key(state, permit.pool_id())
     else fail error.new(404, "the pool has no readings yet", code: "no_readings")
   reading = permit.open(state.readings.get(key) else panic("the key was just found"))
   (_, taken_at, reading_id) = key
@@ -146,7 +146,7 @@ fn outcome(state: State, caller: SignedIn<Text>, id: Str, now: Moment) -> Outcom
 
 // Nothing calls this. It proves that adding or changing a pool, its people, its readings or its
 // additions makes no difference to any basis or refusal that's looked up for someone who has no
-// role there. dosing.stet proves the same of the additions and the wait.
+// role there. addition_store.stet proves the same of the additions and the wait.
 pub fn hides_other_pools(
   edit state: State,
   caller: SignedIn<Text>,

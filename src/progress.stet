@@ -1,6 +1,6 @@
 // What's left of a reading's plan, given the additions that the reading doesn't show.
+import ./addition_store { SavedAddition }
 import ./advice { Advice, PlanView, StepView }
-import ./dosing { Recorded }
 import ./mixing
 import ./plan
 import ./products { Dose, Liters }
@@ -15,7 +15,7 @@ pub fn advice_after(
   water: Water,
   volume: Liters,
   taken_at: Moment,
-  counted: [Recorded],
+  counted: [SavedAddition],
 ) -> Advice {
   // Only the plan and the reason change, and only if something counts.
   claim result == Advice { ..whole, plan: result.plan, no_plan_reason: result.no_plan_reason }
@@ -64,7 +64,7 @@ fn has_contradiction(whole: Advice) -> Bool {
 
 // Additions that keep their waits mix in in the order that they were added, so there's no need to
 // sort them again.
-fn follows(counted: [Recorded], steps: [StepView], taken_at: Moment) -> Bool {
+fn follows(counted: [SavedAddition], steps: [StepView], taken_at: Moment) -> Bool {
   claim result == are_first_steps(counted, steps, taken_at)
 
   if counted.size > steps.size { return false }
@@ -80,7 +80,7 @@ fn matches(addition: Addition, step: StepView) -> Bool {
   addition.product == step.product and (addition.amount - step.amount).abs() <= step.amount / 10
 }
 
-fn mix_in(added: [Recorded], start: Water, volume: Liters) -> Water? {
+fn mix_in(added: [SavedAddition], start: Water, volume: Liters) -> Water? {
   claim result == water_after(start, volume, added)
 
   var water = start
@@ -152,7 +152,7 @@ spec fn is_same_dose(a: StepView, b: StepView) -> Bool {
 
 // None came before the reading, each is within 10% of the next step, and each waited for the one
 // before.
-spec fn are_first_steps(counted: [Recorded], steps: [StepView], taken_at: Moment) -> Bool {
+spec fn are_first_steps(counted: [SavedAddition], steps: [StepView], taken_at: Moment) -> Bool {
   counted.size <= steps.size
     and (counted.first()?.addition.added_at else taken_at) >= taken_at
     and every i, done in counted {
@@ -169,7 +169,7 @@ pub proof fn suits_dosed_water(
   water: Water,
   volume: Liters,
   taken_at: Moment,
-  counted: [Recorded],
+  counted: [SavedAddition],
 ) {
   require advice.is_sound(whole, water, volume)
 
@@ -188,7 +188,7 @@ pub proof fn exact_amounts_change_nothing(
   water: Water,
   volume: Liters,
   taken_at: Moment,
-  counted: [Recorded],
+  counted: [SavedAddition],
 ) {
   require advice.is_sound(whole, water, volume), whole.plan == made
   require are_first_steps(counted, made.steps, taken_at)
@@ -207,7 +207,7 @@ proof fn exact_amounts_mix_as_planned(
   made: PlanView,
   water: Water,
   volume: Liters,
-  added: [Recorded],
+  added: [SavedAddition],
 ) {
   require advice.is_safe_to_follow(made, water, volume), added.size <= made.steps.size
   require every i, done in added {
@@ -223,7 +223,7 @@ proof fn exact_amounts_mix_as_planned(
 }
 
 // This is none if an addition's effect can't be predicted.
-spec fn water_after(start: Water, volume: Liters, added: [Recorded]) -> Water? {
+spec fn water_after(start: Water, volume: Liters, added: [SavedAddition]) -> Water? {
   last = added.last()?.addition else return start
   before = try water_after(start, volume, added[..added.size - 1])
   mixing.mix_amount(before, last.product, last.amount, volume)

@@ -1,4 +1,4 @@
-// The routes that record and list a pool's readings.
+// The routes that record and list a pool's readings. reading_store.stet saves them.
 import format
 import json { Json }
 import server/http { Created, Reply, Request, Response, SignedIn }
@@ -6,8 +6,8 @@ import server/saved_state { Tx }
 import server/verbs { Verbs }
 import ./access
 import ./allowance { uploads, visits, within_limit }
-import ./history
 import ./paging
+import ./reading_store
 import ./state { database, Reading, ReadingKey, Source, State }
 import ./water { Balance, Index, Water }
 
@@ -84,12 +84,12 @@ fn save(
   source: Source,
 ) -> Response {
   // What's recorded is the water and the time that were sent, and who sent them.
-  claim if succeeds { history.record returned _ }
-  claim before history.record(_, _, _, water, sender, stated_time) {
+  claim if succeeds { reading_store.record returned _ }
+  claim before reading_store.record(_, _, _, water, sender, stated_time) {
     water == new.water.value and sender == source and stated_time == new.taken_at
   }
 
-  key = history.record(edit state, edit tx, permit, new.water.value, source, new.taken_at)
+  key = reading_store.record(edit state, edit tx, permit, new.water.value, source, new.taken_at)
   Created(view_of(key, Reading { water: new.water.value, source })).respond()
 }
 

@@ -1,23 +1,24 @@
-// What has been added to a pool, in the order that it mixes in.
-import error
+// Saves and finds what has been added to a pool, in the order that it mixes in. additions.stet has
+// the routes.
 import server/private_rows { Private }
 import server/saved_state { Tx }
 import ./access { Permit }
-import ./history
+import ./dating
 import ./planner
 import ./products { Product }
+import ./reading_store
 import ./state { Addition, AdditionKey, Amount, ReadingKey, State }
 
-pub data Recorded { id: Text, addition: Addition, mixed_at: Moment }
+pub data SavedAddition { id: Text, addition: Addition, mixed_at: Moment }
 
-pub fn Recorded.of_row(key: AdditionKey, addition: Addition) -> Recorded {
+pub fn SavedAddition.of_row(key: AdditionKey, addition: Addition) -> SavedAddition {
   (_, mixed_at, id) = key
-  Recorded { id, addition, mixed_at }
+  SavedAddition { id, addition, mixed_at }
 }
 
 // The additions that hadn't mixed in at `time`. It looks at one more than a plan can have steps,
 // since no others could change the answer, so years of additions don't slow it down.
-pub fn unmixed_at(state: State, permit: Permit, time: Moment) -> List<Recorded> {
+pub fn unmixed_at(state: State, permit: Permit, time: Moment) -> List<SavedAddition> {
   // Each is one of the pool's, as it was saved, and they're in the order that they mix in.
   claim every found in result {
     found.mixed_at > time
@@ -39,7 +40,10 @@ pub fn unmixed_at(state: State, permit: Permit, time: Moment) -> List<Recorded> 
   }
 
   unmixed_keys(state, permit.pool_id(), time).map(key => {
-    Recorded.of_row(key, permit.open(state.additions.get(key) else panic("the key was just found")))
+    SavedAddition.of_row(
+      key,
+      permit.open(state.additions.get(key) else panic("the key was just found")),
+    )
   })
 }
 
@@ -75,7 +79,7 @@ spec fn is_unmixed(state: State, pool_id: Str, time: Moment, key: AdditionKey) -
   key.0 == pool_id and key.1 > time and state.additions.row(key) is not none
 }
 
-spec fn key_of(pool_id: Text, found: Recorded) -> AdditionKey {
+spec fn key_of(pool_id: Text, found: SavedAddition) -> AdditionKey {
   (pool_id, found.mixed_at, found.id)
 }
 
@@ -99,6 +103,22 @@ pub fn wait_until(state: State, pool_id: Str, now: Moment) -> Moment? {
   if mixed_at > now { mixed_at } else { none }
 }
 
+// This takes the index, since the addition that mixes in last needn't be the last that was added.
+pub fn last_added_at(state: State, permit: Permit) -> Moment? {
+  rows = state.additions.all_by(it => it.added).under(permit.pool_id()).reversed()
+  key = try rows.limit(1).keys().first()
+  if key.0 != permit.pool_id() { panic("an addition is indexed under its own pool") }
+  permit.open(state.additions.get(key) else panic("the key was just found")).added_at
+}
+
+pub spec fn has_addition_after(state: State, permit: Permit, time: Moment) -> Bool {
+  any key: AdditionKey {
+    key.0 == permit.pool_id()
+      and state.additions.row(key) is some(stored)
+      and permit.open(stored).added_at > time
+  }
+}
+
 pub fn record(
   edit state: State,
   edit tx: Tx,
@@ -106,7 +126,7 @@ pub fn record(
   product: Product,
   amount: Amount,
   stated_time: Moment?,
-) -> Recorded {
+) -> SavedAddition {
   // Only a time in the future is refused.
   claim fails == (stated_time is some(time) and time > (old tx).now + 5m)
 
@@ -127,7 +147,7 @@ pub fn record(
     sent = min(stated_time else tx.now, tx.now)
     added_at = result.addition.added_at
     added_at == sent
-      or (added_at > tx.now and history.has_reading_from(state, permit.pool_id(), added_at))
+      or (added_at > tx.now and reading_store.has_reading_from(state, permit.pool_id(), added_at))
   }
 
   // An undated one is never before a saved reading, and none that's still mixing is hidden by one.
@@ -141,24 +161,16 @@ pub fn record(
   }
 
   pool_id = permit.pool_id()
-  added_at = time_added(stated_time, product.wait, tx.now, history.latest_key(state, pool_id)?.1)
+  added_at = dating.time_added(
+    stated_time,
+    product.wait,
+    tx.now,
+    reading_store.latest_key(state, pool_id)?.1,
+  )
   addition = Addition { product, amount, added_at }
   key: AdditionKey = (pool_id, added_at + product.wait, tx.new_id())
   state.additions.insert(key, Private(pool_id, addition))
-  Recorded.of_row(key, addition)
-}
-
-fn time_added(stated: Moment?, wait: Duration, now: Moment, latest_reading: Moment?) -> Moment {
-  // This is after `now` only if the server's clock has been set back.
-  newest = max(now, latest_reading else now)
-  time = stated else return newest
-  if time > now + history.clock_tolerance {
-    fail error.bad_request("added_at is in the future", code: "future_addition")
-  }
-
-  // No reading can have shown what's still mixing, whatever date a wrong clock gave that reading.
-  added_at = min(time, now)
-  if now < added_at + wait <= newest { newest } else { added_at }
+  SavedAddition.of_row(key, addition)
 }
 
 // Nothing calls this. It proves that one pool's additions make no difference to what's looked up

@@ -1,16 +1,12 @@
-// A pool's readings, in the order that they were taken.
-import error
+// Saves and finds a pool's readings, in the order that they were taken. readings.stet has their
+// routes.
 import server/private_rows { Private }
 import server/saved_state { Tx }
 import ./access { Permit }
-import ./state { AdditionKey, Reading, ReadingKey, Source, State }
+import ./addition_store
+import ./dating
+import ./state { Reading, ReadingKey, Source, State }
 import ./water { Water }
-
-// How far ahead of the server's a caller's clock may be.
-pub const clock_tolerance = 5m
-
-// A strip that dates an upload further back than these 30 days has probably had its clock reset.
-const max_upload_age = 720h
 
 // The key of the reading that was taken last. Of two that tie, it's the one that arrived last.
 pub fn latest_key(state: State, pool_id: Str) -> ReadingKey? {
@@ -48,7 +44,8 @@ pub fn record(
 
   // It's mistimed only if one of the pool's additions is dated over five minutes ahead.
   claim if succeeds and state.readings.row(result) is some(stored) {
-    not permit.open(stored).is_mistimed or has_addition_after(state, permit, tx.now + 5m)
+    not permit.open(stored).is_mistimed
+      or addition_store.has_addition_after(state, permit, tx.now + 5m)
   }
 
   // A late reading keeps its own time, so it can't pass for a newer one.
@@ -74,35 +71,14 @@ pub fn record(
     }
   }
 
-  if source is :test_strip and stated_time is some(time) and time < tx.now - max_upload_age {
-    fail error.bad_request(
-      "taken_at is over 30 days ago, so check the clock",
-      code: "stale_reading",
-    )
-  }
-
+  if source is :test_strip { dating.refuse_stale_upload(stated_time, tx.now) }
   pool_id = permit.pool_id()
-  taken_at = time_taken(stated_time, tx.now, latest_key(state, pool_id)?.1)
+  taken_at = dating.time_taken(stated_time, tx.now, latest_key(state, pool_id)?.1)
   key: ReadingKey = (pool_id, taken_at, tx.new_id())
-  is_mistimed = last_added_at(state, permit) is some(time) and time > tx.now + clock_tolerance
+  is_mistimed =
+    addition_store.last_added_at(state, permit) is some(time) and dating.is_in_future(time, tx.now)
   state.readings.insert(key, Private(pool_id, Reading { water, source, is_mistimed }))
   key
-}
-
-// This takes the index, since the addition that mixes in last needn't be the last that was added.
-fn last_added_at(state: State, permit: Permit) -> Moment? {
-  rows = state.additions.all_by(it => it.added).under(permit.pool_id()).reversed()
-  key = try rows.limit(1).keys().first()
-  if key.0 != permit.pool_id() { panic("an addition is indexed under its own pool") }
-  permit.open(state.additions.get(key) else panic("the key was just found")).added_at
-}
-
-spec fn has_addition_after(state: State, permit: Permit, time: Moment) -> Bool {
-  any key: AdditionKey {
-    key.0 == permit.pool_id()
-      and state.additions.row(key) is some(stored)
-      and permit.open(stored).added_at > time
-  }
 }
 
 // Whether a reading that arrives `now` is known to be no older than one that was saved for the time
@@ -117,18 +93,4 @@ pub spec fn has_reading_from(state: State, pool_id: Str, time: Moment) -> Bool {
   any key: ReadingKey {
     key.0 == pool_id and state.readings.row(key) is not none and key.1 >= time
   }
-}
-
-// A reading that was dated in the future would hide the ones that are really taken after it.
-fn time_taken(stated: Moment?, now: Moment, latest: Moment?) -> Moment {
-  // This is after `now` only if the server's clock has been set back.
-  newest = max(now, latest else now)
-  time = stated else return newest
-  if time > now + clock_tolerance {
-    fail error.bad_request("taken_at is in the future", code: "future_reading")
-  }
-
-  // Two clocks agree that this one was just taken, so it's the latest reading's date that's wrong.
-  if newest > now + clock_tolerance and time >= now - clock_tolerance { return newest }
-  min(time, newest)
 }
