@@ -8,6 +8,13 @@ import ./dating
 import ./state { Reading, ReadingKey, Source, State }
 import ./water { Water }
 
+pub data SavedReading { id: Text, taken_at: Moment, reading: Reading }
+
+pub fn SavedReading.of_row(key: ReadingKey, reading: Reading) -> SavedReading {
+  (_, taken_at, id) = key
+  SavedReading { id, taken_at, reading }
+}
+
 // The key of the reading that was taken last. Of two that tie, it's the one that arrived last.
 pub fn latest_key(state: State, pool_id: Str) -> ReadingKey? {
   claim if result is some(key) { key.0 == pool_id and state.readings.row(key) is not none }
@@ -27,46 +34,46 @@ pub fn record(
   water: Water,
   source: Source,
   stated_time: Moment?,
-) -> ReadingKey {
+) -> SavedReading {
   // Only a time in the future is refused, or a strip's that's over 30 days old.
   claim fails
     == (stated_time is some(time)
       and (time > (old tx).now + 5m or (source is :test_strip and time < (old tx).now - 720h)))
 
-  // It adds just this reading to the permit's pool.
+  // It adds just this reading to the permit's pool, and returns it as it's saved.
   claim if succeeds {
-    result.0 == permit.pool_id()
-      and state.readings.differs_only_at((old state).readings, result)
-      and state.readings.row(result) is some(stored)
-      and permit.open(stored).water == water
-      and permit.open(stored).source == source
+    key = (permit.pool_id(), result.taken_at, result.id)
+    state.readings.differs_only_at((old state).readings, key)
+      and state.readings.row(key) is some(stored)
+      and permit.open(stored) == result.reading
+      and result.reading.water == water
+      and result.reading.source == source
   }
 
   // It's mistimed only if one of the pool's additions is dated over five minutes ahead.
-  claim if succeeds and state.readings.row(result) is some(stored) {
-    not permit.open(stored).is_mistimed
-      or addition_store.has_addition_after(state, permit, tx.now + 5m)
+  claim if succeeds and result.reading.is_mistimed {
+    addition_store.has_addition_after(state, permit, tx.now + 5m)
   }
 
   // A late reading keeps its own time, so it can't pass for a newer one.
   claim if succeeds and stated_time is some(time) {
-    result.1 >= min(time, tx.now)
-      and (result.1 <= time
-        or (time >= tx.now - 5m and has_reading_from(old state, result.0, tx.now + 5m)))
+    result.taken_at >= min(time, tx.now)
+      and (result.taken_at <= time
+        or (time >= tx.now - 5m and has_reading_from(old state, permit.pool_id(), tx.now + 5m)))
   }
 
   // It's dated in the future only to follow a reading that already is.
   claim if succeeds {
-    result.1 <= tx.now or has_reading_from(old state, result.0, result.1)
+    result.taken_at <= tx.now or has_reading_from(old state, permit.pool_id(), result.taken_at)
   }
 
   // It isn't hidden behind a saved reading that it follows.
   claim if succeeds {
     every key: ReadingKey {
-      if key.0 == result.0
+      if key.0 == permit.pool_id()
           and state.readings.row(key) is not none
           and follows(stated_time, key.1, tx.now) {
-        key.1 <= result.1
+        key.1 <= result.taken_at
       }
     }
   }
@@ -77,8 +84,9 @@ pub fn record(
   key: ReadingKey = (pool_id, taken_at, tx.new_id())
   is_mistimed =
     addition_store.last_added_at(state, permit) is some(time) and dating.is_in_future(time, tx.now)
-  state.readings.insert(key, Private(pool_id, Reading { water, source, is_mistimed }))
-  key
+  reading = Reading { water, source, is_mistimed }
+  state.readings.insert(key, Private(pool_id, reading))
+  SavedReading.of_row(key, reading)
 }
 
 // Whether a reading that arrives `now` is known to be no older than one that was saved for the time

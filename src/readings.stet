@@ -7,8 +7,8 @@ import server/verbs { Verbs }
 import ./access
 import ./allowance { uploads, visits, within_limit }
 import ./paging
-import ./reading_store
-import ./state { database, Reading, ReadingKey, Source, State }
+import ./reading_store { SavedReading }
+import ./state { database, Source, State }
 import ./water { Balance, Index, Water }
 
 pub fn add_routes(edit router: http.Router<Text>) {
@@ -35,10 +35,10 @@ ReadingView is Json { writes_null = true }
 data ReadingList { readings: List<ReadingView>, next: Text? }
 ReadingList is Json { writes_null = true }
 
-fn view_of(key: ReadingKey, reading: Reading) -> ReadingView {
-  claim result.water == reading.water and result.balance == reading.water.balance()
+fn view_of(saved: SavedReading) -> ReadingView {
+  claim result.water == saved.reading.water and result.balance == saved.reading.water.balance()
 
-  (_, taken_at, id) = key
+  SavedReading { id, taken_at, reading } = saved
   water = reading.water
   ReadingView {
     id,
@@ -89,8 +89,8 @@ fn save(
     water == new.water.value and sender == source and stated_time == new.taken_at
   }
 
-  key = reading_store.record(edit state, edit tx, permit, new.water.value, source, new.taken_at)
-  Created(view_of(key, Reading { water: new.water.value, source })).respond()
+  saved = reading_store.record(edit state, edit tx, permit, new.water.value, source, new.taken_at)
+  Created(view_of(saved)).respond()
 }
 
 // The latest comes first.
@@ -98,7 +98,10 @@ fn list(caller: SignedIn<Text>, request: Request, id: Str, wanted: paging.Wanted
   database.read(request, state => {
     permit = access.permit(state, caller, id, :view)
     rows = state.readings.all().under(id).reversed()
-    page = rows.page(wanted.from, wanted.limit, (key, stored) => view_of(key, permit.open(stored)))
+    page = rows.page(wanted.from, wanted.limit, (key, stored) => {
+      view_of(SavedReading.of_row(key, permit.open(stored)))
+    })
+
     ReadingList { readings: page.items, next: page.next }
   })
 }

@@ -5,6 +5,7 @@ import ./scenes {
   add_pool, add_strip, listed_ids, now, reading, readings_path, record_reading, send_reading,
   sign_up, with_server,
 }
+import ./state { Reading }
 
 test "a reading is saved with its index" with scenarios {
   with_server(() => {
@@ -176,7 +177,13 @@ test "a repeat gets the first reply, however old its reading is" with scenarios 
 
 test "a repeat doesn't bring back an earlier release's verdict on a reading that can't be true" {
   water = Water { ..ideal, dissolved_solids: 179 }
-  view = view_of(("lido", Moment.epoch(), "first"), Reading { water, source: :visit })
+  saved = SavedReading {
+    id: "first",
+    taken_at: Moment.epoch(),
+    reading: Reading { water, source: :visit },
+  }
+
+  view = view_of(saved)
   stored = Created(ReadingView { ..view, balance: :balanced }).respond().as_repeat()
   expect view.balance == :unknown
   expect with_current_verdict(stored).bytes()?.utf8() == json.encode(view)
