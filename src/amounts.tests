@@ -7,9 +7,10 @@ import ./handbook
 import ./offers { expect_plan, last_mixed_at, offer, plan_across_restart }
 import ./products { Product }
 import ./progress { advice_after }
+import ./reading_store { SavedReading }
 import ./samples { between, figures, ideal, low_alkalinity, neglected_water }
 import ./scenes { add_pool, now, record_addition, record_reading, sign_up, with_server }
-import ./state { Addition }
+import ./state { Addition, Reading }
 import ./water { Water }
 
 // A new pool whose reading was taken 40 hours ago. The first addition is made then, and each of the
@@ -252,6 +253,12 @@ test "however roughly I pour, the steps that I'm offered suit the real pool" (se
   (water, volume) = (neglected_water(edit rng), between(edit rng, 500, 200_000))
   whole = advice.Adviser {}.answer(advice.Question { pool_id: "", volume, water })
   made = whole.plan else return
+  latest = SavedReading {
+    id: "",
+    taken_at: Moment.epoch(),
+    reading: Reading { water, source: :visit },
+  }
+
   var poured = handbook.makeup_of(water), counted = List<SavedAddition>()
   for step in made.steps {
     amount = step.amount + between(edit rng, -1, 1) * (step.amount / 10)
@@ -263,7 +270,7 @@ test "however roughly I pour, the steps that I'm offered suit the real pool" (se
     })
 
     poured = handbook.dosed(poured, step.product, amount, volume)
-    left = advice_after(whole, water, volume, Moment.epoch(), counted).plan else continue
+    left = advice_after(whole, latest, volume, counted).plan else continue
     var makeup = poured
     for next in left.steps {
       makeup = handbook.dosed(makeup, next.product, next.amount, volume)

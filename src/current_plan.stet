@@ -12,51 +12,40 @@ import ./addition_store { SavedAddition }
 import ./advice { Advice }
 import ./products { Liters }
 import ./progress
-import ./reading_store
+import ./reading_store { SavedReading }
 import ./state { Addition, database, Pool, Reading, ReadingKey, Role, State }
 import ./water { Water }
 
 pub fn add_routes(edit router: http.Router<Text>) { router.read("GET /pools/:id/plan", show) }
 
 // What a plan is worked out from.
-data Basis {
-  reading_id: Text,
-  taken_at: Moment,
-  water: Water,
-  volume_liters: Liters,
-  is_mistimed: Bool = false,
-}
+data Basis { latest: SavedReading, volume: Liters }
 
-Basis is Json { skip is_mistimed }
+data BasisView is Json { reading_id: Text, taken_at: Moment, water: Water, volume_liters: Liters }
 
 // All that the reply takes from the store, as it was at one moment.
 data Records { basis: Basis, counted: List<SavedAddition>, wait_until: Moment? }
 
-data CurrentPlan { based_on: Basis, advice: format.Flat<Advice>, wait_until: Moment? }
+data CurrentPlan { based_on: BasisView, advice: format.Flat<Advice>, wait_until: Moment? }
 CurrentPlan is Json { writes_null = true }
 
 fn show(caller: SignedIn<Text>, request: Request, id: Str) -> CurrentPlan {
-  // The reply is based on what this request looked up for this pool.
+  // The reply is based on what this request looked up for this pool. Its advice is the answer for
+  // that water and that volume, after the additions that the reading doesn't show.
   claim if succeeds {
-    any basis_for(_, permit) returned basis { permit.pool_id() == id and result.based_on == basis }
-  }
-
-  // Its advice is the answer for that water and that volume, after the additions that the reading
-  // doesn't show. A mistimed reading's has no plan.
-  claim if succeeds {
-    any cached.Cache<advice.Adviser>.ask(_, question) returned answer {
-      question.pool_id == id
-        and question.water == result.based_on.water
-        and question.volume == result.based_on.volume_liters
-        and any addition_store.unmixed_at(_, permit, time) returned counted {
-          permit.pool_id() == id
-            and time == result.based_on.taken_at
-            and result.advice.value
-              == if result.based_on.is_mistimed {
-                progress.without_plan(answer)
-              } else {
-                progress.advice_after(answer, question.water, question.volume, time, counted)
-              }
+    any basis_for(_, permit) returned basis {
+      permit.pool_id() == id
+        and result.based_on == view_of(basis)
+        and any cached.Cache<advice.Adviser>.ask(_, question) returned answer {
+          question.pool_id == id
+            and question.water == basis.latest.reading.water
+            and question.volume == basis.volume
+            and any addition_store.unmixed_at(_, same_permit, time) returned counted {
+              same_permit.pool_id() == id
+                and time == basis.latest.taken_at
+                and result.advice.value
+                  == progress.advice_after(answer, basis.latest, basis.volume, counted)
+            }
         }
     }
   }
@@ -73,21 +62,29 @@ fn show(caller: SignedIn<Text>, request: Request, id: Str) -> CurrentPlan {
   now = Clock.now()
   Records { basis, counted, wait_until } =
     database.read(request, state => look_up(state, caller, id, now))
-  question = advice.Question { pool_id: id, volume: basis.volume_liters, water: basis.water }
-  answer = settings.Given<advice.Cache>.get().ask(question)
-  left = if basis.is_mistimed {
-    progress.without_plan(answer)
-  } else {
-    progress.advice_after(answer, basis.water, basis.volume_liters, basis.taken_at, counted)
+  question = advice.Question {
+    pool_id: id,
+    volume: basis.volume,
+    water: basis.latest.reading.water,
   }
 
-  CurrentPlan { based_on: basis, advice: format.Flat(left), wait_until }
+  answer = settings.Given<advice.Cache>.get().ask(question)
+  left = progress.advice_after(answer, basis.latest, basis.volume, counted)
+  CurrentPlan { based_on: view_of(basis), advice: format.Flat(left), wait_until }
+}
+
+fn view_of(basis: Basis) -> BasisView {
+  claim result.reading_id == basis.latest.id and result.taken_at == basis.latest.taken_at
+  claim result.water == basis.latest.reading.water and result.volume_liters == basis.volume
+
+  SavedReading { id, taken_at, reading } = basis.latest
+  BasisView { reading_id: id, taken_at, water: reading.water, volume_liters: basis.volume }
 }
 
 fn look_up(state: State, caller: SignedIn<Text>, id: Str, now: Moment) -> Records {
   permit = access.permit(state, caller, id, :view)
   basis = basis_for(state, permit)
-  counted = addition_store.unmixed_at(state, permit, basis.taken_at)
+  counted = addition_store.unmixed_at(state, permit, basis.latest.taken_at)
   Records { basis, counted, wait_until: addition_store.wait_until(state, id, now) }
 }
 
@@ -105,36 +102,28 @@ fn basis_for(state: State, permit: access.Permit) -> Basis {
   claim if succeeds {
     every key: ReadingKey {
       if key.0 == permit.pool_id() and state.readings.row(key) is not none {
-        key.1 <= result.taken_at and (key.1 < result.taken_at or key.2 <= result.reading_id)
+        key.1 <= result.latest.taken_at
+          and (key.1 < result.latest.taken_at or key.2 <= result.latest.id)
       }
     }
   }
 
-  // The water is that reading's, and so is whether it's mistimed.
+  // The reading is the one that's saved under that time and id.
   claim if succeeds {
-    state.readings.row((permit.pool_id(), result.taken_at, result.reading_id)) is some(stored)
-      and permit.open(stored).water == result.water
-      and permit.open(stored).is_mistimed == result.is_mistimed
+    state.readings.row((permit.pool_id(), result.latest.taken_at, result.latest.id)) is some(stored)
+      and permit.open(stored) == result.latest.reading
   }
 
   // The volume is the pool's own, as it's saved now.
   claim if succeeds {
     state.pools.row(permit.pool_id()) is some(stored)
-      and permit.open(stored).volume == result.volume_liters
+      and permit.open(stored).volume == result.volume
   }
 
   key = reading_store.latest_key(state, permit.pool_id())
     else fail error.new(404, "the pool has no readings yet", code: "no_readings")
   reading = permit.open(state.readings.get(key) else panic("the key was just found"))
-  (_, taken_at, reading_id) = key
-  volume_liters = permit.pool(state).volume
-  Basis {
-    reading_id,
-    taken_at,
-    water: reading.water,
-    volume_liters,
-    is_mistimed: reading.is_mistimed,
-  }
+  Basis { latest: SavedReading.of_row(key, reading), volume: permit.pool(state).volume }
 }
 
 type Outcome = found(Basis) | refused(error.Error)

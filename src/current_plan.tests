@@ -275,10 +275,11 @@ type Event =
 
 type Events = List<Event> where it.size <= 18
 
+data Tested { id: Text, taken_at: Moment, water: Water, is_mistimed: Bool }
 data Poured { product: Product, amount: Int, added_at: Moment }
 
 // `poured` is in the order of arrival.
-data ModelPool { volume: Liters = 50_000, latest: Basis? = none, poured: List<Poured> = [] }
+data ModelPool { volume: Liters = 50_000, latest: Tested? = none, poured: List<Poured> = [] }
 
 fn Poured.mixed_at(self) -> Moment {
   @added_at + match @product {
@@ -303,8 +304,7 @@ fn ModelPool.note(edit self, saved: scenarios.Reply, water: Water, stated: Momen
   if stated is some(time) { expect taken_at == time }
   if stated is some(time) and @latest is some(latest) and time < latest.taken_at { return }
   is_mistimed = @poured.any(poured => poured.added_at > now() + 5m)
-  reading_id = saved.text_at("id")
-  @latest = Basis { reading_id, taken_at, water, volume_liters: @volume, is_mistimed }
+  @latest = Tested { id: saved.text_at("id"), taken_at, water, is_mistimed }
 }
 
 fn ModelPool.pour(
@@ -344,13 +344,13 @@ fn ModelPool.follow(edit self, client: TestClient, pool: Str, timing: Timing, me
   @pour(client, pool, step.product, amount, stated)
 }
 
-fn ModelPool.counting(self, latest: Basis) -> List<Poured> {
+fn ModelPool.counting(self, latest: Tested) -> List<Poured> {
   @poured.filter(poured => poured.mixed_at() > latest.taken_at).sorted_by(poured => poured.added_at)
 }
 
 // This takes the additions one at a time, by when they were added, and crosses off a step for each.
 // Then it follows the rest from the water that they left.
-fn ModelPool.expected_advice(self, latest: Basis) -> Advice {
+fn ModelPool.expected_advice(self, latest: Tested) -> Advice {
   question = advice.Question { pool_id: "", volume: @volume, water: latest.water }
   whole = advice.Adviser {}.answer(question)
   if whole.balance is :unknown { return whole }
@@ -393,7 +393,12 @@ fn ModelPool.expect_plan(self, shown: scenarios.Reply) {
   }
 
   expect shown.body == json.encode(CurrentPlan {
-    based_on: Basis { ..latest, volume_liters: @volume },
+    based_on: BasisView {
+      reading_id: latest.id,
+      taken_at: latest.taken_at,
+      water: latest.water,
+      volume_liters: @volume,
+    },
     advice: format.Flat(@expected_advice(latest)),
     wait_until: @poured.map(poured => poured.mixed_at()).filter(time => time > now()).max(),
   })

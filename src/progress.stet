@@ -1,32 +1,43 @@
-// What's left of a reading's plan, given the additions that the reading doesn't show.
+// What's left of a reading's plan, given the additions that the reading doesn't show. Only this
+// module gives the reason `test_again`.
 import ./addition_store { SavedAddition }
 import ./advice { Advice, PlanView, StepView }
 import ./mixing
 import ./plan
 import ./products { Dose, Liters }
+import ./reading_store { SavedReading }
 import ./state { Addition }
 import ./targets
 import ./water { Water }
 
-// `whole` is the advice for a reading of `water` that was taken at `taken_at`. `counted` has the
-// additions that hadn't mixed in by then, in the order that they do.
+// `whole` is the advice for the water of the `latest` reading. `counted` has the additions that
+// hadn't mixed in when it was taken, in the order that they do.
 pub fn advice_after(
   whole: Advice,
-  water: Water,
+  latest: SavedReading,
   volume: Liters,
-  taken_at: Moment,
   counted: [SavedAddition],
 ) -> Advice {
-  // Only the plan and the reason change, and only if something counts.
+  // Only the plan and the reason change.
   claim result == Advice { ..whole, plan: result.plan, no_plan_reason: result.no_plan_reason }
-  claim if counted.is_empty() { result == whole }
 
-  claim if not counted.is_empty() {
-    if whole.no_plan_reason is some(:check_solids | :check_alkalinity) {
+  // A mistimed reading never has a plan.
+  claim if latest.reading.is_mistimed {
+    result.plan is none
+      and if whole.no_plan_reason is some(:check_solids | :check_alkalinity) {
+        result.no_plan_reason == whole.no_plan_reason
+      } else {
+        result.no_plan_reason is some(:test_again)
+      }
+  }
+
+  // Any other's advice changes only if something counts.
+  claim if not latest.reading.is_mistimed {
+    if counted.is_empty() or whole.no_plan_reason is some(:check_solids | :check_alkalinity) {
       result == whole
     } else if whole.plan is some(made)
-        and are_first_steps(counted, made.steps, taken_at)
-        and water_after(water, volume, counted) is some(dosed)
+        and are_first_steps(counted, made.steps, latest.taken_at)
+        and water_after(latest.reading.water, volume, counted) is some(dosed)
         and rest_of(made, counted.size, dosed, volume) is some(left) {
       result.no_plan_reason == whole.no_plan_reason and result.plan == left
     } else {
@@ -34,24 +45,15 @@ pub fn advice_after(
     }
   }
 
-  if counted.is_empty() or has_contradiction(whole) { return whole }
-  if whole.plan is some(made)
-      and follows(counted, made.steps, taken_at)
-      and mix_in(counted, water, volume) is some(dosed)
-      and rest_of(made, counted.size, dosed, volume) is some(left) {
-    return Advice { ..whole, plan: left }
-  }
-
-  without_plan(whole)
-}
-
-// The advice for a reading that may not show the water as it is now.
-pub fn without_plan(whole: Advice) -> Advice {
-  claim result == Advice { ..whole, plan: none, no_plan_reason: result.no_plan_reason }
-  claim if whole.no_plan_reason is some(:check_solids | :check_alkalinity) {
-    result.no_plan_reason == whole.no_plan_reason
-  } else {
-    result.no_plan_reason is some(:test_again)
+  // The saved times can't say which additions a mistimed reading shows.
+  if not latest.reading.is_mistimed {
+    if counted.is_empty() or has_contradiction(whole) { return whole }
+    if whole.plan is some(made)
+        and follows(counted, made.steps, latest.taken_at)
+        and mix_in(counted, latest.reading.water, volume) is some(dosed)
+        and rest_of(made, counted.size, dosed, volume) is some(left) {
+      return Advice { ..whole, plan: left }
+    }
   }
 
   reason = if has_contradiction(whole) { whole.no_plan_reason } else { :test_again }
@@ -166,17 +168,16 @@ spec fn are_first_steps(counted: [SavedAddition], steps: [StepView], taken_at: M
 // added, if a plan is offered, it's safe to follow from the water that those additions have left.
 pub proof fn suits_dosed_water(
   whole: Advice,
-  water: Water,
+  latest: SavedReading,
   volume: Liters,
-  taken_at: Moment,
   counted: [SavedAddition],
 ) {
-  require advice.is_sound(whole, water, volume)
+  require advice.is_sound(whole, latest.reading.water, volume)
 
-  claim if advice_after(whole, water, volume, taken_at, counted).plan is some(left) {
+  claim if advice_after(whole, latest, volume, counted).plan is some(left) {
     counted.size <= 12
       and left.steps_done == counted.size
-      and water_after(water, volume, counted) is some(dosed)
+      and water_after(latest.reading.water, volume, counted) is some(dosed)
       and advice.is_safe_to_follow(left, dosed, volume)
   }
 }
@@ -185,18 +186,18 @@ pub proof fn suits_dosed_water(
 pub proof fn exact_amounts_change_nothing(
   whole: Advice,
   made: PlanView,
-  water: Water,
+  latest: SavedReading,
   volume: Liters,
-  taken_at: Moment,
   counted: [SavedAddition],
 ) {
-  require advice.is_sound(whole, water, volume), whole.plan == made
-  require are_first_steps(counted, made.steps, taken_at)
+  require advice.is_sound(whole, latest.reading.water, volume), whole.plan == made
+  require not latest.reading.is_mistimed, are_first_steps(counted, made.steps, latest.taken_at)
   require every i, done in counted { done.addition.amount == made.steps[i].amount }
 
   spec rest = PlanView { ..made, steps: made.steps[counted.size..], steps_done: counted.size }
-  claim advice_after(whole, water, volume, taken_at, counted) == Advice { ..whole, plan: rest }
+  claim advice_after(whole, latest, volume, counted) == Advice { ..whole, plan: rest }
 
+  water = latest.reading.water
   exact_amounts_mix_as_planned(made, water, volume, counted)
   dosed = if counted.size == 0 { water } else { made.steps[counted.size - 1].expected_water }
   prove is_rest(rest, made, counted.size)
