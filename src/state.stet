@@ -85,140 +85,161 @@ pub fn State.role(self, member_id: Str, pool_id: Str) -> Role? { @roles.get((mem
 pub State is saved_state.Stored {
   keeps_members = true
 
+  // This has to keep a `proved require` of its own. Without one, its helpers' would have to be
+  // proved of any change at all, and not of each route's and job's.
   fn rules(before: State, after: State, edit tx: Tx) {
-    // A new table won't compile until it's listed here.
-    State { pools, roles, readings, additions, deleted_pools: _ } = after
+    // A new table won't compile until it's listed here, as a reminder to give it rules.
+    State { pools: _, roles: _, readings: _, additions: _, deleted_pools: _ } = after
 
-    under_own_id =
-      pools.all_changes(before.pools, (id, _, pool) => pool is none or pool?.owner == id)
-    kept_under_own_id = tx.keeps_rule("a pool's row belongs to that pool", under_own_id)
-    proved require kept_under_own_id
+    pool_rules(before, after, edit tx)
+    role_rules(before, after, edit tx)
+    reading_rules(before, after, edit tx)
+    addition_rules(before, after, edit tx)
+    size_limits(before, after, edit tx)
 
-    pools_managed = pools.all_changes(before.pools, (id, _, _) => manages(before, after, tx, id))
-    kept_pools_managed = tx.keeps_rule("only its manager changes a pool", pools_managed)
-    proved require kept_pools_managed
-
-    roles_managed = roles.all_changes(before.roles, ((member_id, pool_id), _, role) => {
-      is_leaving = role is none and member_id == tx.user_id
-      is_leaving or manages(before, after, tx, pool_id)
-    })
-
-    kept_roles_managed = tx.keeps_rule("only its manager gives out a pool's roles", roles_managed)
-    proved require kept_roles_managed
-
-    has_one_manager = roles.all_changes(before.roles, ((member_id, pool_id), was, now) => {
-      match (was is some(:manager), now is some(:manager)) {
-        (false, true) => member_id == tx.user_id and not before.pools.has(pool_id)
-        (true, false) => not pools.has(pool_id)
-        else => true
-      }
-    })
-
-    kept_has_one_manager = tx.keeps_rule("whoever adds a pool is its only manager", has_one_manager)
-    proved require kept_has_one_manager
-
-    roles_have_pools = roles.all_changes(
-      before.roles,
-      ((_, pool_id), _, role) => role is none or pools.has(pool_id),
-    )
-      and pools.all_changes(
-        before.pools,
-        (id, _, pool) => pool is not none or roles.count_by(it => it.pool, id) == 0,
-      )
-    kept_roles_have_pools = tx.keeps_rule("a role ends with its pool", roles_have_pools)
-    proved require kept_roles_have_pools
-
-    // Each takes its people and keys with it, and other writers wait for the whole change.
-    one_at_a_time = before.pools.size() - pools.size() <= 1
+    // A deleted pool takes its people and keys with it, and other writers wait for the whole
+    // change.
+    one_at_a_time = before.pools.size() - after.pools.size() <= 1
     kept_one_at_a_time = tx.keeps_rule("pools are deleted one at a time", one_at_a_time)
     proved require kept_one_at_a_time
-
-    readings_under_own_id = readings.all_changes(before.readings, ((pool_id, _, _), _, reading) => {
-      reading is none or reading?.owner == pool_id
-    })
-
-    kept_readings_under_own_id =
-      tx.keeps_rule("a reading belongs to the pool that it's under", readings_under_own_id)
-    proved require kept_readings_under_own_id
-
-    // People copy in old log books, but a strip that's this far behind has lost its clock.
-    old_by_person = readings.all_changes(before.readings, ((pool_id, taken_at, _), _, added) => {
-      added is none or taken_at >= tx.now - 720h or before.role(tx.user_id, pool_id) is not none
-    })
-
-    kept_old_by_person =
-      tx.keeps_rule("only people add a reading that's over 30 days old", old_by_person)
-    proved require kept_old_by_person
-
-    recorded_by_tester = readings.all_changes(before.readings, ((pool_id, _, _), _, added) => {
-      added is none or tests(before, tx, pool_id)
-    })
-
-    kept_recorded_by_tester =
-      tx.keeps_rule("only those who test a pool add its readings", recorded_by_tester)
-    proved require kept_recorded_by_tester
-
-    // Otherwise an older reading could become the latest again.
-    readings_are_fixed = readings.all_changes(before.readings, ((pool_id, _, _), was, now) => {
-      was is none or (now is none and not pools.has(pool_id))
-    })
-
-    kept_readings_are_fixed =
-      tx.keeps_rule("a reading stays as it is for as long as its pool does", readings_are_fixed)
-    proved require kept_readings_are_fixed
-
-    additions_under_own_id = additions.all_changes(
-      before.additions,
-      ((pool_id, _, _), _, added) => { added is none or added?.owner == pool_id },
-    )
-
-    kept_additions_under_own_id =
-      tx.keeps_rule("an addition belongs to the pool that it's under", additions_under_own_id)
-    proved require kept_additions_under_own_id
-
-    added_by_person = additions.all_changes(before.additions, ((pool_id, _, _), _, added) => {
-      added is none or before.role(tx.user_id, pool_id) is not none
-    })
-
-    kept_added_by_person =
-      tx.keeps_rule("only a pool's people record its additions", added_by_person)
-    proved require kept_added_by_person
-
-    // Otherwise a wait could be cut short, or a dose be offered again.
-    additions_are_fixed = additions.all_changes(before.additions, ((pool_id, _, _), was, now) => {
-      was is none or (now is none and not pools.has(pool_id))
-    })
-
-    kept_additions_are_fixed =
-      tx.keeps_rule("an addition stays as it is for as long as its pool does", additions_are_fixed)
-    proved require kept_additions_are_fixed
-
-    tx.guard_rule(
-      "a member manages at most 1,000 pools",
-      roles.count_by(it => it.manager, tx.user_id) <= 1_000,
-      message: "You have too many pools.",
-    )
-
-    has_room = roles.all_changes(
-      before.roles,
-      ((_, pool_id), _, _) => roles.count_by(it => it.pool, pool_id) <= 100,
-    )
-    tx.guard_rule(
-      "a pool has at most 100 people",
-      has_room,
-      message: "The pool has too many people.",
-    )
   }
 }
 
+fn pool_rules(before: State, after: State, edit tx: Tx) {
+  under_own_id = after.pools.all_changes(before.pools, (id, _, pool) => belongs_to(id, pool))
+  kept_under_own_id = tx.keeps_rule("a pool's row belongs to that pool", under_own_id)
+  proved require kept_under_own_id
+
+  pools_managed =
+    after.pools.all_changes(before.pools, (id, _, _) => is_by_manager(before, after, tx, id))
+  kept_pools_managed = tx.keeps_rule("only its manager changes a pool", pools_managed)
+  proved require kept_pools_managed
+}
+
+fn role_rules(before: State, after: State, edit tx: Tx) {
+  roles_managed = after.roles.all_changes(before.roles, ((member_id, pool_id), _, role) => {
+    is_leaving = role is none and member_id == tx.user_id
+    is_leaving or is_by_manager(before, after, tx, pool_id)
+  })
+
+  kept_roles_managed = tx.keeps_rule("only its manager gives out a pool's roles", roles_managed)
+  proved require kept_roles_managed
+
+  has_one_manager = after.roles.all_changes(before.roles, ((member_id, pool_id), was, now) => {
+    match (was is some(:manager), now is some(:manager)) {
+      (false, true) => member_id == tx.user_id and not before.pools.has(pool_id)
+      (true, false) => not after.pools.has(pool_id)
+      else => true
+    }
+  })
+
+  kept_has_one_manager = tx.keeps_rule("whoever adds a pool is its only manager", has_one_manager)
+  proved require kept_has_one_manager
+
+  roles_have_pools = after.roles.all_changes(
+    before.roles,
+    ((_, pool_id), _, role) => role is none or after.pools.has(pool_id),
+  )
+    and after.pools.all_changes(
+      before.pools,
+      (id, _, pool) => pool is not none or after.roles.count_by(it => it.pool, id) == 0,
+    )
+  kept_roles_have_pools = tx.keeps_rule("a role ends with its pool", roles_have_pools)
+  proved require kept_roles_have_pools
+}
+
+fn reading_rules(before: State, after: State, edit tx: Tx) {
+  under_own_id = after.readings.all_changes(before.readings, ((pool_id, _, _), _, row) => {
+    belongs_to(pool_id, row)
+  })
+
+  kept_under_own_id = tx.keeps_rule("a reading belongs to the pool that it's under", under_own_id)
+  proved require kept_under_own_id
+
+  // People copy in old log books, but a strip that's this far behind has lost its clock.
+  old_by_person = after.readings.all_changes(
+    before.readings,
+    ((pool_id, taken_at, _), _, added) => {
+      added is none or taken_at >= tx.now - 720h or before.role(tx.user_id, pool_id) is not none
+    },
+  )
+
+  kept_old_by_person =
+    tx.keeps_rule("only people add a reading that's over 30 days old", old_by_person)
+  proved require kept_old_by_person
+
+  recorded_by_tester = after.readings.all_changes(before.readings, ((pool_id, _, _), _, added) => {
+    added is none or is_by_tester(before, tx, pool_id)
+  })
+
+  kept_recorded_by_tester =
+    tx.keeps_rule("only those who test a pool add its readings", recorded_by_tester)
+  proved require kept_recorded_by_tester
+
+  // Otherwise an older reading could become the latest again.
+  are_fixed = after.readings.all_changes(before.readings, ((pool_id, _, _), was, now) => {
+    lasts_with_pool(after, pool_id, was, now)
+  })
+
+  kept_are_fixed = tx.keeps_rule("a reading stays as it is for as long as its pool does", are_fixed)
+  proved require kept_are_fixed
+}
+
+fn addition_rules(before: State, after: State, edit tx: Tx) {
+  under_own_id = after.additions.all_changes(before.additions, ((pool_id, _, _), _, row) => {
+    belongs_to(pool_id, row)
+  })
+
+  kept_under_own_id = tx.keeps_rule("an addition belongs to the pool that it's under", under_own_id)
+  proved require kept_under_own_id
+
+  added_by_person = after.additions.all_changes(before.additions, ((pool_id, _, _), _, added) => {
+    added is none or before.role(tx.user_id, pool_id) is not none
+  })
+
+  kept_added_by_person = tx.keeps_rule("only a pool's people record its additions", added_by_person)
+  proved require kept_added_by_person
+
+  // Otherwise a wait could be cut short, or a dose be offered again.
+  are_fixed = after.additions.all_changes(before.additions, ((pool_id, _, _), was, now) => {
+    lasts_with_pool(after, pool_id, was, now)
+  })
+
+  kept_are_fixed =
+    tx.keeps_rule("an addition stays as it is for as long as its pool does", are_fixed)
+  proved require kept_are_fixed
+}
+
+// An honest request can break these, so they have messages and aren't proved.
+fn size_limits(before: State, after: State, edit tx: Tx) {
+  tx.guard_rule(
+    "a member manages at most 1,000 pools",
+    after.roles.count_by(it => it.manager, tx.user_id) <= 1_000,
+    message: "You have too many pools.",
+  )
+
+  has_room = after.roles.all_changes(
+    before.roles,
+    ((_, pool_id), _, _) => after.roles.count_by(it => it.pool, pool_id) <= 100,
+  )
+  tx.guard_rule("a pool has at most 100 people", has_room, message: "The pool has too many people.")
+}
+
+fn belongs_to<T>(pool_id: Str, row: Private<T>?) -> Bool { row is none or row?.owner == pool_id }
+
+// Whether a changed row is new, or was removed from a pool that's gone.
+fn lasts_with_pool<T>(after: State, pool_id: Str, was: T?, now: T?) -> Bool {
+  was is none or (now is none and not after.pools.has(pool_id))
+}
+
 // Whether the change is made for the pool's manager, who for a new pool is whoever it names.
-fn manages(before: State, after: State, tx: Tx, pool_id: Str) -> Bool {
+fn is_by_manager(before: State, after: State, tx: Tx, pool_id: Str) -> Bool {
   if before.pools.has(pool_id) { return before.role(tx.user_id, pool_id) is some(:manager) }
   after.pools.has(pool_id) and after.role(tx.user_id, pool_id) is some(:manager)
 }
 
 // Whether the change is made for the pool's manager, or one of its technicians or test strips.
-fn tests(state: State, tx: Tx, pool_id: Str) -> Bool {
+fn is_by_tester(state: State, tx: Tx, pool_id: Str) -> Bool {
   state.role(tx.user_id, pool_id) is some(:manager | :technician) or is_by_strip(tx, pool_id)
 }
 
