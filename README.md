@@ -209,7 +209,8 @@ These hold of what's saved, and of who may use it:
 - Readings and additions are saved with the figures that were sent. A time is refused only as the
   section on clocks says, and is kept unless it's ahead or a saved reading is dated in the future.
 - A new reading that's undated, or dated no earlier than a saved one, is never saved with an earlier
-  time. An addition that's recorded while it's still mixing is never hidden by a saved reading.
+  time. An addition that's recorded while it's still mixing is never hidden by a reading that's
+  already saved.
 - A member gets access to a pool exactly when their role allows the action that's asked for. If they
   have no role in a pool, nothing that's added to it or changed in it alters what the plan's route
   looks up for them, or how it refuses them.
